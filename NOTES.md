@@ -1,0 +1,16 @@
+# Notes
+
+## Open questions
+- **Does "tile" mean repeating a view, or storing a raster in tiles?** The package does both:
+  `repeat` and `View.tiled`.
+- **May a mosaic draw on several buffers?** SPEC.md puts each view over "a plain or tiled buffer",
+  so here it may not. Its parts can be any number of rasters that lie in one buffer. To combine
+  separate buffers, copy each into a crop of the target.
+
+## Rules that must always hold
+1. A composed view shows exactly the cells that I'd get by applying its steps one at a time.
+2. I can't write to a view in which two coordinates share a cell, and I can write to any other.
+3. A copy puts each source cell at the same coordinates of the target, and changes no other cell.
+4. Copying between overlapping views gives what I'd get if the source had been read first.
+5. A view never reaches outside its buffer, and a call that's refused changes nothing.
+6. Composing views touches no pixels, and costs no more for a huge raster than for a small one.
