@@ -1,0 +1,19 @@
+// Why a call was refused.
+pub type Problem = negative_size | empty_tile | too_large | negative_address
+
+Problem is Shown {
+  fn text(self) -> Text {
+    match self {
+      :negative_size => "a size or a count is negative"
+      :empty_tile => "a tile needs a width and a height of at least 1"
+      :too_large => "a size, a stride or an address is beyond 2^56, the most that a buffer holds"
+      :negative_address => "the raster reaches before the start of its buffer"
+    }
+  }
+}
+
+// Checks a size that came from a caller, or was worked out from theirs.
+pub fn checked_size(size: i128) -> Size fails Problem {
+  if size < 0 { fail :negative_size }
+  Size.of(size) else fail :too_large
+}

@@ -1,0 +1,39 @@
+// A slow and obvious version of a view: a table of every cell's address. It's written from SPEC.md,
+// and its methods call nothing of the package's.
+
+import rasterview { View }
+
+pub data Grid { width: Int, height: Int, addresses: List<Int> }
+
+pub fn Grid.new(width: Int, height: Int, address: fn(Int, Int) -> Int) -> Grid {
+  var addresses = List<Int>()
+  for y in 0..height {
+    for x in 0..width { addresses.push(address(x, y)) }
+  }
+
+  Grid { width, height, addresses }
+}
+
+// Numbers the cells in the order that they're stored, with no formula.
+pub fn Grid.tiled(width: Int, height: Int, tile_width: Int, tile_height: Int, start: Int) -> Grid {
+  require tile_width > 0, tile_height > 0
+
+  var grid = Grid(width, height, (_, _) => -1), next = start
+  for top in 0..height by tile_height {
+    for left in 0..width by tile_width {
+      for y in top..top + tile_height {
+        for x in left..left + tile_width {
+          if x < width and y < height { grid.addresses[y * width + x] = next }
+          next += 1
+        }
+      }
+    }
+  }
+
+  grid
+}
+
+// What a real view says, in a form that can be compared with the model.
+pub fn grid_of(view: View) -> Grid {
+  Grid(view.width, view.height, (x, y) => view.address(x, y) else panic("the view has a hole"))
+}
