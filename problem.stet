@@ -1,5 +1,5 @@
 // Why a call was refused.
-pub type Problem = negative_size | empty_tile | too_large | negative_address
+pub type Problem = negative_size | empty_tile | too_large | negative_address | outside_view
 
 Problem is Shown {
   fn text(self) -> Text {
@@ -8,6 +8,7 @@ Problem is Shown {
       :empty_tile => "a tile needs a width and a height of at least 1"
       :too_large => "a size, a stride or an address is beyond 2^56, the most that a buffer holds"
       :negative_address => "the raster reaches before the start of its buffer"
+      :outside_view => "the crop reaches outside the view"
     }
   }
 }

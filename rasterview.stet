@@ -54,3 +54,30 @@ pub fn View.address(self, x: Int, y: Int) -> Int? {
 
   none
 }
+
+// The rectangle whose top left is (left, top). It has to lie inside the view, and may be empty.
+pub fn View.crop(self, left: Int, top: Int, width: Int, height: Int) -> View fails Problem {
+  if width < 0 or height < 0 { fail :negative_size }
+  if not (0 <= left <= @width - width and 0 <= top <= @height - height) { fail :outside_view }
+
+  View {
+    width,
+    height,
+    pieces: @pieces.filter_map(piece => piece.cropped(left, top, width, height)),
+  }
+}
+
+// Swaps left and right.
+pub fn View.flip_x(self) -> View {
+  View { ..self, pieces: @pieces.map(piece => Piece { ..piece, x: piece.x.mirrored(@width) }) }
+}
+
+// Swaps top and bottom.
+pub fn View.flip_y(self) -> View {
+  View { ..self, pieces: @pieces.map(piece => Piece { ..piece, y: piece.y.mirrored(@height) }) }
+}
+
+// Swaps x and y. Follow it with flip_x for a quarter turn clockwise.
+pub fn View.transpose(self) -> View {
+  View { width: @height, height: @width, pieces: @pieces.map(piece => piece.transposed()) }
+}

@@ -33,3 +33,45 @@ pub fn Axis.offset(self, at: Int) -> Int? {
   within = try blocks.inner.offset(position % blocks.period)
   @base + position / blocks.period * @stride + within
 }
+
+// Moves the axis along by `distance` coordinates.
+pub fn Axis.shifted(self, distance: Int) -> Axis {
+  Axis { ..self, first: @first + distance, end: @end + distance }
+}
+
+// Keeps the coordinates in low..high, or returns none if the axis covers none of them.
+pub fn Axis.cropped(self, low: Int, high: Int) -> Axis? {
+  (first, end) = (max(low, @first), min(high, @end))
+  if first < end { @over(first, end) } else { none }
+}
+
+// The same formula over first..end. If that lies in one block, the blocks are dropped.
+fn Axis.over(self, first: Int, end: Int) -> Axis {
+  blocks = @blocks else return Axis { ..self, first, end, base: @base + (first - @first) * @stride }
+
+  position = first - @first + blocks.phase
+  base = @base + position / blocks.period * @stride
+  phase = position % blocks.period
+  if phase + end - first > blocks.period {
+    return Axis { first, end, base, stride: @stride, blocks: Blocks { ..blocks, phase } }
+  }
+
+  inner = blocks.inner.over(phase, phase + end - first)
+  Axis { ..inner, first, end, base: base + inner.base }
+}
+
+// Reverses the coordinates in 0..extent, by starting from the last block and negating each stride.
+pub fn Axis.mirrored(self, extent: Int) -> Axis {
+  (first, end, stride) = (extent - @end, extent - @first, -@stride)
+  last = @end - 1 - @first
+  Blocks { period, phase, inner } = @blocks
+    else return Axis { first, end, base: @base + last * @stride, stride }
+
+  blocks = Blocks {
+    period,
+    phase: period - 1 - (last + phase) % period,
+    inner: Frozen.of(inner.mirrored(period)),
+  }
+
+  Axis { first, end, base: @base + (last + phase) / period * @stride, stride, blocks }
+}

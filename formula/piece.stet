@@ -15,3 +15,12 @@ pub fn Piece.address(self, x: Int, y: Int) -> Int? {
   down = try @y.offset(y)
   @layout.start + across + down
 }
+
+// The part inside a rectangle, whose top left becomes (0, 0).
+pub fn Piece.cropped(self, left: Int, top: Int, width: Int, height: Int) -> Piece? {
+  x = try @x.cropped(left, left + width)
+  y = try @y.cropped(top, top + height)
+  Piece { ..self, x: x.shifted(-left), y: y.shifted(-top) }
+}
+
+pub fn Piece.transposed(self) -> Piece { Piece { ..self, x: @y, y: @x } }

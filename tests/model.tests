@@ -33,6 +33,16 @@ pub fn Grid.tiled(width: Int, height: Int, tile_width: Int, tile_height: Int, st
   grid
 }
 
+pub fn Grid.at(self, x: Int, y: Int) -> Int { @addresses[y * @width + x] }
+
+pub fn Grid.crop(self, left: Int, top: Int, width: Int, height: Int) -> Grid {
+  Grid(width, height, (x, y) => @at(left + x, top + y))
+}
+
+pub fn Grid.flip_x(self) -> Grid { Grid(@width, @height, (x, y) => @at(@width - 1 - x, y)) }
+pub fn Grid.flip_y(self) -> Grid { Grid(@width, @height, (x, y) => @at(x, @height - 1 - y)) }
+pub fn Grid.transpose(self) -> Grid { Grid(@height, @width, (x, y) => @at(y, x)) }
+
 // What a real view says, in a form that can be compared with the model.
 pub fn grid_of(view: View) -> Grid {
   Grid(view.width, view.height, (x, y) => view.address(x, y) else panic("the view has a hole"))

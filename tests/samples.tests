@@ -1,0 +1,82 @@
+// Makes random views, each beside the model's answer for the same steps.
+
+import random { Rng }
+import rasterview { View }
+import ./model { Grid }
+
+pub data Sample { view: View, grid: Grid }
+
+pub fn plain(width: Int, height: Int, start: Int = 0) -> Sample {
+  Sample {
+    view: View.plain(width, height, start),
+    grid: Grid(width, height, (x, y) => start + y * width + x),
+  }
+}
+
+pub fn strided(width: Int, height: Int, x_stride: Int, y_stride: Int, start: Int = 0) -> Sample {
+  Sample {
+    view: View.strided(width, height, x_stride, y_stride, start),
+    grid: Grid(width, height, (x, y) => start + x * x_stride + y * y_stride),
+  }
+}
+
+pub fn tiled(width: Int, height: Int, tile_width: Int, tile_height: Int, start: Int = 0) -> Sample {
+  Sample {
+    view: View.tiled(width, height, tile_width, tile_height, start),
+    grid: Grid.tiled(width, height, tile_width, tile_height, start),
+  }
+}
+
+pub fn Sample.crop(self, left: Int, top: Int, width: Int, height: Int) -> Sample {
+  Sample { view: @view.crop(left, top, width, height), grid: @grid.crop(left, top, width, height) }
+}
+
+pub fn Sample.flip_x(self) -> Sample { Sample { view: @view.flip_x(), grid: @grid.flip_x() } }
+pub fn Sample.flip_y(self) -> Sample { Sample { view: @view.flip_y(), grid: @grid.flip_y() } }
+
+pub fn Sample.transpose(self) -> Sample {
+  Sample { view: @view.transpose(), grid: @grid.transpose() }
+}
+
+// Rasters start near each other, so that they often overlap in the buffer.
+pub fn any_raster(edit rng: Rng, width: Int, height: Int) -> Sample {
+  start = rng.below(3) * rng.below(200)
+  match rng.below(3) {
+    0 => plain(width, height, start)
+    1 => tiled(width, height, 1 + rng.below(5), 1 + rng.below(5), start)
+    else => {
+      (x_stride, y_stride) = (rng.below(7) - 3, rng.below(81) - 40)
+      strided(
+        width,
+        height,
+        x_stride,
+        y_stride,
+        start - min(x_stride, 0) * width - min(y_stride, 0) * height,
+      )
+    }
+  }
+}
+
+pub fn any_small_raster(edit rng: Rng) -> Sample {
+  (width, height) = (1 + rng.below(12), 1 + rng.below(12))
+  any_raster(edit rng, width, height)
+}
+
+fn any_crop(edit rng: Rng, sample: Sample, width: Int, height: Int) -> Sample {
+  left = rng.below(sample.grid.width - width + 1)
+  top = rng.below(sample.grid.height - height + 1)
+  sample.crop(left, top, width, height)
+}
+
+pub fn any_step(edit rng: Rng, sample: Sample) -> Sample {
+  Grid { width, height, .. } = sample.grid
+  match rng.below(4) {
+    0 => sample.flip_x()
+    1 => sample.flip_y()
+    2 => sample.transpose()
+    else => {
+      (narrower, shorter) = (1 + rng.below(width), 1 + rng.below(height))
+      any_crop(edit rng, sample, narrower, shorter)
+    }
+  }
+}
