@@ -1,5 +1,11 @@
 // Why a call was refused.
-pub type Problem = negative_size | empty_tile | too_large | negative_address | outside_view
+pub type Problem =
+  | negative_size
+  | empty_tile
+  | too_large
+  | negative_address
+  | outside_view
+  | mismatched_sizes
 
 Problem is Shown {
   fn text(self) -> Text {
@@ -9,6 +15,7 @@ Problem is Shown {
       :too_large => "a size, a stride or an address is beyond 2^56, the most that a buffer holds"
       :negative_address => "the raster reaches before the start of its buffer"
       :outside_view => "the crop reaches outside the view"
+      :mismatched_sizes => "the views' sizes don't match"
     }
   }
 }

@@ -81,3 +81,35 @@ pub fn View.flip_y(self) -> View {
 pub fn View.transpose(self) -> View {
   View { width: @height, height: @width, pieces: @pieces.map(piece => piece.transposed()) }
 }
+
+// Tiles the view like wallpaper, with `across` copies in a row and `down` in a column. The copies
+// share their cells.
+pub fn View.repeat(self, across: Int, down: Int) -> View fails Problem {
+  if across < 0 or down < 0 { fail :negative_size }
+  width = checked_size(i128(@width) * across)
+  height = checked_size(i128(@height) * down)
+  if width == 0 or height == 0 { return View { width, height, pieces: [] } }
+
+  pieces = @pieces.map(piece => {
+    Piece { ..piece, x: piece.x.repeated(@width, across), y: piece.y.repeated(@height, down) }
+  })
+
+  View { width, height, pieces }
+}
+
+// A mosaic of views over one buffer, from left to right. They have to be equally tall.
+pub fn View.side_by_side(views: [View]) -> View fails Problem {
+  var mosaic = View { width: 0, height: views.first()?.height else 0, pieces: [] }
+  for view in views {
+    if view.height != mosaic.height { fail :mismatched_sizes }
+    for piece in view.pieces { mosaic.pieces.push(piece.moved_right(mosaic.width)) }
+    mosaic.width = checked_size(mosaic.width + view.width)
+  }
+
+  mosaic
+}
+
+// A mosaic of views over one buffer, from top to bottom. They have to be equally wide.
+pub fn View.stacked(views: [View]) -> View fails Problem {
+  View.side_by_side(views.map(view => view.transpose())).transpose()
+}

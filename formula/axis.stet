@@ -4,10 +4,13 @@
 // Gives an offset to the coordinates in first..end. Without blocks, the offset starts at `base` and
 // grows by `stride` for each coordinate. With them, it grows by `stride` for each block, and the
 // blocks' inner axis adds the rest.
+//
+// The inner axis may cover just a part of its block, which leaves gaps. That's how one part of a
+// mosaic appears in every repeat of that mosaic. An axis never begins or ends in a gap.
 pub data Axis { first: Int, end: Int, base: Int, stride: Int, blocks: Blocks? = none }
 
-// Divides an axis into blocks of `period` coordinates, such as tiles. The axis starts `phase`
-// coordinates into its first block, which is what lets a crop begin in the middle of one.
+// Divides an axis into blocks of `period` coordinates, such as tiles or repeats. The axis starts
+// `phase` coordinates into its first block, which lets a crop begin in the middle of one.
 pub data Blocks { period: Period, phase: Int, inner: Frozen<Axis> }
 
 pub type Period = Int where it >= 1
@@ -41,8 +44,31 @@ pub fn Axis.shifted(self, distance: Int) -> Axis {
 
 // Keeps the coordinates in low..high, or returns none if the axis covers none of them.
 pub fn Axis.cropped(self, low: Int, high: Int) -> Axis? {
-  (first, end) = (max(low, @first), min(high, @end))
-  if first < end { @over(first, end) } else { none }
+  first = try @next_covered(low)
+  last = try @previous_covered(high - 1)
+  if first <= last { @over(first, last + 1) } else { none }
+}
+
+// The first coordinate that's covered, from `start` on.
+pub fn Axis.next_covered(self, start: Int) -> Int? {
+  var at = max(start, @first)
+  if at < @end and @blocks is some(Blocks { period, phase, inner }) {
+    within = (at - @first + phase) % period
+    at += (inner.next_covered(within) else (period + inner.first)) - within
+  }
+
+  if at < @end { at } else { none }
+}
+
+// The last coordinate that's covered, up to and including `start`.
+fn Axis.previous_covered(self, start: Int) -> Int? {
+  var at = min(start, @end - 1)
+  if at >= @first and @blocks is some(Blocks { period, phase, inner }) {
+    within = (at - @first + phase) % period
+    at += (inner.previous_covered(within) else (inner.end - 1 - period)) - within
+  }
+
+  if at >= @first { at } else { none }
 }
 
 // The same formula over first..end. If that lies in one block, the blocks are dropped.
@@ -75,3 +101,23 @@ pub fn Axis.mirrored(self, extent: Int) -> Axis {
 
   Axis { first, end, base: @base + (last + phase) / period * @stride, stride, blocks }
 }
+
+// Lays the coordinates in 0..extent end to end `times` times, as blocks with a stride of 0.
+pub fn Axis.repeated(self, extent: Period, times: Int) -> Axis {
+  require times >= 1
+
+  end = @end + (times - 1) * extent
+  if times == 1 or @is_whole_repeats(extent) { return Axis { ..self, end } }
+
+  blocks = Blocks { period: extent, phase: @first, inner: Frozen.of(self) }
+  Axis { first: @first, end, base: 0, stride: 0, blocks }
+}
+
+// Whether the formula would start over by itself after `extent` coordinates. Without this test, a
+// map that's panned by repeating and cropping would get one level deeper each time.
+fn Axis.is_whole_repeats(self, extent: Int) -> Bool {
+  @first == 0 and @end == extent and @stride == 0 and extent % @period() == 0
+}
+
+// How many coordinates go by for each `stride`.
+pub fn Axis.period(self) -> Period { @blocks?.period else 1 }

@@ -24,3 +24,5 @@ pub fn Piece.cropped(self, left: Int, top: Int, width: Int, height: Int) -> Piec
 }
 
 pub fn Piece.transposed(self) -> Piece { Piece { ..self, x: @y, y: @x } }
+
+pub fn Piece.moved_right(self, distance: Int) -> Piece { Piece { ..self, x: @x.shifted(distance) } }

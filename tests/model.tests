@@ -43,6 +43,20 @@ pub fn Grid.flip_x(self) -> Grid { Grid(@width, @height, (x, y) => @at(@width - 
 pub fn Grid.flip_y(self) -> Grid { Grid(@width, @height, (x, y) => @at(x, @height - 1 - y)) }
 pub fn Grid.transpose(self) -> Grid { Grid(@height, @width, (x, y) => @at(y, x)) }
 
+pub fn Grid.repeat(self, across: Int, down: Int) -> Grid {
+  Grid(@width * across, @height * down, (x, y) => @at(x % @width, y % @height))
+}
+
+pub fn Grid.beside(self, right: Grid) -> Grid {
+  Grid(@width + right.width, @height, (x, y) => {
+    if x < @width { @at(x, y) } else { right.at(x - @width, y) }
+  })
+}
+
+pub fn Grid.above(self, lower: Grid) -> Grid {
+  Grid { width: @width, height: @height + lower.height, addresses: @addresses + lower.addresses }
+}
+
 // What a real view says, in a form that can be compared with the model.
 pub fn grid_of(view: View) -> Grid {
   Grid(view.width, view.height, (x, y) => view.address(x, y) else panic("the view has a hole"))

@@ -38,6 +38,18 @@ pub fn Sample.transpose(self) -> Sample {
   Sample { view: @view.transpose(), grid: @grid.transpose() }
 }
 
+pub fn Sample.repeat(self, across: Int, down: Int) -> Sample {
+  Sample { view: @view.repeat(across, down), grid: @grid.repeat(across, down) }
+}
+
+pub fn Sample.beside(self, right: Sample) -> Sample {
+  Sample { view: View.side_by_side([@view, right.view]), grid: @grid.beside(right.grid) }
+}
+
+pub fn Sample.above(self, lower: Sample) -> Sample {
+  Sample { view: View.stacked([@view, lower.view]), grid: @grid.above(lower.grid) }
+}
+
 // Rasters start near each other, so that they often overlap in the buffer.
 pub fn any_raster(edit rng: Rng, width: Int, height: Int) -> Sample {
   start = rng.below(3) * rng.below(200)
@@ -68,15 +80,41 @@ fn any_crop(edit rng: Rng, sample: Sample, width: Int, height: Int) -> Sample {
   sample.crop(left, top, width, height)
 }
 
-pub fn any_step(edit rng: Rng, sample: Sample) -> Sample {
-  Grid { width, height, .. } = sample.grid
+// A crop of the given size. If the sample is too small for that, it's repeated first.
+pub fn any_part(edit rng: Rng, sample: Sample, width: Int, height: Int) -> Sample {
+  enough = sample.repeat(width.ceil_div(sample.grid.width), height.ceil_div(sample.grid.height))
+  any_crop(edit rng, enough, width, height)
+}
+
+// Something to put next to a view in a mosaic: more of the same raster, or another one.
+fn any_neighbor(edit rng: Rng, raster: Sample, width: Int, height: Int) -> Sample {
   match rng.below(4) {
+    0 => any_raster(edit rng, width, height)
+    1 => any_part(edit rng, raster.transpose().flip_x(), width, height)
+    else => any_part(edit rng, raster, width, height)
+  }
+}
+
+// Takes one more step from a sample that began as `raster`. A large sample doesn't grow further.
+pub fn any_step(edit rng: Rng, sample: Sample, raster: Sample) -> Sample {
+  Grid { width, height, .. } = sample.grid
+  match rng.below(if max(width, height) <= 16 { 9 } else { 5 }) {
     0 => sample.flip_x()
     1 => sample.flip_y()
     2 => sample.transpose()
-    else => {
+    3 | 4 => {
       (narrower, shorter) = (1 + rng.below(width), 1 + rng.below(height))
       any_crop(edit rng, sample, narrower, shorter)
+    }
+    5 => sample.repeat(1 + rng.below(3), 1 + rng.below(3))
+    6 => any_crop(edit rng, sample.repeat(2, 2), width, height)
+    7 => {
+      extra = 1 + rng.below(4)
+      sample.beside(any_neighbor(edit rng, raster, extra, height))
+    }
+    else => {
+      extra = 1 + rng.below(4)
+      sample.above(any_neighbor(edit rng, raster, width, extra))
     }
   }
 }
