@@ -6,13 +6,22 @@
 pub module
 
 import ./formula/layout { Layout }
-import ./formula/piece { Piece }
+import ./formula/piece { Piece, Row }
+import ./formula/text { describe }
 import ./problem { checked_size }
 
 pub type Problem = problem.Problem
 
 // Each coordinate inside a view is covered by exactly one of its pieces, and no piece is empty.
 pub type View { pub readonly width: Size, pub readonly height: Size, pieces: List<Piece> }
+
+// Shows the view's size and its formula, as in "3 by 4: 637 + x*100 - y".
+pub View is Shown {
+  fn text(self) -> Text {
+    formulas = @pieces.map(piece => describe(piece, @width, @height))
+    "{@width} by {@height}: {if formulas.is_empty() { "no cells" } else { formulas.join("; ") }}"
+  }
+}
 
 // A raster that's stored row by row, beginning at the address `start`.
 pub fn View.plain(width: Int, height: Int, start: Int = 0) -> View fails Problem {
@@ -99,14 +108,13 @@ pub fn View.repeat(self, across: Int, down: Int) -> View fails Problem {
 
 // A mosaic of views over one buffer, from left to right. They have to be equally tall.
 pub fn View.side_by_side(views: [View]) -> View fails Problem {
-  var mosaic = View { width: 0, height: views.first()?.height else 0, pieces: [] }
-  for view in views {
-    if view.height != mosaic.height { fail :mismatched_sizes }
-    for piece in view.pieces { mosaic.pieces.push(piece.moved_right(mosaic.width)) }
-    mosaic.width = checked_size(mosaic.width + view.width)
-  }
+  height = views.first()?.height else 0
+  if views.any(view => view.height != height) { fail :mismatched_sizes }
+  width = checked_size(views.sum(view => i128(view.width)))
 
-  mosaic
+  var row = Row()
+  for view in views { row.add(view.pieces, view.width) }
+  View { width, height, pieces: row.pieces }
 }
 
 // A mosaic of views over one buffer, from top to bottom. They have to be equally wide.

@@ -108,6 +108,7 @@ pub fn Axis.repeated(self, extent: Period, times: Int) -> Axis {
 
   end = @end + (times - 1) * extent
   if times == 1 or @is_whole_repeats(extent) { return Axis { ..self, end } }
+  if extent == 1 and @blocks is none { return Axis { ..self, end, stride: 0 } }
 
   blocks = Blocks { period: extent, phase: @first, inner: Frozen.of(self) }
   Axis { first: @first, end, base: 0, stride: 0, blocks }
@@ -121,3 +122,17 @@ fn Axis.is_whole_repeats(self, extent: Int) -> Bool {
 
 // How many coordinates go by for each `stride`.
 pub fn Axis.period(self) -> Period { @blocks?.period else 1 }
+
+// One axis in place of this one and `next`, if either's formula carries on to describe the other.
+pub fn Axis.joined(self, next: Axis) -> Axis? {
+  if @end != next.first { return none }
+  if @extended_over(next) is some(both) { return both }
+
+  extent = next.end
+  next.mirrored(extent).extended_over(@mirrored(extent)).map(both => both.mirrored(extent))
+}
+
+fn Axis.extended_over(self, next: Axis) -> Axis? {
+  both = Axis { ..self, end: next.end }
+  if both.cropped(next.first, next.end) == next { both } else { none }
+}
