@@ -6,8 +6,9 @@
 pub module
 
 import ./formula/layout { Layout }
-import ./formula/piece { Piece, Row }
+import ./formula/piece { Piece, Row, addresses_of }
 import ./formula/text { describe }
+import ./overlap/sharing { has_shared_cell }
 import ./problem { checked_size }
 
 pub type Problem = problem.Problem
@@ -63,6 +64,14 @@ pub fn View.address(self, x: Int, y: Int) -> Int? {
 
   none
 }
+
+// The fewest cells that a buffer under this view can have: one more than its highest address.
+pub fn View.buffer_size(self) -> Size {
+  if @pieces.is_empty() { 0 } else { addresses_of(@pieces).high + 1 }
+}
+
+// A view can be written to unless two of its coordinates share a cell.
+pub fn View.is_writable(self) -> Bool { not has_shared_cell(@pieces) }
 
 // The rectangle whose top left is (left, top). It has to lie inside the view, and may be empty.
 pub fn View.crop(self, left: Int, top: Int, width: Int, height: Int) -> View fails Problem {

@@ -37,6 +37,23 @@ pub fn Axis.offset(self, at: Int) -> Int? {
   @base + position / blocks.period * @stride + within
 }
 
+pub fn Axis.covered_offset(self, at: Int) -> Int {
+  @offset(at) else panic("the axis doesn't cover this coordinate")
+}
+
+// The distance between neighbors in a run.
+pub fn Axis.step(self) -> Int {
+  if @blocks is some(blocks) { blocks.inner.step() } else { @stride }
+}
+
+// Where the run ends that has the covered coordinate `at`. Its offsets are evenly spaced.
+pub fn Axis.run_end(self, at: Int) -> Int {
+  Blocks { period, phase, inner } = @blocks else return @end
+
+  within = (at - @first + phase) % period
+  min(@end, at + inner.run_end(within) - within)
+}
+
 // Moves the axis along by `distance` coordinates.
 pub fn Axis.shifted(self, distance: Int) -> Axis {
   Axis { ..self, first: @first + distance, end: @end + distance }

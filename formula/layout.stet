@@ -60,3 +60,15 @@ pub fn Layout.rows(self) -> Axis {
     :tiled(width, height) => Axis.tiled(@height, height, width, @width.round_up(width) * height)
   }
 }
+
+// Whether a move across the raster can never be undone by a move down it. If so, two cells have the
+// same address only if their columns have the same offset, and so do their rows.
+pub fn Layout.has_independent_axes(self) -> Bool {
+  :strided(x_stride, y_stride) = @order else return true
+  if x_stride == 0 or y_stride == 0 { return true }
+
+  // These are the fewest columns and rows that cover the same distance.
+  unit = x_stride.abs().gcd(y_stride.abs())
+  (columns, rows) = (y_stride.abs() / unit, x_stride.abs() / unit)
+  columns >= @width or rows >= @height
+}

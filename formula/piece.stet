@@ -2,9 +2,11 @@
 
 import ./axis { Axis }
 import ./layout { Layout }
+import ./reach { Reach }
+import ./span { Span }
 
-// Covers each (x, y) that both of its axes cover.
-pub data Piece { layout: Layout, x: Axis, y: Axis }
+// Covers each (x, y) that both of its axes cover. If it's transposed, x picks the raster's row.
+pub data Piece { layout: Layout, x: Axis, y: Axis, is_transposed: Bool = false }
 
 pub fn Piece.whole(layout: Layout) -> Piece {
   Piece { layout, x: layout.columns(), y: layout.rows() }
@@ -16,6 +18,24 @@ pub fn Piece.address(self, x: Int, y: Int) -> Int? {
   @layout.start + across + down
 }
 
+// The offsets that the piece uses, in the raster's own two directions.
+pub fn Piece.columns_and_rows(self) -> (Reach, Reach) {
+  if @is_transposed { (Reach(@y), Reach(@x)) } else { (Reach(@x), Reach(@y)) }
+}
+
+// The lowest and highest addresses that the pieces use.
+pub fn addresses_of(pieces: [Piece]) -> Span {
+  require not pieces.is_empty()
+
+  Span.around(pieces.map(piece => {
+    (start, x, y) = (piece.layout.start, Reach(piece.x).bounds(), Reach(piece.y).bounds())
+    Span { low: start + x.low + y.low, high: start + x.high + y.high }
+  }))
+}
+
+// Whether neighbors in a column are closer in memory than neighbors in a row.
+pub fn Piece.runs_down(self) -> Bool { @y.step().abs() < @x.step().abs() }
+
 // The part inside a rectangle, whose top left becomes (0, 0).
 pub fn Piece.cropped(self, left: Int, top: Int, width: Int, height: Int) -> Piece? {
   x = try @x.cropped(left, left + width)
@@ -23,7 +43,9 @@ pub fn Piece.cropped(self, left: Int, top: Int, width: Int, height: Int) -> Piec
   Piece { ..self, x: x.shifted(-left), y: y.shifted(-top) }
 }
 
-pub fn Piece.transposed(self) -> Piece { Piece { ..self, x: @y, y: @x } }
+pub fn Piece.transposed(self) -> Piece {
+  Piece { ..self, x: @y, y: @x, is_transposed: not @is_transposed }
+}
 
 pub fn Piece.moved_right(self, distance: Int) -> Piece { Piece { ..self, x: @x.shifted(distance) } }
 

@@ -57,6 +57,9 @@ pub fn Grid.above(self, lower: Grid) -> Grid {
   Grid { width: @width, height: @height + lower.height, addresses: @addresses + lower.addresses }
 }
 
+pub fn Grid.has_shared_cell(self) -> Bool { Set.of(@addresses).size < @addresses.size }
+pub fn Grid.buffer_size(self) -> Int { (@addresses.max() else -1) + 1 }
+
 // What a real view says, in a form that can be compared with the model.
 pub fn grid_of(view: View) -> Grid {
   Grid(view.width, view.height, (x, y) => view.address(x, y) else panic("the view has a hole"))

@@ -1,0 +1,52 @@
+import random
+import rasterview { View }
+import ./samples { any_small_raster, any_step, strided }
+
+test "a view is writable exactly when it shows no cell twice" (seed: u64) {
+  var rng = random.new(seed)
+  for _ in 0..10 {
+    raster = any_small_raster(edit rng)
+    var sample = raster
+    for _ in 0..12 {
+      sample = any_step(edit rng, sample, raster)
+      expect sample.view.is_writable() == not sample.grid.has_shared_cell()
+      expect sample.view.buffer_size() == sample.grid.buffer_size()
+    }
+  }
+}
+
+test "every small choice of strides is judged exactly" {
+  (width, height) = (each(1..5), each(1..5))
+  for x_stride in -6..=6 {
+    for y_stride in -6..=6 {
+      sample = strided(width, height, x_stride, y_stride, start: 40)
+      expect sample.view.is_writable() == not sample.grid.has_shared_cell()
+    }
+  }
+}
+
+test "a huge map that wraps around the date line is writable until it meets itself" {
+  side = 1 << 28
+  twice = View.tiled(side, side, 256, 256).repeat(2, 1)
+  expect twice.crop(1001, 0, side, side).is_writable()
+  expect not twice.crop(1001, 0, side + 1, side).is_writable()
+}
+
+test "a huge mosaic is refused for a single shared cell" {
+  half = 1 << 27
+  world = View.plain(2 * half, 2 * half)
+  corner = world.crop(0, 0, half, half).transpose()
+  expect View.stacked([corner, world.crop(half, half - 1, half, half)]).is_writable()
+  expect not View.stacked([corner, world.crop(half - 1, half - 1, half, half)]).is_writable()
+}
+
+test "interleaved channels share no cells" {
+  channels = List.filled_by(4, start => View.strided(100, 50, 3, 300, start))
+  expect View.side_by_side(channels[..3]).is_writable()
+  expect not View.side_by_side(channels).is_writable()
+}
+
+test "an empty view needs no buffer" {
+  view = View.plain(0, 5, start: 9)
+  expect view.is_writable() and view.buffer_size() == 0
+}
