@@ -5,6 +5,7 @@
 
 pub module
 
+import ./copying/plan { each_nest }
 import ./formula/layout { Layout }
 import ./formula/piece { Piece, Row, addresses_of }
 import ./formula/text { describe }
@@ -129,4 +130,26 @@ pub fn View.side_by_side(views: [View]) -> View fails Problem {
 // A mosaic of views over one buffer, from top to bottom. They have to be equally wide.
 pub fn View.stacked(views: [View]) -> View fails Problem {
   View.side_by_side(views.map(view => view.transpose())).transpose()
+}
+
+// `length` cells that a copy moves together. They begin at the address `from` in the source and
+// `to` in the target, and each is a step further on than the last. Steps of 1 mean contiguous
+// cells.
+pub data Run { from: Int, to: Int, length: Int, from_step: Int, to_step: Int }
+
+// Calls `visit` with the runs that make up a copy, in no particular order. Use it when the cells
+// aren't in memory, as in a file that's too large to load.
+pub fn each_run<E>(from: View, to: View, visit: fn(Run) fails E) fails Problem | E {
+  check_same_size(from, to)
+  each_nest(from.pieces, to.pieces, nest => {
+    run = nest.loops[0]
+    (from_step, to_step) = if run.count == 1 { (1, 1) } else { (run.from, run.to) }
+    nest.each_run((source, target) => {
+      visit(Run { from: source, to: target, length: run.count, from_step, to_step })
+    })
+  })
+}
+
+fn check_same_size(from: View, to: View) fails Problem {
+  if from.width != to.width or from.height != to.height { fail :mismatched_sizes }
 }

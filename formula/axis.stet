@@ -153,3 +153,9 @@ fn Axis.extended_over(self, next: Axis) -> Axis? {
   both = Axis { ..self, end: next.end }
   if both.cropped(next.first, next.end) == next { both } else { none }
 }
+
+// The first coordinate that begins a block, from `at` on.
+pub fn Axis.next_edge(self, at: Int) -> Int {
+  blocks = @blocks else return at
+  at + (@first - blocks.phase - at).floor_mod(blocks.period)
+}

@@ -15,7 +15,7 @@ pub fn has_shared_cell(pieces: [Piece]) -> Bool {
     extents.push(extent_of(parts))
   }
 
-  (is_tangled or any_meeting(extents, (_, _) => true)) and visits_an_address_twice(pieces)
+  (is_tangled or any_meeting(extents)) and visits_an_address_twice(pieces)
 }
 
 // Whether pieces of one raster use the same column and row of it twice.
@@ -29,7 +29,7 @@ fn shows_a_place_twice(pieces: [Piece]) -> Bool {
     }
   }
 
-  any_meeting(areas, (_, _) => true)
+  any_meeting(areas)
 }
 
 // The stretch of the buffer that the pieces lie in, as an area that's one cell high.

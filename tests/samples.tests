@@ -118,3 +118,18 @@ pub fn any_step(edit rng: Rng, sample: Sample, raster: Sample) -> Sample {
     }
   }
 }
+
+fn any_steps(edit rng: Rng, raster: Sample) -> Sample {
+  var sample = raster
+  for _ in 0..rng.below(6) { sample = any_step(edit rng, sample, raster) }
+  sample
+}
+
+// A source and a target of the same size, which are often views of the same raster.
+pub fn any_pair(edit rng: Rng) -> (Sample, Sample) {
+  raster = any_small_raster(edit rng)
+  to = any_steps(edit rng, raster)
+  other = if rng.below(2) == 0 { raster } else { any_small_raster(edit rng) }
+  from = any_steps(edit rng, other)
+  (any_part(edit rng, from, to.grid.width, to.grid.height), to)
+}

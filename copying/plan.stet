@@ -1,0 +1,77 @@
+// Turns a copy between two views of the same size into nests of loops.
+
+import ../formula/axis { Axis }
+import ../formula/piece { Piece }
+import ../formula/span { Span }
+import ../overlap/areas { Area, any_meeting_between }
+import ./nest { Loop, Nest, once }
+
+// Equal runs along one direction, at equal distances. `from` and `to` are the first one's offsets.
+type Runs { from: Int, to: Int, within: Loop, between: Loop }
+
+// Calls `visit` with ordered nests, which between them pair up the two views' cells once each.
+pub fn each_nest<E>(from: [Piece], to: [Piece], visit: fn(Nest) fails E) fails E {
+  _ = any_meeting_between(from.map(area_of), to.map(area_of), (source, target) => {
+    each_nest_of(from[source], to[target], visit)
+    false
+  })
+}
+
+fn area_of(piece: Piece) -> Area {
+  Area {
+    x: Span { low: piece.x.first, high: piece.x.end - 1 },
+    y: Span { low: piece.y.first, high: piece.y.end - 1 },
+  }
+}
+
+fn each_nest_of<E>(from: Piece, to: Piece, visit: fn(Nest) fails E) fails E {
+  each_runs(from.y, to.y, down => each_runs(from.x, to.x, across => {
+    nest = Nest {
+      from: from.layout.start + across.from + down.from,
+      to: to.layout.start + across.to + down.to,
+      loops: [across.within, across.between, down.within, down.between],
+    }
+
+    visit(nest.ordered())
+  }))
+}
+
+// Divides the coordinates that both axes cover into runs. Their pattern comes round again after a
+// common multiple of the two periods, so only the first cycle and the ragged ends are walked.
+fn each_runs<E>(from: Axis, to: Axis, visit: fn(Runs) fails E) fails E {
+  (first, end) = (max(from.first, to.first), min(from.end, to.end))
+
+  // Starting at the edge of a block means that no run is cut in two by the end of a cycle.
+  start = if from.period() > to.period() { from.next_edge(first) } else { to.next_edge(first) }
+  cycle = (from.period() / from.period().gcd(to.period())).checked_mul(to.period())
+  if cycle is some(length) and length <= (end - start) / 2 {
+    cycles = Loop {
+      count: (end - start) / length,
+      from: length / from.period() * from.stride,
+      to: length / to.period() * to.stride,
+    }
+
+    walk_runs(from, to, first, start, once, visit)
+    walk_runs(from, to, start, start + length, cycles, visit)
+    walk_runs(from, to, start + cycles.count * length, end, once, visit)
+  } else {
+    walk_runs(from, to, first, end, once, visit)
+  }
+}
+
+fn walk_runs<E>(from: Axis, to: Axis, first: Int, end: Int, between: Loop, visit: fn(Runs) fails E)
+    fails E {
+  var at = first
+  while at < end {
+    next = max(from.next_covered(at) else end, to.next_covered(at) else end)
+    if next > at {
+      at = next
+      continue
+    }
+
+    count = min(end, min(from.run_end(at), to.run_end(at))) - at
+    within = Loop { count, from: from.step(), to: to.step() }
+    visit(Runs { from: from.covered_offset(at), to: to.covered_offset(at), within, between })
+    at += count
+  }
+}

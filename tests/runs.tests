@@ -1,0 +1,63 @@
+import random
+import rasterview { Run, View, each_run }
+import ./samples { any_pair }
+
+fn runs(from: View, to: View) -> List<Run> {
+  var all = List<Run>()
+  each_run(from, to, run => all.push(run))
+  all
+}
+
+fn lengths(from: View, to: View) -> List<Int> { runs(from, to).map(run => run.length) }
+
+test "the runs pair up the cells of each coordinate once" (seed: u64) {
+  var rng = random.new(seed)
+  for _ in 0..20 {
+    (from, to) = any_pair(edit rng)
+    pairs = runs(from.view, to.view).flat_map(run => {
+      List.filled_by(run.length, i => (run.from + i * run.from_step, run.to + i * run.to_step))
+    })
+
+    expected =
+      List.filled_by(from.grid.addresses.size, i => (from.grid.addresses[i], to.grid.addresses[i]))
+    expect pairs.sorted() == expected.sorted()
+  }
+}
+
+test "matching layouts are one run, however they're turned" {
+  side = 1 << 28
+  raster = each(View.plain(side, side), View.tiled(side, side, 256, 256))
+  view = each(raster, raster.transpose(), raster.flip_x(), raster.flip_y().transpose())
+  expect runs(view, view) == [Run { from: 0, to: 0, length: 1 << 56, from_step: 1, to_step: 1 }]
+}
+
+test "a half turn is one run, backward through the source" {
+  view = View.plain(5, 4)
+  expect runs(view, view.flip_x().flip_y())
+    == [Run { from: 19, to: 0, length: 20, from_step: -1, to_step: 1 }]
+}
+
+test "a crop has a run for each row, unless it takes whole rows" {
+  view = View.plain(10, 10)
+  expect lengths(view.crop(2, 2, 6, 3), View.plain(6, 3)) == [6, 6, 6]
+  expect lengths(view.crop(0, 2, 10, 3), View.plain(10, 3)) == [30]
+}
+
+test "runs end only at the edges of tiles" {
+  tiled = View.tiled(64, 64, 8, 8)
+  expect lengths(tiled.crop(5, 0, 29, 1), View.plain(29, 1)) == [3, 8, 8, 8, 2]
+  expect lengths(tiled.crop(8, 8, 24, 16), View.tiled(24, 16, 8, 8)) == [192, 192]
+}
+
+test "periods with a huge common multiple are handled" {
+  size = 1 << 40
+  from = View.plain(size + 1, 1).repeat(2, 1).crop(0, 0, 2 * size, 1)
+  expect lengths(from, View.plain(size, 1).repeat(2, 1)) == [size, 1, size - 1]
+}
+
+data Stop {}
+
+test "a failure stops the runs" {
+  expect each_run(View.plain(2, 3), View.plain(2, 3), _ => fail Stop {}) fails Stop {}
+  expect runs(View.plain(2, 3), View.plain(3, 2)) fails :mismatched_sizes
+}
