@@ -6,6 +6,8 @@ pub type Problem =
   | negative_address
   | outside_view
   | mismatched_sizes
+  | buffer_too_small(Int)  // Holds the number of cells that the view needs.
+  | shared_cell
 
 Problem is Shown {
   fn text(self) -> Text {
@@ -16,6 +18,8 @@ Problem is Shown {
       :negative_address => "the raster reaches before the start of its buffer"
       :outside_view => "the crop reaches outside the view"
       :mismatched_sizes => "the views' sizes don't match"
+      :buffer_too_small(needed) => "the view needs a buffer of at least {needed} cells"
+      :shared_cell => "the view can't be written to, because two of its coordinates share a cell"
     }
   }
 }

@@ -5,6 +5,7 @@
 
 pub module
 
+import ./copying/kernels { copy_pieces }
 import ./copying/plan { each_nest }
 import ./formula/layout { Layout }
 import ./formula/piece { Piece, Row, addresses_of }
@@ -132,6 +133,28 @@ pub fn View.stacked(views: [View]) -> View fails Problem {
   View.side_by_side(views.map(view => view.transpose())).transpose()
 }
 
+// Returns the view's cells, row by row.
+pub fn View.read<T: Plain>(self, cells: [T]) -> List<T> fails Problem {
+  @check_fits(cells.size)
+  plain = View.plain(@width, @height)
+  if @pieces.is_empty() { return [] }
+
+  var pixels = List.filled(@width * @height, cells[0])
+  copy_pieces(cells, @pieces, edit pixels, plain.pieces)
+  pixels
+}
+
+// Sets each of the view's cells to `value`.
+pub fn View.fill<T: Plain>(self, edit cells: [T], value: T) fails Problem {
+  copy_between([value], View.strided(@width, @height, 0, 0), edit cells, self)
+}
+
+// Copies what `from` shows of `source` to the same coordinates of `to`, in `target`.
+pub fn copy_between<T: Plain>(source: [T], from: View, edit target: [T], to: View) fails Problem {
+  check_copy(source.size, from, target.size, to)
+  copy_pieces(source, from.pieces, edit target, to.pieces)
+}
+
 // `length` cells that a copy moves together. They begin at the address `from` in the source and
 // `to` in the target, and each is a step further on than the last. Steps of 1 mean contiguous
 // cells.
@@ -148,6 +171,18 @@ pub fn each_run<E>(from: View, to: View, visit: fn(Run) fails E) fails Problem |
       visit(Run { from: source, to: target, length: run.count, from_step, to_step })
     })
   })
+}
+
+fn check_copy(source_size: Size, from: View, target_size: Size, to: View) fails Problem {
+  check_same_size(from, to)
+  from.check_fits(source_size)
+  to.check_fits(target_size)
+  if not to.is_writable() { fail :shared_cell }
+}
+
+fn View.check_fits(self, buffer_size: Size) fails Problem {
+  needed = @buffer_size()
+  if buffer_size < needed { fail :buffer_too_small(needed) }
 }
 
 fn check_same_size(from: View, to: View) fails Problem {

@@ -60,6 +60,15 @@ pub fn Grid.above(self, lower: Grid) -> Grid {
 pub fn Grid.has_shared_cell(self) -> Bool { Set.of(@addresses).size < @addresses.size }
 pub fn Grid.buffer_size(self) -> Int { (@addresses.max() else -1) + 1 }
 
+pub fn Grid.read(self, cells: [Int]) -> List<Int> { @addresses.map(address => cells[address]) }
+
+// The buffer after `pixels` have been written through the grid.
+pub fn Grid.written(self, cells: [Int], pixels: [Int]) -> List<Int> {
+  var after = copy cells
+  for index, address in @addresses { after[address] = pixels[index] }
+  after
+}
+
 // What a real view says, in a form that can be compared with the model.
 pub fn grid_of(view: View) -> Grid {
   Grid(view.width, view.height, (x, y) => view.address(x, y) else panic("the view has a hole"))

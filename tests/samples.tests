@@ -6,6 +6,9 @@ import ./model { Grid }
 
 pub data Sample { view: View, grid: Grid }
 
+// A buffer in which each cell holds its own address.
+pub fn numbered(size: Int) -> List<Int> { List.filled_by(size, address => address) }
+
 pub fn plain(width: Int, height: Int, start: Int = 0) -> Sample {
   Sample {
     view: View.plain(width, height, start),

@@ -1,0 +1,69 @@
+import random
+import rasterview { View, copy_between }
+import ./samples { Sample, any_pair, numbered }
+
+fn expect_exact_copy(from: Sample, to: Sample) {
+  source = numbered(from.grid.buffer_size())
+  var target = List.filled(to.grid.buffer_size() + 2, -1)
+  expected = to.grid.written(target, from.grid.read(source))
+  copy_between(source, from.view, edit target, to.view)
+  expect target == expected
+}
+
+test "a copy puts each cell in its place, and changes no other" (seed: u64) {
+  var rng = random.new(seed)
+  for _ in 0..20 {
+    (from, to) = any_pair(edit rng)
+    if not to.grid.has_shared_cell() { expect_exact_copy(from, to) }
+  }
+}
+
+test "reading gives a view's cells row by row" (seed: u64) {
+  var rng = random.new(seed)
+  (sample, _) = any_pair(edit rng)
+  expect sample.view.read(numbered(sample.grid.buffer_size())) == sample.grid.addresses
+}
+
+test "a view that shares a cell is never written to" (seed: u64) {
+  var rng = random.new(seed)
+  for _ in 0..10 {
+    (from, to) = any_pair(edit rng)
+    if not to.grid.has_shared_cell() { continue }
+
+    before = numbered(max(from.grid.buffer_size(), to.grid.buffer_size()))
+    var cells = copy before
+    expect copy_between(before, from.view, edit cells, to.view) fails :shared_cell
+    expect to.view.fill(edit cells, -1) fails :shared_cell
+    expect cells == before
+  }
+}
+
+test "filling sets just the view's cells" {
+  var cells = numbered(9)
+  View.plain(3, 3).crop(1, 1, 2, 2).flip_x().fill(edit cells, -1)
+  expect cells == [0, 1, 2, 3, -1, -1, 6, -1, -1]
+}
+
+test "a cell can be any plain value" {
+  pixels: List<[u8; 3]> = [[1, 2, 3], [4, 5, 6]]
+  expect View.plain(2, 1).flip_x().read(pixels) == [[4, 5, 6], [1, 2, 3]]
+}
+
+test "a short buffer or a different size is refused before anything is written" {
+  (small, late) = (View.plain(2, 2), View.plain(2, 2, start: 1))
+  var cells = [9, 9, 9, 9]
+  expect copy_between(numbered(4), late, edit cells, small) fails :buffer_too_small(5)
+  expect copy_between(numbered(4), small, edit cells, late) fails :buffer_too_small(5)
+  expect copy_between(numbered(4), small, edit cells, View.plain(4, 1)) fails :mismatched_sizes
+  expect late.fill(edit cells, 0) fails :buffer_too_small(5)
+  expect late.read(cells) fails :buffer_too_small(5)
+  expect small.repeat(1 << 30, 1 << 30).read(cells) fails :too_large
+  expect cells == [9, 9, 9, 9]
+}
+
+test "an empty view reads and writes nothing" {
+  var cells = List<Int>()
+  view = View.plain(0, 7, start: 3)
+  view.fill(edit cells, 1)
+  expect view.read(cells).is_empty()
+}
