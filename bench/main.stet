@@ -1,0 +1,99 @@
+// Times copies of a 1 GiB raster against a plain memory copy, and spot-checks what each one wrote.
+
+import random
+import rasterview { View, copy_between }
+
+data Case { name: Text, from: View, to: View }
+
+fn cases(side: Int) -> List<Case> {
+  plain = View.plain(side, side)
+  tiled = View.tiled(side, side, 256, 256)
+  fine = View.tiled(side, side, 16, 16)
+  most = side - 101
+  [
+    Case { name: "tiled to tiled", from: tiled, to: tiled },
+    Case { name: "crop", from: plain.crop(37, 59, most, most), to: View.plain(most, most) },
+    Case { name: "flip_y", from: plain.flip_y(), to: plain },
+    Case { name: "flip_x", from: plain.flip_x(), to: plain },
+    Case { name: "tiled to plain", from: tiled, to: plain },
+    Case { name: "plain to tiled", from: plain, to: tiled },
+    Case {
+      name: "tiles out of line",
+      from: tiled.crop(37, 59, most, most),
+      to: tiled.crop(0, 0, most, most),
+    },
+    Case { name: "small tiles to plain", from: fine, to: plain },
+    Case {
+      name: "small tiles out of line",
+      from: fine.crop(37, 59, most, most),
+      to: fine.crop(0, 0, most, most),
+    },
+    Case { name: "transpose", from: plain.transpose(), to: plain },
+    Case {
+      name: "quarter turn of a crop",
+      from: plain.crop(37, 59, most, most).transpose().flip_y(),
+      to: View.plain(most, most),
+    },
+    Case { name: "transpose from tiles", from: tiled.transpose(), to: plain },
+    Case {
+      name: "repeat of 8 by 8",
+      from: plain.crop(0, 0, 8, 8).repeat(side / 8, side / 8),
+      to: plain,
+    },
+    Case { name: "mosaic of 1,024", from: plain, to: shuffled(plain, 32) },
+  ]
+}
+
+// Cuts a square view into `count` by `count` parts, and reflects their places in the diagonal.
+fn shuffled(view: View, count: Int) -> View {
+  part = view.width / count
+  View.stacked(List.filled_by(count, row => {
+    View.side_by_side(
+      List.filled_by(count, column => view.crop(row * part, column * part, part, part))
+    )
+  }))
+}
+
+fn best_time<E>(work: fn() fails E) -> Duration fails E {
+  var best = 1h
+  for _ in 0..3 {
+    start = Clock.monotonic()
+    work()
+    best = min(best, Clock.monotonic() - start)
+  }
+
+  best
+}
+
+fn report(name: Str, time: Duration, baseline: Duration) {
+  ratio = (time.float_seconds() / baseline.float_seconds()).to_fixed(2)
+  Console.print("  {name.pad_end(26)}{"{time.ms()}".pad_start(5)} ms{ratio.pad_start(8)}x")
+}
+
+fn spot_check<T: Plain + Equal>(source: [T], target: [T], case: Case) {
+  var rng = random.new(1)
+  for _ in 0..10_000 {
+    (x, y) = (rng.below(case.to.width), rng.below(case.to.height))
+    from = case.from.address(x, y) else panic("the source has a hole")
+    to = case.to.address(x, y) else panic("the target has a hole")
+    if source[from] != target[to] { panic("a cell was copied wrongly") }
+  }
+}
+
+fn measure<T: Plain + Equal>(title: Str, side: Int, cell: fn(u64) -> T) {
+  Console.print("{side} by {side} cells of {title}")
+  source = List.filled_by(side * side, at => cell((u64(at) *% 0x9e37_79b9_7f4a_7c15) >> 32))
+  var target = copy source
+  baseline = best_time(() => target.copy_from(source))
+  report("memory copy", baseline, baseline)
+  for case in cases(side) {
+    time = best_time(() => copy_between(source, case.from, edit target, case.to))
+    spot_check(source, target, case)
+    report(case.name, time, baseline)
+  }
+}
+
+fn main() {
+  measure("1 byte", 32_768, noise => u8.wrap(noise))
+  measure("4 bytes", 16_384, noise => u32.wrap(noise))
+}
