@@ -3,10 +3,18 @@
 import ../formula/piece { Piece }
 import ./nest { Loop, Nest }
 import ./plan { each_nest }
+import ./transposing { copy_transposed }
 
 // The views have the same size and fit their buffers, and `to` has no shared cell.
 pub fn copy_pieces<T: Plain>(source: [T], from: [Piece], edit target: [T], to: [Piece]) {
-  each_nest(from, to, nest => copy_runs(source, edit target, nest))
+  var scratch = List<T>()
+  each_nest(from, to, nest => {
+    if nest.as_transposition() is some(crossed) {
+      copy_transposed(source, edit target, crossed, edit scratch)
+    } else {
+      copy_runs(source, edit target, nest)
+    }
+  })
 }
 
 simd fn copy_runs<T: Plain>(source: [T], edit target: [T], nest: Nest) {

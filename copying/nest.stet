@@ -12,19 +12,15 @@ pub data Nest { from: Int, to: Int, loops: [Loop; 4] }
 // A nest that copies the same cells, but goes forward through the target, with the shortest strides
 // innermost. A loop that just carries on from the one inside it is merged into that one.
 pub fn Nest.ordered(self) -> Nest {
-  var nest = Nest { ..self, loops: [once; 4] }, forward = @loops
-  for edit each in forward {
-    if each.to < 0 {
-      nest.from += (each.count - 1) * each.from
-      nest.to += (each.count - 1) * each.to
-      each = Loop { count: each.count, from: -each.from, to: -each.to }
-    }
+  var forward = self
+  for level, each in @loops {
+    if each.to < 0 { forward.reverse_loop(level) }
   }
 
-  forward.sort_by(each => each.to)
+  forward.loops.sort_by(each => each.to)
 
-  var used = 0
-  for outer in forward {
+  var nest = Nest { ..forward, loops: [once; 4] }, used = 0
+  for outer in forward.loops {
     if outer.count == 1 { continue }
     if used > 0 and outer.carries_on_from(nest.loops[used - 1]) {
       nest.loops[used - 1].count *= outer.count
@@ -37,6 +33,29 @@ pub fn Nest.ordered(self) -> Nest {
   nest
 }
 
+// If some outer loop has a shorter stride in the source than the run does, returns the same copy
+// with that loop second, and going forward through the source.
+pub fn Nest.as_transposition(self) -> Nest? {
+  var closest = 0
+  for level, each in @loops {
+    if each.from != 0 and each.from.abs() < @loops[closest].from.abs() { closest = level }
+  }
+
+  if closest == 0 { return none }
+
+  var nest = self
+  nest.loops.swap(1, closest)
+  if nest.loops[1].from < 0 { nest.reverse_loop(1) }
+  nest
+}
+
+fn Nest.reverse_loop(edit self, level: Int) {
+  Loop { count, from, to } = @loops[level]
+  @from += (count - 1) * from
+  @to += (count - 1) * to
+  @loops[level] = Loop { count, from: -from, to: -to }
+}
+
 fn Loop.carries_on_from(self, inner: Loop) -> Bool {
   @from == inner.count * inner.from and @to == inner.count * inner.to
 }
@@ -44,6 +63,16 @@ fn Loop.carries_on_from(self, inner: Loop) -> Bool {
 // Calls `body` with the source and target addresses of each pass.
 pub inline fn Loop.walk<E>(self, from: Int, to: Int, body: fn(Int, Int) fails E) fails E {
   for pass in 0..@count { body(from + pass * @from, to + pass * @to) }
+}
+
+// Divides the loop into parts of at most `size` passes, and calls `body` with where each one
+// starts.
+pub inline fn Loop.in_parts(self, size: Int, from: Int, to: Int, body: fn(Int, Int, Loop)) {
+  require size > 0
+
+  for pass in 0..@count by size {
+    body(from + pass * @from, to + pass * @to, Loop { ..self, count: min(size, @count - pass) })
+  }
 }
 
 // Calls `body` with the source and target addresses that each run starts at.

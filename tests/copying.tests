@@ -1,6 +1,6 @@
 import random
 import rasterview { View, copy_between }
-import ./samples { Sample, any_pair, numbered }
+import ./samples { Sample, any_pair, numbered, plain, strided, tiled }
 
 fn expect_exact_copy(from: Sample, to: Sample) {
   source = numbered(from.grid.buffer_size())
@@ -16,6 +16,14 @@ test "a copy puts each cell in its place, and changes no other" (seed: u64) {
     (from, to) = any_pair(edit rng)
     if not to.grid.has_shared_cell() { expect_exact_copy(from, to) }
   }
+}
+
+// The sizes lie around those of the vector square and the block.
+test "every turn of a larger raster is exact" {
+  (width, height) = each((16, 16), (15, 40), (33, 17), (259, 20), (18, 273))
+  turned = each(plain(height, width), tiled(height, width, 32, 20), strided(height, width, 2, 600))
+    .transpose()
+  expect_exact_copy(each(turned, turned.flip_x(), turned.flip_y()), plain(width, height))
 }
 
 test "reading gives a view's cells row by row" (seed: u64) {
