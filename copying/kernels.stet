@@ -5,12 +5,21 @@ import ./nest { Loop, Nest }
 import ./plan { each_nest }
 import ./transposing { copy_transposed }
 
+// Runs are copied in groups of this many by this many. Going through either buffer in its own order
+// would jump around the other, as between tiles and rows, and this keeps both mostly sequential.
+const group_side = 16
+
+// A repeating pattern stops doubling at this length, so that it's read from the cache.
+const cached_cells = 4096
+
 // The views have the same size and fit their buffers, and `to` has no shared cell.
 pub fn copy_pieces<T: Plain>(source: [T], from: [Piece], edit target: [T], to: [Piece]) {
   var scratch = List<T>()
   each_nest(from, to, nest => {
     if nest.as_transposition() is some(crossed) {
       copy_transposed(source, edit target, crossed, edit scratch)
+    } else if nest.repeats_its_run() {
+      copy_pattern(source, edit target, nest)
     } else {
       copy_runs(source, edit target, nest)
     }
@@ -18,7 +27,31 @@ pub fn copy_pieces<T: Plain>(source: [T], from: [Piece], edit target: [T], to: [
 }
 
 simd fn copy_runs<T: Plain>(source: [T], edit target: [T], nest: Nest) {
-  nest.each_run((from, to) => copy_run(source, from, edit target, to, nest.loops[0]))
+  [run, second, third, fourth] = nest.loops
+  fourth.walk(nest.from, nest.to, (outer_from, outer_to) => {
+    third.in_parts(group_side, outer_from, outer_to, (band_from, band_to, band) => {
+      second.in_parts(group_side, band_from, band_to, (group_from, group_to, line) => {
+        band.walk(group_from, group_to, (line_from, line_to) => {
+          line.walk(line_from, line_to, (from, to) => copy_run(source, from, edit target, to, run))
+        })
+      })
+    })
+  })
+}
+
+// Copies the run once, and then keeps doubling it, so that even a short pattern moves in long runs.
+fn copy_pattern<T: Plain>(source: [T], edit target: [T], nest: Nest) {
+  [run, repeats, ..] = nest.loops
+  nest.each_sheet((from, to) => {
+    copy_run(source, from, edit target, to, run)
+    edit line = target[to..][..run.count * repeats.count]
+    var done = run.count, pattern = run.count
+    while done < line.size {
+      line.copy_items(0, done, min(pattern, line.size - done))
+      done += pattern
+      if pattern < cached_cells { pattern = done }
+    }
+  })
 }
 
 inline fn copy_run<T: Plain>(source: [T], from: Int, edit target: [T], to: Int, run: Loop) {

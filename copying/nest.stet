@@ -49,6 +49,12 @@ pub fn Nest.as_transposition(self) -> Nest? {
   nest
 }
 
+// Whether the second loop lays copies of one run end to end.
+pub fn Nest.repeats_its_run(self) -> Bool {
+  [run, second, ..] = @loops
+  run.to == 1 and second.from == 0 and second.to == run.count
+}
+
 fn Nest.reverse_loop(edit self, level: Int) {
   Loop { count, from, to } = @loops[level]
   @from += (count - 1) * from

@@ -26,6 +26,17 @@ test "every turn of a larger raster is exact" {
   expect_exact_copy(each(turned, turned.flip_x(), turned.flip_y()), plain(width, height))
 }
 
+test "a copy with many tiles each way is exact" {
+  layouts = [plain(70, 37), tiled(70, 37, 2, 2), tiled(80, 40, 3, 18).crop(4, 1, 70, 37).flip_x()]
+  expect_exact_copy(layouts[each(0..3)], layouts[each(0..3)])
+}
+
+test "a pattern is exact along a row of any length" {
+  pattern = each(plain(3, 2), plain(3, 2).flip_x())
+  width = each(6, 7, 50, 20_000)
+  expect_exact_copy(pattern.repeat(width / 3 + 1, 1).crop(1, 0, width, 2), plain(width, 2))
+}
+
 test "reading gives a view's cells row by row" (seed: u64) {
   var rng = random.new(seed)
   (sample, _) = any_pair(edit rng)
