@@ -5,6 +5,7 @@
 
 pub module
 
+import ./copying/in_place { Move, copy_in_place }
 import ./copying/kernels { copy_pieces }
 import ./copying/plan { each_nest }
 import ./formula/layout { Layout }
@@ -153,6 +154,17 @@ pub fn View.fill<T: Plain>(self, edit cells: [T], value: T) fails Problem {
 pub fn copy_between<T: Plain>(source: [T], from: View, edit target: [T], to: View) fails Problem {
   check_copy(source.size, from, target.size, to)
   copy_pieces(source, from.pieces, edit target, to.pieces)
+}
+
+// Copies between two views of one buffer. They may overlap, and the result is as if all of `from`
+// had been read first.
+pub fn copy_within<T: Plain>(edit cells: [T], from: View, to: View) fails Problem {
+  check_copy(cells.size, from, cells.size, to)
+  copy_in_place(edit cells, move_between(from, to))
+}
+
+fn move_between(from: View, to: View) -> Move {
+  Move { width: to.width, height: to.height, from: from.pieces, to: to.pieces }
 }
 
 // `length` cells that a copy moves together. They begin at the address `from` in the source and

@@ -1,7 +1,7 @@
 // Times copies of a 1 GiB raster against a plain memory copy, and spot-checks what each one wrote.
 
 import random
-import rasterview { View, copy_between }
+import rasterview { View, copy_between, copy_within }
 
 data Case { name: Text, from: View, to: View }
 
@@ -41,6 +41,22 @@ fn cases(side: Int) -> List<Case> {
       to: plain,
     },
     Case { name: "mosaic of 1,024", from: plain, to: shuffled(plain, 32) },
+  ]
+}
+
+fn cases_in_place(side: Int) -> List<Case> {
+  plain = View.plain(side, side)
+  most = side - 3
+  [
+    Case {
+      name: "scroll in place",
+      from: plain.crop(0, 0, most, most),
+      to: plain.crop(3, 3, most, most),
+    },
+    Case { name: "flip_x in place", from: plain.flip_x(), to: plain },
+    Case { name: "flip_y in place", from: plain.flip_y(), to: plain },
+    Case { name: "untile in place", from: View.tiled(side, side, 256, 256), to: plain },
+    Case { name: "transpose in place", from: plain.transpose(), to: plain },
   ]
 }
 
@@ -90,6 +106,13 @@ fn measure<T: Plain + Equal>(title: Str, side: Int, cell: fn(u64) -> T) {
     time = best_time(() => copy_between(source, case.from, edit target, case.to))
     spot_check(source, target, case)
     report(case.name, time, baseline)
+  }
+
+  for case in cases_in_place(side) {
+    target.copy_from(source)
+    copy_within(edit target, case.from, case.to)
+    spot_check(source, target, case)
+    report(case.name, best_time(() => copy_within(edit target, case.from, case.to)), baseline)
   }
 }
 

@@ -3,7 +3,7 @@
 import ../formula/piece { Piece, addresses_of }
 import ../formula/span { Span }
 import ./address_set { AddressSet }
-import ./areas { Area, any_meeting }
+import ./areas { Area, any_meeting, any_meeting_between }
 
 // Whether two coordinates of a view share a cell. The answer is exact. It comes from the formulas
 // alone, unless the view's rasters are interleaved in the buffer or one of them overlaps itself.
@@ -16,6 +16,28 @@ pub fn has_shared_cell(pieces: [Piece]) -> Bool {
   }
 
   (is_tangled or any_meeting(extents)) and visits_an_address_twice(pieces)
+}
+
+// Returns false only if the two views have no cell in common. It never visits their cells, so it
+// may return true for views that are just interleaved.
+pub fn may_overlap(ours: [Piece], theirs: [Piece]) -> Bool {
+  (our_rasters, their_rasters) = (by_raster(ours), by_raster(theirs))
+  any_meeting_between(our_rasters.map(extent_of), their_rasters.map(extent_of), (our, their) => {
+    (these, those) = (our_rasters[our], their_rasters[their])
+    layout = these[0].layout
+    if layout != those[0].layout or not layout.has_independent_axes() { return true }
+    any_meeting_between(these.map(place_of), those.map(place_of), (_, _) => true)
+  })
+}
+
+fn by_raster(pieces: [Piece]) -> List<List<Piece>> {
+  pieces.group_by(piece => piece.layout).values()
+}
+
+// The smallest rectangle of its raster that holds the piece.
+fn place_of(piece: Piece) -> Area {
+  (columns, rows) = piece.columns_and_rows()
+  Area { x: columns.bounds(), y: rows.bounds() }
 }
 
 // Whether pieces of one raster use the same column and row of it twice.

@@ -1,0 +1,34 @@
+// These tests need a view's pieces, so that small copies can be divided up as huge ones are. The
+// tests in tests/ use only what callers can.
+
+import random
+import ./copying/in_place { Grain }
+import ./tests/samples { Sample, any_pair, any_part, any_raster, numbered }
+
+fn expect_source_read_first(from: Sample, to: Sample, grain: Grain) {
+  var cells = numbered(max(from.grid.buffer_size(), to.grid.buffer_size()))
+  expected = to.grid.written(cells, from.grid.read(cells))
+  copy_in_place(edit cells, move_between(from.view, to.view), grain)
+  expect cells == expected
+}
+
+test "a finely divided copy acts as if the source had been read first" (seed: u64) {
+  var rng = random.new(seed)
+  for _ in 0..10 {
+    (from, to) = any_pair(edit rng)
+    if to.grid.has_shared_cell() { continue }
+    expect_source_read_first(from, to, Grain { cells: rng.below(8), width: 1 + rng.below(3) })
+  }
+}
+
+test "so does one between turned crops that mostly overlap" (seed: u64) {
+  var rng = random.new(seed)
+  raster = any_raster(edit rng, 9, 9)
+  turns = [raster, raster.flip_x(), raster.flip_y(), raster.transpose(), raster.repeat(2, 2)]
+  to = any_part(edit rng, turns[rng.below(turns.size)], 7, 8)
+  if to.grid.has_shared_cell() { return }
+
+  for turned in turns {
+    expect_source_read_first(any_part(edit rng, turned, 7, 8), to, Grain { cells: 1, width: 1 })
+  }
+}
