@@ -12,14 +12,30 @@ pub data Axis { first: Int, end: Int, base: Int, stride: Int, blocks: Blocks? = 
 // Divides an axis into blocks of `period` coordinates, such as tiles or repeats. The axis starts
 // `phase` coordinates into its first block, which lets a crop begin in the middle of one.
 pub data Blocks { period: Period, phase: Int, inner: Frozen<Axis> }
+  where 0 <= phase < period and 0 <= inner.first and inner.end <= period
 
 pub type Period = Int where it >= 1
+
+// What an axis means, in exact arithmetic. The claims below are in terms of this.
+pub spec fn Axis.meaning(self, at: Int) -> Int? {
+  if at < @first or at >= @end { return none }
+  blocks = @blocks else return @base + (at - @first) * @stride
+
+  position = at - @first + blocks.phase
+  within = try blocks.inner.meaning(position % blocks.period)
+  @base + position / blocks.period * @stride + within
+}
 
 pub fn Axis.even(size: Int, stride: Int) -> Axis { Axis { first: 0, end: size, base: 0, stride } }
 
 // Neighbors in a tile are `step` apart, and tiles are `stride` apart. The axis only has blocks if
 // one stride can't describe it.
 pub fn Axis.tiled(size: Int, tile: Period, step: Int, stride: Int) -> Axis {
+  claim every at: Int {
+    result.meaning(at)
+      == if 0 <= at < size { some(at / tile * stride + at % tile * step) } else { none }
+  }
+
   if size <= tile or stride == tile * step { return Axis.even(size, step) }
   if tile == 1 { return Axis.even(size, stride) }
 
@@ -29,6 +45,8 @@ pub fn Axis.tiled(size: Int, tile: Period, step: Int, stride: Int) -> Axis {
 
 // Returns none for a coordinate that the axis doesn't cover.
 pub fn Axis.offset(self, at: Int) -> Int? {
+  claim result == @meaning(at)
+
   if at < @first or at >= @end { return none }
   blocks = @blocks else return @base + (at - @first) * @stride
 
@@ -56,18 +74,45 @@ pub fn Axis.run_end(self, at: Int) -> Int {
 
 // Moves the axis along by `distance` coordinates.
 pub fn Axis.shifted(self, distance: Int) -> Axis {
+  claim every at: Int { result.meaning(at) == @meaning(at - distance) }
+
   Axis { ..self, first: @first + distance, end: @end + distance }
 }
 
 // Keeps the coordinates in low..high, or returns none if the axis covers none of them.
 pub fn Axis.cropped(self, low: Int, high: Int) -> Axis? {
+  claim if result is some(kept) {
+    every at: Int {
+      kept.meaning(at) == if low <= at < high { @meaning(at) } else { none }
+    }
+  } else {
+    every at in low..high { @meaning(at) is none }
+  }
+
   first = try @next_covered(low)
   last = try @previous_covered(high - 1)
-  if first <= last { @over(first, last + 1) } else { none }
+  if first > last { return none }
+
+  end = last + 1
+  blocks = @blocks else return Axis { ..self, first, end, base: @base + (first - @first) * @stride }
+
+  position = first - @first + blocks.phase
+  base = @base + position / blocks.period * @stride
+  phase = position % blocks.period
+  if phase + end - first > blocks.period {
+    return Axis { first, end, base, stride: @stride, blocks: Blocks { ..blocks, phase } }
+  }
+
+  // What's left lies in one block, so the blocks are dropped.
+  inner = try blocks.inner.cropped(phase, phase + end - first)
+  Axis { ..inner, base: base + inner.base }.shifted(first - phase)
 }
 
 // The first coordinate that's covered, from `start` on.
 pub fn Axis.next_covered(self, start: Int) -> Int? {
+  claim if result is some(found) { max(start, @first) <= found < @end }
+  claim every skipped in start..(result else @end) { @meaning(skipped) is none }
+
   var at = max(start, @first)
   if at < @end and @blocks is some(Blocks { period, phase, inner }) {
     within = (at - @first + phase) % period
@@ -79,6 +124,9 @@ pub fn Axis.next_covered(self, start: Int) -> Int? {
 
 // The last coordinate that's covered, up to and including `start`.
 fn Axis.previous_covered(self, start: Int) -> Int? {
+  claim if result is some(found) { @first <= found <= min(start, @end - 1) }
+  claim every skipped in (result else (@first - 1)) + 1..=start { @meaning(skipped) is none }
+
   var at = min(start, @end - 1)
   if at >= @first and @blocks is some(Blocks { period, phase, inner }) {
     within = (at - @first + phase) % period
@@ -88,23 +136,12 @@ fn Axis.previous_covered(self, start: Int) -> Int? {
   if at >= @first { at } else { none }
 }
 
-// The same formula over first..end. If that lies in one block, the blocks are dropped.
-fn Axis.over(self, first: Int, end: Int) -> Axis {
-  blocks = @blocks else return Axis { ..self, first, end, base: @base + (first - @first) * @stride }
-
-  position = first - @first + blocks.phase
-  base = @base + position / blocks.period * @stride
-  phase = position % blocks.period
-  if phase + end - first > blocks.period {
-    return Axis { first, end, base, stride: @stride, blocks: Blocks { ..blocks, phase } }
-  }
-
-  inner = blocks.inner.over(phase, phase + end - first)
-  Axis { ..inner, first, end, base: base + inner.base }
-}
-
 // Reverses the coordinates in 0..extent, by starting from the last block and negating each stride.
 pub fn Axis.mirrored(self, extent: Int) -> Axis {
+  require @first < @end
+  claim result.first == extent - @end and result.end == extent - @first
+  claim every at: Int { result.meaning(at) == @meaning(extent - 1 - at) }
+
   (first, end, stride) = (extent - @end, extent - @first, -@stride)
   last = @end - 1 - @first
   Blocks { period, phase, inner } = @blocks
@@ -121,7 +158,10 @@ pub fn Axis.mirrored(self, extent: Int) -> Axis {
 
 // Lays the coordinates in 0..extent end to end `times` times, as blocks with a stride of 0.
 pub fn Axis.repeated(self, extent: Period, times: Int) -> Axis {
-  require times >= 1
+  require times >= 1, 0 <= @first < @end <= extent
+  claim every at: Int {
+    result.meaning(at) == if 0 <= at < times * extent { @meaning(at % extent) } else { none }
+  }
 
   end = @end + (times - 1) * extent
   if times == 1 or @is_whole_repeats(extent) { return Axis { ..self, end } }
@@ -142,6 +182,8 @@ pub fn Axis.period(self) -> Period { @blocks?.period else 1 }
 
 // One axis in place of this one and `next`, if either's formula carries on to describe the other.
 pub fn Axis.joined(self, next: Axis) -> Axis? {
+  claim if result is some(both) { both.is_union(self, next) }
+
   if @end != next.first { return none }
   if @extended_over(next) is some(both) { return both }
 
@@ -149,7 +191,14 @@ pub fn Axis.joined(self, next: Axis) -> Axis? {
   next.mirrored(extent).extended_over(@mirrored(extent)).map(both => both.mirrored(extent))
 }
 
+spec fn Axis.is_union(self, one: Axis, other: Axis) -> Bool {
+  every at: Int { @meaning(at) == (one.meaning(at) else other.meaning(at)) }
+}
+
 fn Axis.extended_over(self, next: Axis) -> Axis? {
+  require @first < @end, @end == next.first, next.first < next.end
+  claim if result is some(union) { union.is_union(self, next) }
+
   both = Axis { ..self, end: next.end }
   if both.cropped(next.first, next.end) == next { both } else { none }
 }

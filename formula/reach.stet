@@ -23,6 +23,7 @@ fn Reach.add(edit self, axis: Axis) {
   // Blocks with a stride of 0 are repeats. Their base is 0, so the inner axis gives the whole
   // offset.
   if axis.stride == 0 and axis.blocks is some(Blocks { period, phase, inner }) {
+    // allow(may-not-terminate): each call gets an axis with fewer levels of blocks.
     if size >= period { return @add(inner.value) }
 
     // This is the end of one repeat and the start of the next.
