@@ -5,11 +5,13 @@
 
 pub module
 
+part meanings
+
 import ./copying/in_place { Move, copy_in_place }
 import ./copying/kernels { copy_pieces }
 import ./copying/plan { each_nest }
 import ./formula/layout { Layout }
-import ./formula/piece { Piece, Row, addresses_of }
+import ./formula/piece { Piece, Row, addresses_of, any_shows }
 import ./formula/text { describe }
 import ./overlap/sharing { has_shared_cell }
 import ./problem { checked_size }
@@ -19,7 +21,10 @@ pub type Problem = problem.Problem
 // Each coordinate inside a view is covered by exactly one of its pieces, and no piece is empty.
 pub type View { pub readonly width: Size, pub readonly height: Size, pieces: List<Piece> }
 
-// Shows the view's size and its formula, as in "3 by 4: 637 + x*100 - y".
+// Whether the view has the address `cell` at (x, y). The claims below are in terms of this.
+pub spec fn View.shows(self, x: Int, y: Int, cell: Int) -> Bool { any_shows(@pieces, x, y, cell) }
+
+// Prints the view's size and its formula, as in "3 by 4: 637 + x*100 - y".
 pub View is Shown {
   fn text(self) -> Text {
     formulas = @pieces.map(piece => describe(piece, @width, @height))
@@ -29,6 +34,13 @@ pub View is Shown {
 
 // A raster that's stored row by row, beginning at the address `start`.
 pub fn View.plain(width: Int, height: Int, start: Int = 0) -> View fails Problem {
+  claim if succeeds {
+    every x: Int, y: Int, cell: Int {
+      result.shows(x, y, cell)
+        == (0 <= x < width and 0 <= y < height and cell == start + y * width + x)
+    }
+  }
+
   View.strided(width, height, 1, width, start)
 }
 
@@ -36,6 +48,13 @@ pub fn View.plain(width: Int, height: Int, start: Int = 0) -> View fails Problem
 // rows stored bottom up, storage by columns, and one channel of interleaved pixels.
 pub fn View.strided(width: Int, height: Int, x_stride: Int, y_stride: Int, start: Int = 0) -> View
     fails Problem {
+  claim if succeeds {
+    every x: Int, y: Int, cell: Int {
+      result.shows(x, y, cell)
+        == (0 <= x < width and 0 <= y < height and cell == start + x * x_stride + y * y_stride)
+    }
+  }
+
   View.whole(Layout.strided(checked_size(width), checked_size(height), x_stride, y_stride, start))
 }
 
@@ -48,19 +67,33 @@ pub fn View.tiled(
   tile_height: Int,
   start: Int = 0,
 ) -> View fails Problem {
+  claim if succeeds {
+    every x: Int, y: Int, cell: Int {
+      result.shows(x, y, cell)
+        == (0 <= x < width
+          and 0 <= y < height
+          and cell == start + tiled_offset(x, y, width, tile_width, tile_height))
+    }
+  }
+
   View.whole(
     Layout.tiled(checked_size(width), checked_size(height), tile_width, tile_height, start)
   )
 }
 
 fn View.whole(layout: Layout) -> View {
-  var view = View { width: layout.width, height: layout.height, pieces: [] }
-  if view.width > 0 and view.height > 0 { view.pieces.push(Piece.whole(layout)) }
-  view
+  (width, height) = (layout.width, layout.height)
+  View { width, height, pieces: if width > 0 and height > 0 { [Piece.whole(layout)] } else { [] } }
 }
 
 // Returns where (x, y) is in the buffer, or none if it's outside the view.
 pub fn View.address(self, x: Int, y: Int) -> Int? {
+  claim if result is some(cell) {
+    @shows(x, y, cell)
+  } else {
+    every cell: Int { not @shows(x, y, cell) }
+  }
+
   for piece in @pieces {
     if piece.address(x, y) is some(address) { return address }
   }
@@ -78,6 +111,15 @@ pub fn View.is_writable(self) -> Bool { not has_shared_cell(@pieces) }
 
 // The rectangle whose top left is (left, top). It has to lie inside the view, and may be empty.
 pub fn View.crop(self, left: Int, top: Int, width: Int, height: Int) -> View fails Problem {
+  claim succeeds == (0 <= left <= left + width <= @width and 0 <= top <= top + height <= @height)
+  claim if succeeds { result.width == width and result.height == height }
+  claim if succeeds {
+    every x: Int, y: Int, cell: Int {
+      result.shows(x, y, cell)
+        == (0 <= x < width and 0 <= y < height and @shows(left + x, top + y, cell))
+    }
+  }
+
   if width < 0 or height < 0 { fail :negative_size }
   if not (0 <= left <= @width - width and 0 <= top <= @height - height) { fail :outside_view }
 
@@ -90,22 +132,49 @@ pub fn View.crop(self, left: Int, top: Int, width: Int, height: Int) -> View fai
 
 // Swaps left and right.
 pub fn View.flip_x(self) -> View {
+  claim result.width == @width and result.height == @height
+  claim every x: Int, y: Int, cell: Int {
+    result.shows(x, y, cell) == @shows(@width - 1 - x, y, cell)
+  }
+
   View { ..self, pieces: @pieces.map(piece => Piece { ..piece, x: piece.x.mirrored(@width) }) }
 }
 
 // Swaps top and bottom.
 pub fn View.flip_y(self) -> View {
+  claim result.width == @width and result.height == @height
+  claim every x: Int, y: Int, cell: Int {
+    result.shows(x, y, cell) == @shows(x, @height - 1 - y, cell)
+  }
+
   View { ..self, pieces: @pieces.map(piece => Piece { ..piece, y: piece.y.mirrored(@height) }) }
 }
 
 // Swaps x and y. Follow it with flip_x for a quarter turn clockwise.
 pub fn View.transpose(self) -> View {
+  claim result.width == @height and result.height == @width
+  claim every x: Int, y: Int, cell: Int { result.shows(x, y, cell) == @shows(y, x, cell) }
+
   View { width: @height, height: @width, pieces: @pieces.map(piece => piece.transposed()) }
 }
 
 // Tiles the view like wallpaper, with `across` copies in a row and `down` in a column. The copies
 // share their cells.
 pub fn View.repeat(self, across: Int, down: Int) -> View fails Problem {
+  claim succeeds == (min(across, down) >= 0 and max(@width * across, @height * down) <= 1 << 56)
+  claim if succeeds {
+    result.width == @width * across and result.height == @height * down
+  }
+
+  claim if succeeds {
+    every x: Int, y: Int, cell: Int {
+      result.shows(x, y, cell)
+        == (0 <= x < result.width
+          and 0 <= y < result.height
+          and @shows(x % @width, y % @height, cell))
+    }
+  }
+
   if across < 0 or down < 0 { fail :negative_size }
   width = checked_size(i128(@width) * across)
   height = checked_size(i128(@height) * down)
@@ -120,18 +189,48 @@ pub fn View.repeat(self, across: Int, down: Int) -> View fails Problem {
 
 // A mosaic of views over one buffer, from left to right. They have to be equally tall.
 pub fn View.side_by_side(views: [View]) -> View fails Problem {
+  claim succeeds
+    == (total_width(views) <= 1 << 56 and every view in views { view.height == views[0].height })
+  claim if succeeds {
+    result.width == total_width(views) and every view in views { view.height == result.height }
+  }
+
+  claim if succeeds {
+    every x: Int, y: Int, cell: Int { result.shows(x, y, cell) == row_shows(views, x, y, cell) }
+  }
+
   height = views.first()?.height else 0
   if views.any(view => view.height != height) { fail :mismatched_sizes }
   width = checked_size(views.sum(view => i128(view.width)))
 
   var row = Row()
-  for view in views { row.add(view.pieces, view.width) }
+  for done, view in views {
+    invariant row.width == total_width(views[..done])
+    invariant every x: Int, y: Int, cell: Int {
+      any_shows(row.pieces, x, y, cell) == row_shows(views[..done], x, y, cell)
+    }
+
+    row.add(view.pieces, view.width)
+  }
+
   View { width, height, pieces: row.pieces }
 }
 
 // A mosaic of views over one buffer, from top to bottom. They have to be equally wide.
 pub fn View.stacked(views: [View]) -> View fails Problem {
-  View.side_by_side(views.map(view => view.transpose())).transpose()
+  claim succeeds
+    == (total_height(views) <= 1 << 56 and every view in views { view.width == views[0].width })
+  claim if succeeds {
+    result.height == total_height(views) and every view in views { view.width == result.width }
+  }
+
+  claim if succeeds {
+    every x: Int, y: Int, cell: Int { result.shows(x, y, cell) == column_shows(views, x, y, cell) }
+  }
+
+  turned = views.map(view => view.transpose())
+  proof column_is_turned_row(views, turned)
+  View.side_by_side(turned).transpose()
 }
 
 // Returns the view's cells, row by row.

@@ -57,7 +57,8 @@ pub fn Layout.columns(self) -> Axis {
 pub fn Layout.rows(self) -> Axis {
   match @order {
     :strided(_, stride) => Axis.even(@height, stride)
-    :tiled(width, height) => Axis.tiled(@height, height, width, @width.round_up(width) * height)
+    :tiled(width, height) =>
+      Axis.tiled(@height, height, width, @width.ceil_div(width) * width * height)
   }
 }
 

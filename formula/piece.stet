@@ -8,6 +8,16 @@ import ./span { Span }
 // Covers each (x, y) that both of its axes cover. If it's transposed, x picks the raster's row.
 pub data Piece { layout: Layout, x: Axis, y: Axis, is_transposed: Bool = false }
 
+pub spec fn Piece.shows(self, x: Int, y: Int, cell: Int) -> Bool {
+  @x.meaning(x) is some(across)
+    and @y.meaning(y) is some(down)
+    and cell == @layout.start + across + down
+}
+
+pub spec fn any_shows(pieces: [Piece], x: Int, y: Int, cell: Int) -> Bool {
+  any piece in pieces { piece.shows(x, y, cell) }
+}
+
 pub fn Piece.whole(layout: Layout) -> Piece {
   Piece { layout, x: layout.columns(), y: layout.rows() }
 }
@@ -38,9 +48,14 @@ pub fn Piece.runs_down(self) -> Bool { @y.step().abs() < @x.step().abs() }
 
 // The part inside a rectangle, whose top left becomes (0, 0).
 pub fn Piece.cropped(self, left: Int, top: Int, width: Int, height: Int) -> Piece? {
-  x = try @x.cropped(left, left + width)
-  y = try @y.cropped(top, top + height)
-  Piece { ..self, x: x.shifted(-left), y: y.shifted(-top) }
+  claim every x: Int, y: Int, cell: Int {
+    (result is some(kept) and kept.shows(x, y, cell))
+      == (0 <= x < width and 0 <= y < height and @shows(left + x, top + y, cell))
+  }
+
+  across = try @x.cropped(left, left + width)
+  down = try @y.cropped(top, top + height)
+  Piece { ..self, x: across.shifted(-left), y: down.shifted(-top) }
 }
 
 pub fn Piece.transposed(self) -> Piece {
@@ -51,6 +66,12 @@ pub fn Piece.moved_right(self, distance: Int) -> Piece { Piece { ..self, x: @x.s
 
 // One piece in place of this one and its neighbor on the right, if one formula describes both.
 pub fn Piece.joined(self, right: Piece) -> Piece? {
+  claim if result is some(both) {
+    every x: Int, y: Int, cell: Int {
+      both.shows(x, y, cell) == (@shows(x, y, cell) or right.shows(x, y, cell))
+    }
+  }
+
   if right != Piece { ..self, x: right.x } { return none }
   Piece { ..self, x: try @x.joined(right.x) }
 }
@@ -58,7 +79,7 @@ pub fn Piece.joined(self, right: Piece) -> Piece? {
 // Builds a mosaic from left to right, and joins the pieces that meet at each seam.
 pub type Row {
   pub readonly pieces: List<Piece>,
-  width: Int,
+  pub readonly width: Int,
   // The index of each piece, by its top right corner, which is where a neighbor would begin.
   by_corner: Map<(Int, Int), Int>,
 }
@@ -67,11 +88,22 @@ pub fn Row.new() -> Row { Row { pieces: [], width: 0, by_corner: Map() } }
 
 // Adds the pieces of a view that's `width` wide.
 pub fn Row.add(edit self, pieces: [Piece], width: Int) {
+  claim @width == old @width + width
+  claim every x: Int, y: Int, cell: Int {
+    any_shows(@pieces, x, y, cell)
+      == (any_shows(old @pieces, x, y, cell) or any_shows(pieces, x - old @width, y, cell))
+  }
+
   for piece in pieces { @place(piece.moved_right(@width)) }
   @width += width
 }
 
 fn Row.place(edit self, take piece: Piece) {
+  claim every x: Int, y: Int, cell: Int {
+    any_shows(@pieces, x, y, cell)
+      == (any_shows(old @pieces, x, y, cell) or (old piece).shows(x, y, cell))
+  }
+
   corner = (piece.x.end, piece.y.first)
   if @by_corner.get((piece.x.first, piece.y.first)) is some(index)
       and @pieces[index].joined(piece) is some(both) {
