@@ -272,9 +272,11 @@ fn move_between(from: View, to: View) -> Move {
 pub data Run { from: Int, to: Int, length: Int, from_step: Int, to_step: Int }
 
 // Calls `visit` with the runs that make up a copy, in no particular order. Use it when the cells
-// aren't in memory, as in a file that's too large to load.
+// aren't in memory, as in a file that's too large to load. If both views are of the same file and
+// overlap, it's up to you to read the source first.
 pub fn each_run<E>(from: View, to: View, visit: fn(Run) fails E) fails Problem | E {
   check_same_size(from, to)
+  to.check_writable()
   each_nest(from.pieces, to.pieces, nest => {
     run = nest.loops[0]
     (from_step, to_step) = if run.count == 1 { (1, 1) } else { (run.from, run.to) }
@@ -288,7 +290,11 @@ fn check_copy(source_size: Size, from: View, target_size: Size, to: View) fails 
   check_same_size(from, to)
   from.check_fits(source_size)
   to.check_fits(target_size)
-  if not to.is_writable() { fail :shared_cell }
+  to.check_writable()
+}
+
+fn View.check_writable(self) fails Problem {
+  if not @is_writable() { fail :shared_cell }
 }
 
 fn View.check_fits(self, buffer_size: Size) fails Problem {

@@ -14,6 +14,11 @@ test "the runs pair up the cells of each coordinate once" (seed: u64) {
   var rng = random.new(seed)
   for _ in 0..20 {
     (from, to) = any_pair(edit rng)
+    if to.grid.has_shared_cell() {
+      expect runs(from.view, to.view) fails :shared_cell
+      continue
+    }
+
     pairs = runs(from.view, to.view).flat_map(run => {
       List.filled_by(run.length, i => (run.from + i * run.from_step, run.to + i * run.to_step))
     })
@@ -52,7 +57,7 @@ test "runs end only at the edges of tiles" {
 test "periods with a huge common multiple are handled" {
   size = 1 << 40
   from = View.plain(size + 1, 1).repeat(2, 1).crop(0, 0, 2 * size, 1)
-  expect lengths(from, View.plain(size, 1).repeat(2, 1)) == [size, 1, size - 1]
+  expect lengths(from, View.tiled(2 * size, 1, size, 2)) == [size, 1, size - 1]
 }
 
 data Stop {}
