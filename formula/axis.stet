@@ -89,16 +89,29 @@ pub fn Axis.cropped(self, low: Int, high: Int) -> Axis? {
     every at in low..high { @meaning(at) is none }
   }
 
-  first = try @next_covered(low)
-  last = try @previous_covered(high - 1)
-  if first > last { return none }
+  var first = max(low, @first), end = min(high, @end)
 
-  end = last + 1
+  // Trim any gaps from the ends. Within one block that's left to the inner axis, since doing it at
+  // every level would take time that's quadratic in their number.
+  if @next_edge(first + 1) < end {
+    first = try @next_covered(first)
+    end = (try @previous_covered(end - 1)) + 1
+  }
+
+  prove every at in low..high { first <= at < end or @meaning(at) is none }
+  if first >= end { return none }
   blocks = @blocks else return Axis { ..self, first, end, base: @base + (first - @first) * @stride }
 
   position = first - @first + blocks.phase
   base = @base + position / blocks.period * @stride
   phase = position % blocks.period
+
+  // Counting from the block that has `first` changes no coordinate's place in its block.
+  prove every past in 0..end - first {
+    (position + past) / blocks.period == position / blocks.period + (phase + past) / blocks.period
+      and (position + past) % blocks.period == (phase + past) % blocks.period
+  }
+
   if phase + end - first > blocks.period {
     return Axis { first, end, base, stride: @stride, blocks: Blocks { ..blocks, phase } }
   }

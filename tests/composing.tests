@@ -1,7 +1,7 @@
 import random
 import rasterview { View }
 import ./model { grid_of }
-import ./samples { any_small_raster, any_step }
+import ./samples { any_small_raster, any_step, numbered, plain }
 
 test "a composed view has the cells that its steps give one at a time" (seed: u64) {
   var rng = random.new(seed)
@@ -64,4 +64,14 @@ test "a huge view is composed without visiting its cells or its repeats" {
   corner = frieze.flip_y().transpose().crop(0, frieze.width - 2, 2, 2)
   expect corner.address(0, 0) == world.address(1, side - 1)
   expect corner.address(1, 1) == world.address(0, side - 2)
+}
+
+test "a view that's hundreds of repeats deep is still exact" {
+  var sample = plain(400, 1)
+  for _ in 0..300 {
+    sample = sample.repeat(2, 1).crop(2, 0, sample.grid.width - 1, 1)
+  }
+
+  expect sample.view.read(numbered(400)) == sample.grid.addresses
+  expect sample.view.is_writable()
 }
