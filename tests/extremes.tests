@@ -1,6 +1,5 @@
 // The proofs cover calls that return, so these tests look for overflows and other panics.
 
-import arrays
 import random { Rng }
 import rasterview { View, each_run }
 
@@ -26,7 +25,8 @@ const numbers = [
 fn extreme(edit rng: Rng) -> Int { numbers[rng.below(numbers.size)] }
 
 fn extreme_raster(edit rng: Rng) -> View {
-  [width, height, a, b, start] = arrays.map([0; 5], _ => extreme(edit rng))
+  (width, height, start) = (extreme(edit rng), extreme(edit rng), extreme(edit rng))
+  (a, b) = (extreme(edit rng), extreme(edit rng))
   match rng.below(3) {
     0 => View.plain(width, height, start)
     1 => View.strided(width, height, a, b, start)
