@@ -14,3 +14,12 @@
 4. Copying between overlapping views gives what I'd get if the source had been read first.
 5. A view never reaches outside its buffer, and a call that's refused changes nothing.
 6. Composing views touches no pixels, and costs no more for a huge raster than for a small one.
+
+## Other rules
+- A view may have a width or a height of 0. It needs no buffer, and copying it does nothing. A mosaic
+  of no views is 0 by 0.
+- A crop that reaches outside its view is refused, and never clipped. A ragged mosaic is refused, and
+  never padded.
+- A buffer only has to reach the view's highest address, so it may lack the last tile's padding.
+- If a copy has several problems, a difference in size is reported first, then a short source, then a
+  short target, and then a shared cell.
