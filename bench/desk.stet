@@ -1,7 +1,8 @@
 // Times a graphics desk's work with a tiled world map, as an ordinary caller would write it.
 //
 // The times go to standard error. Standard output gets a checksum of a few cells from each copy, or
-// of all of them with --every-cell, so that two builds can be compared.
+// of all of them with --every-cell, so that two builds can be compared. Each map is read into a new
+// list, or with --reuse, copied to one page that's kept for them all.
 
 import random { Rng }
 import rasterview { View, copy_between, copy_within }
@@ -9,7 +10,7 @@ import rasterview { View, copy_between, copy_within }
 const width = 21_600
 const height = 10_800
 
-type Desk { rng: Rng, checks_every_cell: Bool, checksum: u64 = 0 }
+type Desk { rng: Rng, checks_every_cell: Bool, reuses_pages: Bool, checksum: u64 = 0 }
 
 fn timed<E>(name: Str, work: fn() fails E) fails E {
   start = Clock.monotonic()
@@ -50,18 +51,34 @@ fn Desk.contact_sheet(edit self, world: View) -> View {
   }))
 }
 
+fn Desk.copy_out<T: Plain>(
+  edit self,
+  cells: [T],
+  map: View,
+  edit page: List<T>,
+  number: fn(T) -> u32,
+) {
+  if not @reuses_pages { return @inspect(map.read(cells), number) }
+
+  size = map.width * map.height
+  page.grow_to(size, cells[0])
+  copy_between(cells, map, edit page, View.plain(map.width, map.height))
+  @inspect(page[..size], number)
+}
+
 fn Desk.cut_maps<T: Plain>(edit self, cells: [T], world: View, number: fn(T) -> u32) {
+  var page = List<T>()
   jobs = [("maps", 400, 2400, 1600), ("insets", 20_000, 300, 200), ("swatches", 400_000, 24, 24)]
   for (name, count, across, down) in jobs {
     timed(name, () => {
       for index in 0..count {
-        @inspect(@compose(world, index, across, down).read(cells), number)
+        @copy_out(cells, @compose(world, index, across, down), edit page, number)
       }
     })
   }
 
   timed("contact sheets", () => {
-    for _ in 0..10 { @inspect(@contact_sheet(world).read(cells), number) }
+    for _ in 0..10 { @copy_out(cells, @contact_sheet(world), edit page, number) }
   })
 }
 
@@ -127,7 +144,8 @@ fn Desk.round<T: Plain>(edit self, title: Str, cell: fn(u32) -> T, number: fn(T)
 
 fn main() {
   checks_every_cell = Env.args().any(arg => arg == "--every-cell")
-  var desk = Desk { rng: random.new(1), checks_every_cell }
+  reuses_pages = Env.args().any(arg => arg == "--reuse")
+  var desk = Desk { rng: random.new(1), checks_every_cell, reuses_pages }
   desk.round("1 byte", n => u8.wrap(n), cell => u32(cell))
   desk.round("2 bytes", n => u16.wrap(n), cell => u32(cell))
   desk.round(
