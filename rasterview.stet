@@ -298,6 +298,9 @@ fn View.check_writable(self) fails Problem {
 }
 
 fn View.check_fits(self, buffer_size: Size) fails Problem {
+  // A buffer usually holds its whole raster, which is quicker to test.
+  if @pieces.all(piece => piece.layout.end <= buffer_size) { return }
+
   needed = @buffer_size()
   if buffer_size < needed { fail :buffer_too_small(needed) }
 }

@@ -12,21 +12,23 @@ pub data Nest { from: Int, to: Int, loops: [Loop; 4] }
 // A nest that copies the same cells, but goes forward through the target, with the shortest strides
 // innermost. A loop that just carries on from the one inside it is merged into that one.
 pub fn Nest.ordered(self) -> Nest {
-  var forward = self
-  for level, each in @loops {
-    if each.to < 0 { forward.reverse_loop(level) }
+  var nest = Nest { ..self, loops: [once; 4] }, used = 0
+  for each in @loops {
+    if each.count == 1 { continue }
+    nest.loops[used] = each
+    if each.to < 0 { nest.reverse_loop(used) }
+    for level in reverse 0..used {
+      if nest.loops[level].to > nest.loops[level + 1].to { nest.loops.swap(level, level + 1) }
+    }
+
+    used += 1
   }
 
-  forward.loops.sort_by(each => each.to)
-
-  var nest = Nest { ..forward, loops: [once; 4] }, used = 0
-  for outer in forward.loops {
-    if outer.count == 1 { continue }
-    if used > 0 and outer.carries_on_from(nest.loops[used - 1]) {
-      nest.loops[used - 1].count *= outer.count
-    } else {
-      nest.loops[used] = outer
-      used += 1
+  for level in reverse 1..used {
+    if nest.loops[level].carries_on_from(nest.loops[level - 1]) {
+      nest.loops[level - 1].count *= nest.loops[level].count
+      for outer in level..3 { nest.loops[outer] = nest.loops[outer + 1] }
+      nest.loops[3] = once
     }
   }
 

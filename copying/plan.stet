@@ -11,6 +11,14 @@ type Runs { from: Int, to: Int, within: Loop, between: Loop }
 
 // Calls `visit` with ordered nests, which between them pair up the two views' cells once each.
 pub fn each_nest<E>(from: [Piece], to: [Piece], visit: fn(Nest) fails E) fails E {
+  if from.size == 1 or to.size == 1 {
+    for source in from {
+      for target in to { each_nest_of(source, target, visit) }
+    }
+
+    return
+  }
+
   _ = any_meeting_between(from.map(area_of), to.map(area_of), (source, target) => {
     each_nest_of(from[source], to[target], visit)
     false
@@ -40,6 +48,15 @@ fn each_nest_of<E>(from: Piece, to: Piece, visit: fn(Nest) fails E) fails E {
 // common multiple of the two periods, so only the first cycle and the ragged ends are walked.
 fn each_runs<E>(from: Axis, to: Axis, visit: fn(Runs) fails E) fails E {
   (first, end) = (max(from.first, to.first), min(from.end, to.end))
+  if first >= end { return }
+  if from.blocks is none and to.blocks is none {
+    return visit(Runs {
+      from: from.base + (first - from.first) * from.stride,
+      to: to.base + (first - to.first) * to.stride,
+      within: Loop { count: end - first, from: from.stride, to: to.stride },
+      between: once,
+    })
+  }
 
   // Starting at the edge of a block means that no run is cut in two by the end of a cycle.
   start = if from.period() > to.period() { from.next_edge(first) } else { to.next_edge(first) }

@@ -6,6 +6,7 @@ import ./axis { Axis, Period }
 
 pub type Layout {
   pub readonly start: Size,
+  pub readonly end: Size,  // Every address is below this.
   pub readonly width: Size,
   pub readonly height: Size,
   order: Order,
@@ -19,14 +20,15 @@ pub fn Layout.strided(width: Size, height: Size, x_stride: Int, y_stride: Int, s
   _ = checked_size(max(i128(x_stride).abs(), i128(y_stride).abs()))
   if start < 0 { fail :negative_address }
 
+  var end: Size = 0
   if width > 0 and height > 0 {
     across = i128(width - 1) * x_stride
     down = i128(height - 1) * y_stride
     if min(across, 0) + min(down, 0) + start < 0 { fail :negative_address }
-    _ = checked_size(max(across, 0) + max(down, 0) + start + 1)
+    end = checked_size(max(across, 0) + max(down, 0) + start + 1)
   }
 
-  Layout { start: checked_size(start), width, height, order: :strided(x_stride, y_stride) }
+  Layout { start: checked_size(start), end, width, height, order: :strided(x_stride, y_stride) }
 }
 
 pub fn Layout.tiled(
@@ -41,8 +43,8 @@ pub fn Layout.tiled(
 
   tile = checked_size(i128(tile_width) * tile_height)
   row_of_tiles = checked_size(i128(tile) * width.ceil_div(tile_width))
-  _ = checked_size(i128(row_of_tiles) * height.ceil_div(tile_height) + start)
-  Layout { start, width, height, order: :tiled(tile_width, tile_height) }
+  end = checked_size(i128(row_of_tiles) * height.ceil_div(tile_height) + start)
+  Layout { start, end, width, height, order: :tiled(tile_width, tile_height) }
 }
 
 // The offset of each column from the start.
@@ -66,7 +68,7 @@ pub fn Layout.rows(self) -> Axis {
 // same address only if their columns have the same offset, and so do their rows.
 pub fn Layout.has_independent_axes(self) -> Bool {
   :strided(x_stride, y_stride) = @order else return true
-  if x_stride == 0 or y_stride == 0 { return true }
+  if x_stride == 0 or y_stride == 0 or y_stride >= i128(@width) * x_stride.abs() { return true }
 
   // These are the fewest columns and rows that cover the same distance.
   unit = x_stride.abs().gcd(y_stride.abs())

@@ -8,6 +8,8 @@ import ./areas { Area, any_meeting, any_meeting_between }
 // Whether two coordinates of a view share a cell. The answer is exact. It comes from the formulas
 // alone, unless the view's rasters are interleaved in the buffer or one of them overlaps itself.
 pub fn has_shared_cell(pieces: [Piece]) -> Bool {
+  if pieces is [only] and is_plainly_unshared(only) { return false }
+
   var extents = List<Area>(), is_tangled = false
   for layout, parts in pieces.group_by(piece => piece.layout) {
     if shows_a_place_twice(parts) { return true }
@@ -16,6 +18,11 @@ pub fn has_shared_cell(pieces: [Piece]) -> Bool {
   }
 
   (is_tangled or any_meeting(extents)) and visits_an_address_twice(pieces)
+}
+
+// The usual target: a part of a raster, with no repeats.
+fn is_plainly_unshared(piece: Piece) -> Bool {
+  piece.x.stride != 0 and piece.y.stride != 0 and piece.layout.has_independent_axes()
 }
 
 // Returns false only if the two views have no cell in common. It never visits their cells, so it
