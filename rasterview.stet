@@ -8,7 +8,7 @@ pub module
 part meanings
 
 import ./copying/in_place { Move, copy_in_place }
-import ./copying/kernels { copy_pieces }
+import ./copying/between { copy_pieces }
 import ./copying/plan { each_nest }
 import ./formula/layout { Layout }
 import ./formula/piece { Piece, Row, addresses_of, any_shows }
@@ -240,7 +240,7 @@ pub fn View.read<T: Plain>(self, cells: [T]) -> List<T> fails Problem {
   if @pieces.is_empty() { return [] }
 
   var pixels = List.filled(@width * @height, cells[0])
-  copy_pieces(cells, @pieces, edit pixels, plain.pieces)
+  copy_pieces(cells, @pieces, edit pixels, plain.pieces, @width * @height)
   pixels
 }
 
@@ -252,7 +252,7 @@ pub fn View.fill<T: Plain>(self, edit cells: [T], value: T) fails Problem {
 // Copies what `from` shows of `source` to the same coordinates of `to`, in `target`.
 pub fn copy_between<T: Plain>(source: [T], from: View, edit target: [T], to: View) fails Problem {
   check_copy(source.size, from, target.size, to)
-  copy_pieces(source, from.pieces, edit target, to.pieces)
+  copy_pieces(source, from.pieces, edit target, to.pieces, to.width * to.height)
 }
 
 // Copies between two views of one buffer. They may overlap, and the result is as if all of `from`

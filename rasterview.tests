@@ -2,7 +2,7 @@
 // tests in tests/ use only what callers can.
 
 import random
-import ./copying/in_place { Grain }
+import ./copying/grain { Grain }
 import ./tests/samples { Sample, any_pair, any_part, any_raster, numbered }
 
 fn expect_source_read_first(from: Sample, to: Sample, grain: Grain) {
@@ -12,12 +12,37 @@ fn expect_source_read_first(from: Sample, to: Sample, grain: Grain) {
   expect cells == expected
 }
 
+fn any_fine_grain(edit rng: random.Rng) -> Grain {
+  Grain {
+    one_core: rng.below(4),
+    zone: 1 + rng.below(40),
+    batch: 1 + rng.below(12),
+    cells: rng.below(8),
+    width: 1 + rng.below(3),
+  }
+}
+
+test "a copy that's cut into zones and batches puts each cell in its place" (seed: u64) {
+  var rng = random.new(seed)
+  for _ in 0..20 {
+    (from, to) = any_pair(edit rng)
+    if to.grid.has_shared_cell() { continue }
+
+    source = numbered(from.grid.buffer_size())
+    var target = List.filled(to.grid.buffer_size(), -1)
+    expected = to.grid.written(target, from.grid.read(source))
+    (size, grain) = (to.grid.addresses.size, any_fine_grain(edit rng))
+    copy_pieces(source, from.view.pieces, edit target, to.view.pieces, size, grain)
+    expect target == expected
+  }
+}
+
 test "a finely divided copy acts as if the source had been read first" (seed: u64) {
   var rng = random.new(seed)
   for _ in 0..10 {
     (from, to) = any_pair(edit rng)
     if to.grid.has_shared_cell() { continue }
-    expect_source_read_first(from, to, Grain { cells: rng.below(8), width: 1 + rng.below(3) })
+    expect_source_read_first(from, to, any_fine_grain(edit rng))
   }
 }
 

@@ -6,11 +6,8 @@
 import ../formula/layout { Layout }
 import ../formula/piece { Piece, addresses_of }
 import ../overlap/sharing { may_overlap }
-import ./kernels { copy_pieces }
-
-// When to stop halving. This affects only speed and memory. A part with at most `cells` stays in
-// the cache, and a part with at most `width` columns would be slow to copy in narrower strips.
-pub data Grain { cells: Size = 1 << 17, width: Size = 2048 } where width >= 1
+import ./between { Starts, copy_pieces }
+import ./grain { Grain }
 
 // Two views of this size. Both fit the buffer, and `to` has no shared cell.
 pub data Move { width: Size, height: Size, from: List<Piece>, to: List<Piece> }
@@ -20,13 +17,18 @@ pub fn copy_in_place<T: Plain>(edit cells: [T], move: Move, grain: Grain = Grain
   var staging = List<T>()
   var pending: List<Move> = [if piece.runs_down() { move.transposed() } else { move }]
   while pending.pop() is some(part) {
+    size = part.width * part.height
     (source, target) = (addresses_of(part.from), addresses_of(part.to))
     if source.high < target.low {
       split = target.low
-      copy_pieces(cells[..split], part.from, edit cells[split..], part.to, target_start: split)
+      copy_pieces(cells[..split], part.from, edit cells[split..], part.to, size, grain, Starts {
+        target: split,
+      })
     } else if target.high < source.low {
       split = source.low
-      copy_pieces(cells[split..], part.from, edit cells[..split], part.to, source_start: split)
+      copy_pieces(cells[split..], part.from, edit cells[..split], part.to, size, grain, Starts {
+        source: split,
+      })
     } else if part.halves(grain) is some((earlier, later)) {
       pending.push(later)
       pending.push(earlier)
@@ -43,8 +45,8 @@ fn copy_staged<T: Plain>(edit cells: [T], move: Move, edit staging: List<T>) {
 
   rows = [Piece.whole(layout)]
   staging.grow_to(move.width * move.height, cells[0])
-  copy_pieces(cells, move.from, edit staging, rows)
-  copy_pieces(staging, rows, edit cells, move.to)
+  copy_pieces(cells, move.from, edit staging, rows, layout.end)
+  copy_pieces(staging, rows, edit cells, move.to, layout.end)
 }
 
 // Two halves in an order that's safe, if the move is worth halving and has such an order.

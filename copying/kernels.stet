@@ -1,8 +1,6 @@
 // The inner loops that move cells.
 
-import ../formula/piece { Piece }
 import ./nest { Loop, Nest }
-import ./plan { each_nest }
 import ./transposing { copy_transposed }
 
 // Runs are copied in groups of this many by this many. Going through either buffer in its own order
@@ -12,27 +10,16 @@ const group_side = 16
 // A repeating pattern stops doubling at this length, so that it's read from the cache.
 const cached_cells = 4096
 
-// The views have the same size and fit their buffers, and `to` has no shared cell. If a slice is
-// just the later part of a buffer, its start is the address of its first cell.
-pub fn copy_pieces<T: Plain>(
-  source: [T],
-  from: [Piece],
-  edit target: [T],
-  to: [Piece],
-  source_start: Size = 0,
-  target_start: Size = 0,
-) {
-  var scratch = List<T>()
-  each_nest(from, to, planned => {
-    nest = Nest { ..planned, from: planned.from - source_start, to: planned.to - target_start }
-    if nest.as_transposition() is some(crossed) {
-      copy_transposed(source, edit target, crossed, edit scratch)
-    } else if nest.repeats_its_run() {
-      copy_pattern(source, edit target, nest)
-    } else {
-      copy_runs(source, edit target, nest)
-    }
-  })
+// Runs an ordered nest, by the kernel that suits its strides.
+pub fn copy_nest<T: Plain>(source: [T], edit target: [T], nest: Nest) {
+  if nest.as_transposition() is some(crossed) {
+    var scratch = List<T>()
+    copy_transposed(source, edit target, crossed, edit scratch)
+  } else if nest.repeats_its_run() {
+    copy_pattern(source, edit target, nest)
+  } else {
+    copy_runs(source, edit target, nest)
+  }
 }
 
 simd fn copy_runs<T: Plain>(source: [T], edit target: [T], nest: Nest) {

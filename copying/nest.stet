@@ -1,5 +1,7 @@
 // Four nested loops that copy one part of a view.
 
+import ../formula/span { Span }
+
 // Each of its `count` passes moves on by `from` cells in the source and `to` cells in the target.
 pub data Loop { count: Int, from: Int, to: Int }
 
@@ -8,6 +10,21 @@ pub const once = Loop { count: 1, from: 0, to: 0 }
 // `from` and `to` are the first cell's addresses. The innermost loop comes first, and one trip
 // through it is a run.
 pub data Nest { from: Int, to: Int, loops: [Loop; 4] }
+
+// How many cells it copies.
+pub fn Nest.size(self) -> Int {
+  @loops[0].count * @loops[1].count * @loops[2].count * @loops[3].count
+}
+
+// The lowest and highest addresses that an ordered nest writes.
+pub fn Nest.targets(self) -> Span {
+  Span { low: @to, high: @to + @loops.sum(each => (each.count - 1) * each.to) }
+}
+
+// The same loops, starting further on in each buffer.
+pub fn Nest.moved(self, from: Int, to: Int) -> Nest {
+  Nest { ..self, from: @from + from, to: @to + to }
+}
 
 // A nest that copies the same cells, but goes forward through the target, with the shortest strides
 // innermost. A loop that just carries on from the one inside it is merged into that one.

@@ -17,3 +17,4 @@ pub fn Span.around(spans: [Span]) -> Span {
 
 pub fn Span.size(self) -> Int { @high - @low + 1 }
 pub fn Span.meets(self, other: Span) -> Bool { @low <= other.high and other.low <= @high }
+pub fn Span.holds(self, other: Span) -> Bool { @low <= other.low and other.high <= @high }

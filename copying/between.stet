@@ -1,0 +1,53 @@
+// Copies from one buffer to another, on several cores if there's enough to do.
+
+import ../formula/piece { Piece }
+import ../formula/span { Span }
+import ./kernels { copy_nest }
+import ./grain { Grain }
+import ./nest { Nest }
+import ./plan { each_nest }
+import ./zones { Zones, each_part_in }
+
+// If a slice is just the later part of a buffer, its start is the address of its first cell.
+pub data Starts { source: Size = 0, target: Size = 0 }
+
+// The views have `size` cells each and fit their buffers, and `to` has no shared cell.
+pub fn copy_pieces<T: Plain>(
+  source: [T],
+  from: [Piece],
+  edit target: [T],
+  to: [Piece],
+  size: Size,
+  grain: Grain = Grain {},
+  starts: Starts = Starts {},
+) {
+  if size <= grain.one_core {
+    return each_nest(
+      from,
+      to,
+      nest => copy_nest(source, edit target, nest.moved(-starts.source, -starts.target)),
+    )
+  }
+
+  var batch = List<Nest>()
+  each_nest(from, to, nest => {
+    if batch.size == grain.batch {
+      copy_batch(source, edit target, batch, grain)
+      batch.clear()
+    }
+
+    batch.push(nest.moved(-starts.source, -starts.target))
+  })
+
+  copy_batch(source, edit target, batch, grain)
+}
+
+fn copy_batch<T: Plain>(source: [T], edit target: [T], nests: [Nest], grain: Grain) {
+  Zones { span, size } = Zones(nests, grain.zone_count(nests.sum(nest => nest.size())))
+  target[span.low..=span.high].parallel_chunks(size, (offset, edit cells) => {
+    zone = Span { low: span.low + offset, high: span.low + offset + cells.size - 1 }
+    for nest in nests {
+      each_part_in(zone, nest, part => copy_nest(source, edit cells, part.moved(0, -zone.low)))
+    }
+  })
+}

@@ -1,0 +1,18 @@
+// How finely a copy is divided. This affects only speed and memory, and the tests make it tiny.
+pub data Grain {
+  // A copy of this many cells is over before other cores could help.
+  one_core: Size = 1 << 15,
+  // About how many cells a core copies at a time.
+  zone: Count = 1 << 20,
+  // The most nests that are planned before they're run.
+  batch: Count = 1 << 13,
+  // When to stop halving a copy in place. A part with at most `cells` stays in the cache, and a
+  // part with at most `width` columns would be slow to copy in narrower strips.
+  cells: Size = 1 << 17,
+  width: Count = 2048,
+}
+
+pub type Count = Size where it >= 1
+
+// A package can't ask how many cores there are, and a multiple of four suits most machines.
+pub fn Grain.zone_count(self, cells: Size) -> Int { cells.ceil_div(@zone).round_up(4) }

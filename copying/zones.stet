@@ -1,0 +1,55 @@
+// Divides a large copy among the cores. A thread can only write to one stretch of a buffer, so the
+// target is cut into zones of addresses, and each zone runs the parts of the nests that land in it.
+
+import ../formula/span { Span }
+import ./nest { Loop, Nest, once }
+
+// Zones of `size` addresses, apart from the last, which between them make up `span`.
+pub data Zones { span: Span, size: Int } where size > 0
+
+// About `count` zones that hold all that the nests write.
+pub fn Zones.new(nests: [Nest], count: Int) -> Zones {
+  require not nests.is_empty(), count > 0
+
+  span = Span.around(nests.map(nest => nest.targets()))
+  share = span.size().ceil_div(count)
+
+  // Cutting at a multiple of a stride keeps rows and tiles whole.
+  var unit = 1
+  for nest in nests {
+    for each in nest.loops {
+      if unit < each.to <= share { unit = each.to }
+    }
+  }
+
+  Zones { span, size: share.round_up(unit) }
+}
+
+// Calls `visit` with nests that do just what an ordered nest does to the targets in `zone`.
+pub fn each_part_in(zone: Span, nest: Nest, visit: fn(Nest)) {
+  targets = nest.targets()
+  if not zone.meets(targets) { return }
+  if zone.holds(targets) { return visit(nest) }
+
+  level = nest.loops.find_last_where(each => each.count > 1) else panic("a cell can't be cut")
+  outer = nest.loops[level]
+  first_pass = passes_of(nest, level, 0, 1).targets()
+  var pass = max(0, (zone.low - first_pass.high).ceil_div(outer.to))
+  whole_end = min(outer.count, (zone.high - first_pass.high).floor_div(outer.to) + 1)
+  while pass < outer.count and nest.to + pass * outer.to <= zone.high {
+    // The passes that lie wholly in the zone stay together. The others are cut further.
+    count = if nest.to + pass * outer.to >= zone.low { max(1, whole_end - pass) } else { 1 }
+
+    // allow(may-not-terminate): each call gets a nest with fewer loops, or one inside the zone.
+    each_part_in(zone, passes_of(nest, level, pass, count), visit)
+    pass += count
+  }
+}
+
+// The nest with just `count` passes of one of its loops.
+fn passes_of(nest: Nest, level: Int, first: Int, count: Int) -> Nest {
+  each = nest.loops[level]
+  var part = nest.moved(first * each.from, first * each.to)
+  part.loops[level] = if count == 1 { once } else { Loop { ..each, count } }
+  part
+}
