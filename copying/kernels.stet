@@ -13,8 +13,7 @@ const cached_cells = 4096
 // Runs an ordered nest, by the kernel that suits its strides.
 pub fn copy_nest<T: Plain>(source: [T], edit target: [T], nest: Nest) {
   if nest.as_transposition() is some(crossed) {
-    var scratch = List<T>()
-    copy_transposed(source, edit target, crossed, edit scratch)
+    copy_transposed(source, edit target, crossed)
   } else if nest.repeats_its_run() {
     copy_pattern(source, edit target, nest)
   } else {

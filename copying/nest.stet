@@ -2,8 +2,11 @@
 
 import ../formula/span { Span }
 
+// The distance between two addresses.
+pub type Stride = Int where -(1 << 56) <= it <= 1 << 56
+
 // Each of its `count` passes moves on by `from` cells in the source and `to` cells in the target.
-pub data Loop { count: Int, from: Int, to: Int }
+pub data Loop { count: Size, from: Stride, to: Stride }
 
 pub const once = Loop { count: 1, from: 0, to: 0 }
 

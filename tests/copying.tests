@@ -1,6 +1,6 @@
 import random
 import rasterview { View, copy_between }
-import ./samples { Sample, any_pair, numbered, plain, strided, tiled }
+import ./samples { Sample, any_map, any_pair, numbered, plain, strided, tiled }
 
 fn expect_exact_copy(from: Sample, to: Sample) {
   source = numbered(from.grid.buffer_size())
@@ -18,7 +18,13 @@ test "a copy puts each cell in its place, and changes no other" (seed: u64) {
   }
 }
 
-// The sizes lie around those of the vector square and the block.
+test "so does a copy between larger maps" (seed: u64) {
+  var rng = random.new(seed)
+  (width, height) = (1 + rng.below(80), 1 + rng.below(80))
+  expect_exact_copy(any_map(edit rng, width, height), any_map(edit rng, width, height))
+}
+
+// The sizes lie around those of the vector square and the band.
 test "every turn of a larger raster is exact" {
   (width, height) = each((16, 16), (15, 40), (33, 17), (259, 20), (18, 273))
   turned = each(plain(height, width), tiled(height, width, 32, 20), strided(height, width, 2, 600))

@@ -136,3 +136,22 @@ pub fn any_pair(edit rng: Rng) -> (Sample, Sample) {
   from = any_steps(edit rng, other)
   (any_part(edit rng, from, to.grid.width, to.grid.height), to)
 }
+
+// A turned crop that's large enough for the vector kernels, and may wrap around its raster.
+pub fn any_map(edit rng: Rng, width: Int, height: Int) -> Sample {
+  is_turned = rng.below(2) == 0
+  (across, down) = if is_turned { (height, width) } else { (width, height) }
+  (wider, taller) = (across + rng.below(9), down + rng.below(9))
+  raster = if rng.below(3) == 0 {
+    plain(wider, taller)
+  } else {
+    tiled(wider, taller, any_tile_side(edit rng), any_tile_side(edit rng))
+  }
+
+  var map = any_crop(edit rng, raster.repeat(1 + rng.below(2), 1 + rng.below(2)), across, down)
+  if rng.below(2) == 0 { map = map.flip_x() }
+  if rng.below(2) == 0 { map = map.flip_y() }
+  if is_turned { map.transpose() } else { map }
+}
+
+fn any_tile_side(edit rng: Rng) -> Int { [2, 3, 8, 16, 20, 32, 48][rng.below(7)] }
