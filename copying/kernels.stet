@@ -1,11 +1,15 @@
 // The inner loops that move cells.
 
+import ./fetching { Unfetched }
 import ./nest { Loop, Nest }
 import ./transposing { copy_transposed }
 
-// Runs are copied in groups of this many by this many. Going through either buffer in its own order
-// would jump around the other, as between tiles and rows, and this keeps both mostly sequential.
-const group_side = 16
+// Runs are copied in groups of this many. Going through either buffer in its own order would jump
+// around the other, as between tiles and rows, and this keeps both mostly sequential.
+const group_runs = 256
+
+// Runs that are at most this long are fetched this many cells before they're copied.
+const lead_cells = 1024
 
 // A repeating pattern stops doubling at this length, so that it's read from the cache.
 const cached_cells = 4096
@@ -21,17 +25,86 @@ pub fn copy_nest<T: Plain>(source: [T], edit target: [T], nest: Nest) {
   }
 }
 
-simd fn copy_runs<T: Plain>(source: [T], edit target: [T], nest: Nest) {
+fn copy_runs<T: Plain>(source: [T], edit target: [T], nest: Nest) {
   [run, second, third, fourth] = nest.loops
+  if third.count == 1 {
+    return copy_group(source, nest.from, edit target, nest.to, run, second)
+  }
+
+  // A group's runs are close together in the source.
+  (near, far) = if third.from.abs() < second.from.abs() { (third, second) } else { (second, third) }
   fourth.walk(nest.from, nest.to, (outer_from, outer_to) => {
-    third.in_parts(group_side, outer_from, outer_to, (band_from, band_to, band) => {
-      second.in_parts(group_side, band_from, band_to, (group_from, group_to, line) => {
-        band.walk(group_from, group_to, (line_from, line_to) => {
-          line.walk(line_from, line_to, (from, to) => copy_run(source, from, edit target, to, run))
-        })
+    near.in_parts(group_runs, outer_from, outer_to, (band_from, band_to, group) => {
+      far.walk(band_from, band_to, (from, to) => {
+        copy_group(source, from, edit target, to, run, group)
       })
     })
   })
+}
+
+// Chooses how to copy a run just once for the whole group.
+simd fn copy_group<T: Plain>(
+  source: [T],
+  from: Size,
+  edit target: [T],
+  to: Size,
+  run: Loop,
+  group: Loop,
+) {
+  count = run.count
+  match (run.from, run.to) {
+    (1, 1) if 16 <= count <= 32 => each_contiguous_run(
+      source,
+      from,
+      to,
+      count,
+      group,
+      (cells, there) => { copy_ends<T, 16>(cells, edit target[there..][..count]) },
+    )
+    (1, 1) => each_contiguous_run(source, from, to, count, group, (cells, there) => {
+      target[there..][..count].copy_from(cells)
+    })
+    (-1, 1) => each_contiguous_run(source, from + 1 - count, to, count, group, (cells, there) => {
+      copy_reversed(cells, edit target[there..][..count])
+    })
+    else => group.walk(from, to, (here, there) => copy_run(source, here, edit target, there, run))
+  }
+}
+
+// Calls `body` with the cells of each run, and the address that they go to.
+inline fn each_contiguous_run<T: Plain>(
+  source: [T],
+  from: Size,
+  to: Size,
+  length: Size,
+  group: Loop,
+  body: fn([T], Size),
+) {
+  lead = lead_cells / length
+  var ahead = Unfetched {
+    next: from,
+    length,
+    stride: group.from,
+    count: if lead > 0 { group.count } else { 0 },
+  }
+
+  ahead.fetch(source, lead)
+
+  var next_from: Int = from, next_to: Int = to
+  for _ in 0..group.count {
+    (here, there) = (Size(next_from), Size(next_to))
+    if ahead.count > 0 { ahead.fetch(source, 1) }
+    body(source[here..][..length], there)
+    (next_from, next_to) = (here + group.from, there + group.to)
+  }
+}
+
+// A short run is two overlapping moves of a fixed size, which need no call.
+inline fn copy_ends<T: Plain, n>(source: [T], edit target: [T]) {
+  require n <= source.size <= 2 * n, source.size == target.size
+
+  target[..n].copy_from(source[..n])
+  target[source.size - n..][..n].copy_from(source[source.size - n..][..n])
 }
 
 // Copies the run once, and then keeps doubling it, so that even a short pattern moves in long runs.
