@@ -277,7 +277,7 @@ pub data Run { from: Int, to: Int, length: Int, from_step: Int, to_step: Int }
 pub fn each_run<E>(from: View, to: View, visit: fn(Run) fails E) fails Problem | E {
   check_same_size(from, to)
   to.check_writable()
-  each_nest(from.pieces, to.pieces, nest => {
+  each_nest(from.pieces, to.pieces, Int.max_value(), nest => {
     run = nest.loops[0]
     (from_step, to_step) = if run.count == 1 { (1, 1) } else { (run.from, run.to) }
     nest.each_run((source, target) => {

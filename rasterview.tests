@@ -3,7 +3,7 @@
 
 import random
 import ./copying/grain { Grain }
-import ./tests/samples { Sample, any_pair, any_part, any_raster, numbered }
+import ./tests/samples { Sample, any_map, any_pair, any_part, any_raster, numbered }
 
 fn expect_source_read_first(from: Sample, to: Sample, grain: Grain) {
   var cells = numbered(max(from.grid.buffer_size(), to.grid.buffer_size()))
@@ -16,25 +16,34 @@ fn any_fine_grain(edit rng: random.Rng) -> Grain {
   Grain {
     one_core: rng.below(4),
     zone: 1 + rng.below(40),
+    tile_side: 1 + rng.below(20),
     batch: 1 + rng.below(12),
     cells: rng.below(8),
     width: 1 + rng.below(3),
   }
 }
 
+fn expect_exact_copy(from: Sample, to: Sample, grain: Grain) {
+  source = numbered(from.grid.buffer_size())
+  var target = List.filled(to.grid.buffer_size(), -1)
+  expected = to.grid.written(target, from.grid.read(source))
+  copy_pieces(source, from.view.pieces, edit target, to.view.pieces, to.grid.addresses.size, grain)
+  expect target == expected
+}
+
 test "a copy that's cut into zones and batches puts each cell in its place" (seed: u64) {
   var rng = random.new(seed)
   for _ in 0..20 {
     (from, to) = any_pair(edit rng)
-    if to.grid.has_shared_cell() { continue }
-
-    source = numbered(from.grid.buffer_size())
-    var target = List.filled(to.grid.buffer_size(), -1)
-    expected = to.grid.written(target, from.grid.read(source))
-    (size, grain) = (to.grid.addresses.size, any_fine_grain(edit rng))
-    copy_pieces(source, from.view.pieces, edit target, to.view.pieces, size, grain)
-    expect target == expected
+    if not to.grid.has_shared_cell() { expect_exact_copy(from, to, any_fine_grain(edit rng)) }
   }
+}
+
+test "so does one between larger maps" (seed: u64) {
+  var rng = random.new(seed)
+  (width, height) = (1 + rng.below(70), 1 + rng.below(70))
+  grain = Grain { ..any_fine_grain(edit rng), zone: 1 + rng.below(2000) }
+  expect_exact_copy(any_map(edit rng, width, height), any_map(edit rng, width, height), grain)
 }
 
 test "a finely divided copy acts as if the source had been read first" (seed: u64) {

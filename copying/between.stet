@@ -6,7 +6,7 @@ import ./kernels { copy_nest }
 import ./grain { Grain }
 import ./nest { Nest }
 import ./plan { each_nest }
-import ./zones { Zones, each_part_in }
+import ./zones { each_part_in, zone_size }
 
 // If a slice is just the later part of a buffer, its start is the address of its first cell.
 pub data Starts { source: Size = 0, target: Size = 0 }
@@ -25,12 +25,13 @@ pub fn copy_pieces<T: Plain>(
     return each_nest(
       from,
       to,
+      grain.tile_side,
       nest => copy_nest(source, edit target, nest.moved(-starts.source, -starts.target)),
     )
   }
 
   var batch = List<Nest>()
-  each_nest(from, to, nest => {
+  each_nest(from, to, grain.tile_side, nest => {
     if batch.size == grain.batch {
       copy_batch(source, edit target, batch, grain)
       batch.clear()
@@ -43,10 +44,13 @@ pub fn copy_pieces<T: Plain>(
 }
 
 fn copy_batch<T: Plain>(source: [T], edit target: [T], nests: [Nest], grain: Grain) {
-  Zones { span, size } = Zones(nests, grain.zone_count(nests.sum(nest => nest.size())))
+  targets = nests.map(nest => nest.targets())
+  span = Span.around(targets)
+  size = zone_size(span, nests, grain.zone_count(nests.sum(nest => nest.size())))
   target[span.low..=span.high].parallel_chunks(size, (offset, edit cells) => {
     zone = Span { low: span.low + offset, high: span.low + offset + cells.size - 1 }
-    for nest in nests {
+    for index, nest in nests {
+      if not zone.meets(targets[index]) { continue }
       each_part_in(zone, nest, part => copy_nest(source, edit cells, part.moved(0, -zone.low)))
     }
   })

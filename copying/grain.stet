@@ -4,6 +4,8 @@ pub data Grain {
   one_core: Size = 1 << 15,
   // About how many cells a core copies at a time.
   zone: Count = 1 << 20,
+  // A tile with sides this long is worth planning by itself.
+  tile_side: Count = 128,
   // The most nests that are planned before they're run.
   batch: Count = 1 << 13,
   // When to stop halving a copy in place. A part with at most `cells` stays in the cache, and a

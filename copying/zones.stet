@@ -4,14 +4,8 @@
 import ../formula/span { Span }
 import ./nest { Loop, Nest, once }
 
-// Zones of `size` addresses, apart from the last, which between them make up `span`.
-pub data Zones { span: Span, size: Int } where size > 0
-
-// About `count` zones that hold all that the nests write.
-pub fn Zones.new(nests: [Nest], count: Int) -> Zones {
-  require not nests.is_empty(), count > 0
-
-  span = Span.around(nests.map(nest => nest.targets()))
+// The size that cuts `span` into about `count` zones, for nests that write there.
+pub fn zone_size(span: Span, nests: [Nest], count: Int) -> Int {
   share = span.size().ceil_div(count)
 
   // Cutting at a multiple of a stride keeps rows and tiles whole.
@@ -22,7 +16,7 @@ pub fn Zones.new(nests: [Nest], count: Int) -> Zones {
     }
   }
 
-  Zones { span, size: share.round_up(unit) }
+  share.round_up(unit)
 }
 
 // Calls `visit` with nests that do just what an ordered nest does to the targets in `zone`.
