@@ -64,6 +64,14 @@ pub fn Layout.rows(self) -> Axis {
   }
 }
 
+// The distance between any two of the raster's cells is a multiple of this, which may be 0.
+pub fn Layout.spacing(self) -> Size {
+  match @order {
+    :strided(x_stride, y_stride) => x_stride.abs().gcd(y_stride.abs())
+    :tiled(_, _) => 1
+  }
+}
+
 // Whether a move across the raster can never be undone by a move down it. If so, two cells have the
 // same address only if their columns have the same offset, and so do their rows.
 pub fn Layout.has_independent_axes(self) -> Bool {

@@ -6,15 +6,20 @@ import ./address_set { AddressSet }
 import ./areas { Area, any_meeting, any_meeting_between }
 
 // Whether two coordinates of a view share a cell. The answer is exact. It comes from the formulas
-// alone, unless the view's rasters are interleaved in the buffer or one of them overlaps itself.
+// alone, unless the view's rasters are unevenly interleaved, or one of them overlaps itself.
 pub fn has_shared_cell(pieces: [Piece]) -> Bool {
   if pieces is [only] and is_plainly_unshared(only) { return false }
+
+  // Rasters can't meet if their addresses leave different remainders, as a pixel's channels do.
+  var spacing: Size = 0
+  for piece in pieces { spacing = spacing.gcd(piece.layout.spacing()) }
 
   var extents = List<Area>(), is_tangled = false
   for layout, parts in pieces.group_by(piece => piece.layout) {
     if shows_a_place_twice(parts) { return true }
     if not layout.has_independent_axes() { is_tangled = true }
-    extents.push(extent_of(parts))
+    remainder = layout.start % max(spacing, 1)
+    extents.push(Area { x: addresses_of(parts), y: Span.between(remainder, remainder) })
   }
 
   (is_tangled or any_meeting(extents)) and visits_an_address_twice(pieces)

@@ -46,6 +46,20 @@ test "interleaved channels share no cells" {
   expect not View.side_by_side(channels).is_writable()
 }
 
+test "a huge page's channels are judged without visiting their cells" {
+  side = 1 << 26
+  inks = List.filled_by(4, start => View.strided(side, side, 4, 4 * side, start))
+  expect View.stacked(inks).is_writable()
+}
+
+test "every small pair of channels is judged exactly" {
+  (step, other_step, padding, width) = (each(1..5), each(0..7), each(0..4), each(1, 2))
+  for start in 0..30 {
+    pair = strided(3, 2, step, 12 + padding).beside(strided(width, 2, other_step, 12, start))
+    expect pair.view.is_writable() == not pair.grid.has_shared_cell()
+  }
+}
+
 test "an empty view needs no buffer" {
   view = View.plain(0, 5, start: 9)
   expect view.is_writable() and view.buffer_size() == 0
