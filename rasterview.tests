@@ -3,7 +3,7 @@
 
 import random
 import ./copying/grain { Grain }
-import ./tests/samples { Sample, any_map, any_pair, any_part, any_raster, numbered }
+import ./tests/samples { Sample, any_channels, any_map, any_pair, any_part, any_raster, numbered }
 
 fn expect_source_read_first(from: Sample, to: Sample, grain: Grain) {
   var cells = numbered(max(from.grid.buffer_size(), to.grid.buffer_size()))
@@ -17,6 +17,7 @@ fn any_fine_grain(edit rng: random.Rng) -> Grain {
     one_core: rng.below(4),
     zone: 1 + rng.below(40),
     tile_side: 1 + rng.below(20),
+    pixels: 1 + rng.below(20),
     batch: 1 + rng.below(12),
     cells: rng.below(8),
     width: 1 + rng.below(3),
@@ -44,6 +45,15 @@ test "so does one between larger maps" (seed: u64) {
   (width, height) = (1 + rng.below(70), 1 + rng.below(70))
   grain = Grain { ..any_fine_grain(edit rng), zone: 1 + rng.below(2000) }
   expect_exact_copy(any_map(edit rng, width, height), any_map(edit rng, width, height), grain)
+}
+
+test "so does one that splits or merges channels" (seed: u64) {
+  var rng = random.new(seed)
+  for _ in 0..10 {
+    (channels, planes) = any_channels(edit rng)
+    expect_exact_copy(channels, planes, any_fine_grain(edit rng))
+    expect_exact_copy(planes, channels, any_fine_grain(edit rng))
+  }
 }
 
 test "a finely divided copy acts as if the source had been read first" (seed: u64) {

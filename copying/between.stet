@@ -2,6 +2,7 @@
 
 import ../formula/piece { Piece }
 import ../formula/span { Span }
+import ./channels { copy_split, splits_channels, with_channels_joined }
 import ./kernels { copy_nest }
 import ./grain { Grain }
 import ./nest { Nest }
@@ -43,7 +44,12 @@ pub fn copy_pieces<T: Plain>(
   copy_batch(source, edit target, batch, grain)
 }
 
-fn copy_batch<T: Plain>(source: [T], edit target: [T], nests: [Nest], grain: Grain) {
+fn copy_batch<T: Plain>(source: [T], edit target: [T], batch: [Nest], grain: Grain) {
+  nests = with_channels_joined(batch)
+  if nests is [only] and splits_channels(only) {
+    return copy_split(source, edit target, only, grain.pixels)
+  }
+
   targets = nests.map(nest => nest.targets())
   span = Span.around(targets)
   size = zone_size(span, nests, grain.zone_count(nests.sum(nest => nest.size())))

@@ -4,6 +4,8 @@ pub data Grain {
   one_core: Size = 1 << 15,
   // About how many cells a core copies at a time.
   zone: Count = 1 << 20,
+  // How many pixels a core splits into planes at a time.
+  pixels: Count = 1 << 12,
   // A tile with sides this long is worth planning by itself.
   tile_side: Count = 128,
   // The most nests that are planned before they're run.

@@ -1,5 +1,6 @@
 // The inner loops that move cells.
 
+import ./channels { copy_merged, copy_picked, merges_channels, picks_a_channel }
 import ./fetching { Unfetched }
 import ./nest { Loop, Nest }
 import ./transposing { copy_transposed }
@@ -16,7 +17,11 @@ const cached_cells = 4096
 
 // Runs an ordered nest, by the kernel that suits its strides.
 pub fn copy_nest<T: Plain>(source: [T], edit target: [T], nest: Nest) {
-  if nest.as_transposition() is some(crossed) {
+  if picks_a_channel(nest) {
+    copy_picked(source, edit target, nest)
+  } else if merges_channels(nest) {
+    copy_merged(source, edit target, nest)
+  } else if nest.as_transposition() is some(crossed) {
     copy_transposed(source, edit target, crossed)
   } else if nest.repeats_its_run() {
     copy_pattern(source, edit target, nest)

@@ -29,6 +29,14 @@ pub fn Nest.moved(self, from: Int, to: Int) -> Nest {
   Nest { ..self, from: @from + from, to: @to + to }
 }
 
+// The nest with just `count` passes of one of its loops.
+pub fn Nest.passes(self, level: Int, first: Int, count: Int) -> Nest {
+  each = @loops[level]
+  var part = @moved(first * each.from, first * each.to)
+  part.loops[level] = if count == 1 { once } else { Loop { ..each, count } }
+  part
+}
+
 // A nest that copies the same cells, but goes forward through the target, with the shortest strides
 // innermost. A loop that just carries on from the one inside it is merged into that one.
 pub fn Nest.ordered(self) -> Nest {

@@ -2,7 +2,7 @@
 // target is cut into zones of addresses, and each zone runs the parts of the nests that land in it.
 
 import ../formula/span { Span }
-import ./nest { Loop, Nest, once }
+import ./nest { Nest }
 
 // The size that cuts `span` into about `count` zones, for nests that write there.
 pub fn zone_size(span: Span, nests: [Nest], count: Int) -> Int {
@@ -27,7 +27,7 @@ pub fn each_part_in(zone: Span, nest: Nest, visit: fn(Nest)) {
 
   level = nest.loops.find_last_where(each => each.count > 1) else panic("a cell can't be cut")
   outer = nest.loops[level]
-  first_pass = passes_of(nest, level, 0, 1).targets()
+  first_pass = nest.passes(level, 0, 1).targets()
   var pass = max(0, (zone.low - first_pass.high).ceil_div(outer.to))
   whole_end = min(outer.count, (zone.high - first_pass.high).floor_div(outer.to) + 1)
   while pass < outer.count and nest.to + pass * outer.to <= zone.high {
@@ -35,15 +35,7 @@ pub fn each_part_in(zone: Span, nest: Nest, visit: fn(Nest)) {
     count = if nest.to + pass * outer.to >= zone.low { max(1, whole_end - pass) } else { 1 }
 
     // allow(may-not-terminate): each call gets a nest with fewer loops, or one inside the zone.
-    each_part_in(zone, passes_of(nest, level, pass, count), visit)
+    each_part_in(zone, nest.passes(level, pass, count), visit)
     pass += count
   }
-}
-
-// The nest with just `count` passes of one of its loops.
-fn passes_of(nest: Nest, level: Int, first: Int, count: Int) -> Nest {
-  each = nest.loops[level]
-  var part = nest.moved(first * each.from, first * each.to)
-  part.loops[level] = if count == 1 { once } else { Loop { ..each, count } }
-  part
 }

@@ -155,3 +155,28 @@ pub fn any_map(edit rng: Rng, width: Int, height: Int) -> Sample {
 }
 
 fn any_tile_side(edit rng: Rng) -> Int { [2, 3, 8, 16, 20, 32, 48][rng.below(7)] }
+
+// A mosaic of some interleaved pixels' channels, and a raster of the same size.
+pub fn any_channels(edit rng: Rng) -> (Sample, Sample) {
+  (width, height, count) = (1 + rng.below(12), 1 + rng.below(5), 2 + rng.below(4))
+  (row_stride, start) = (count * width + rng.below(2) * rng.below(4), rng.below(5))
+  var channels = List.filled_by(count, at => strided(width, height, count, row_stride, start + at))
+  match rng.below(6) {
+    0 => channels.reverse()
+    1 => rng.shuffle(edit channels)
+    2 => channels.truncate(count - 1)
+    else => {}
+  }
+
+  is_stacked = rng.below(3) > 0
+  var mosaic = channels[0]
+  for channel in channels[1..] {
+    mosaic = if is_stacked { mosaic.above(channel) } else { mosaic.beside(channel) }
+  }
+
+  (across, down) = (mosaic.grid.width, mosaic.grid.height)
+  (
+    mosaic,
+    if rng.below(4) == 0 { any_map(edit rng, across, down) } else { plain(across, down, start) },
+  )
+}
