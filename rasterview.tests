@@ -19,8 +19,7 @@ fn any_fine_grain(edit rng: random.Rng) -> Grain {
     tile_side: 1 + rng.below(20),
     pixels: 1 + rng.below(20),
     batch: 1 + rng.below(12),
-    cells: rng.below(8),
-    width: 1 + rng.below(3),
+    part: 1 + rng.below(24),
   }
 }
 
@@ -73,6 +72,17 @@ test "so does one between turned crops that mostly overlap" (seed: u64) {
   if to.grid.has_shared_cell() { return }
 
   for turned in turns {
-    expect_source_read_first(any_part(edit rng, turned, 7, 8), to, Grain { cells: 1, width: 1 })
+    expect_source_read_first(any_part(edit rng, turned, 7, 8), to, Grain { part: 1 })
   }
+}
+
+test "so does one between larger maps that lie over each other" (seed: u64) {
+  var rng = random.new(seed)
+  (width, height) = (1 + rng.below(70), 1 + rng.below(70))
+  grain = Grain { ..any_fine_grain(edit rng), part: 30 + rng.below(600) }
+  expect_source_read_first(
+    any_map(edit rng, width, height),
+    any_map(edit rng, width, height),
+    grain,
+  )
 }

@@ -10,10 +10,8 @@ pub data Grain {
   tile_side: Count = 128,
   // The most nests that are planned before they're run.
   batch: Count = 1 << 13,
-  // When to stop halving a copy in place. A part with at most `cells` stays in the cache, and a
-  // part with at most `width` columns would be slow to copy in narrower strips.
-  cells: Size = 1 << 17,
-  width: Count = 2048,
+  // The most cells in a part of a copy within a buffer. They should fit in the cores' caches.
+  part: Count = 1 << 20,
 }
 
 pub type Count = Size where it >= 1

@@ -1,72 +1,121 @@
 // Copies between two views of one buffer, as if the source had been read first.
 //
-// Really reading it all first could double the memory that a huge raster takes. So a copy is halved
-// for as long as one half can go first without overwriting the other's source.
+// Really reading it all first could double the memory that a huge raster takes. So a copy is cut
+// into parts that fit in the cache, and a part is only kept aside while another needs the place it
+// came from.
 
 import ../formula/layout { Layout }
 import ../formula/piece { Piece, addresses_of }
-import ../overlap/sharing { may_overlap }
+import ../overlap/footprints { each_overlap }
 import ./between { Starts, copy_pieces }
 import ./grain { Grain }
+import ./schedule { safe_order }
+
+// Every part might overlap every other, so a huge copy gets larger parts and not more of them.
+const most_parts = 4096
 
 // Two views of this size. Both fit the buffer, and `to` has no shared cell.
 pub data Move { width: Size, height: Size, from: List<Piece>, to: List<Piece> }
 
 pub fn copy_in_place<T: Plain>(edit cells: [T], move: Move, grain: Grain = Grain {}) {
   piece = move.to.first() else return
-  var staging = List<T>()
-  var pending: List<Move> = [if piece.runs_down() { move.transposed() } else { move }]
-  while pending.pop() is some(part) {
-    size = part.width * part.height
-    (source, target) = (addresses_of(part.from), addresses_of(part.to))
-    if source.high < target.low {
-      split = target.low
-      copy_pieces(cells[..split], part.from, edit cells[split..], part.to, size, grain, Starts {
-        target: split,
-      })
-    } else if target.high < source.low {
-      split = source.low
-      copy_pieces(cells[split..], part.from, edit cells[..split], part.to, size, grain, Starts {
-        source: split,
-      })
-    } else if part.halves(grain) is some((earlier, later)) {
-      pending.push(later)
-      pending.push(earlier)
-    } else {
-      copy_staged(edit cells, part, edit staging)
+  var spare = List<List<T>>()
+  if move.size() <= grain.part or move.is_apart() { return move.run(edit cells, edit spare, grain) }
+
+  parts = (if piece.runs_down() { move.transposed() } else { move }).parts(grain)
+  var saved = List.filled(parts.size, List<T>())
+  for step in safe_order(overwriters_of(parts)) {
+    match step {
+      :direct(index) => parts[index].run(edit cells, edit spare, grain)
+      :save(index) => saved[index] = parts[index].save(cells, edit spare, grain)
+      :restore(index) => parts[index].restore(saved[index].take(), edit cells, edit spare, grain)
     }
   }
 }
 
-fn copy_staged<T: Plain>(edit cells: [T], move: Move, edit staging: List<T>) {
-  layout = Layout.strided(move.width, move.height, 1, move.width, 0) catch _ {
+fn overwriters_of(parts: [Move]) -> List<List<Int>> {
+  var overwriters = List.filled(parts.size, List<Int>())
+  each_overlap(
+    parts.map(part => part.from[..]),
+    parts.map(part => part.to[..]),
+    (reader, writer) => {
+      if reader != writer { overwriters[reader].push(writer) }
+    },
+  )
+
+  overwriters
+}
+
+// Does a whole move at once. `spare` has lists to save cells in, which are still in the cache.
+fn Move.run<T: Plain>(self, edit cells: [T], edit spare: List<List<T>>, grain: Grain) {
+  (source, target) = (addresses_of(@from), addresses_of(@to))
+  split = max(source.low, target.low)
+  if source.meets(target) {
+    saved = @save(cells, edit spare, grain)
+    @restore(saved, edit cells, edit spare, grain)
+  } else if source.low < target.low {
+    starts = Starts { target: split }
+    copy_pieces(cells[..split], @from, edit cells[split..], @to, @size(), grain, starts)
+  } else {
+    starts = Starts { source: split }
+    copy_pieces(cells[split..], @from, edit cells[..split], @to, @size(), grain, starts)
+  }
+}
+
+fn Move.save<T: Plain>(self, cells: [T], edit spare: List<List<T>>, grain: Grain) -> List<T> {
+  layout = @saved_layout(grain)
+  var saved = spare.pop() else List<T>()
+  saved.grow_to(layout.end, cells[0])
+  copy_pieces(cells, @from, edit saved, [Piece.whole(layout)], @size(), grain)
+  saved
+}
+
+fn Move.restore<T: Plain>(
+  self,
+  take saved: List<T>,
+  edit cells: [T],
+  edit spare: List<List<T>>,
+  grain: Grain,
+) {
+  copy_pieces(saved, [Piece.whole(@saved_layout(grain))], edit cells, @to, @size(), grain)
+  spare.push(saved)
+}
+
+// Cells are saved in about the target's order, so that each core restores those that it saved.
+fn Move.saved_layout(self, grain: Grain) -> Layout {
+  period = @to[0].x.period()
+  panel = if grain.tile_side <= period <= @width / 4 { period } else { @width }
+  Layout.tiled(@width, @height, panel, @height, 0) catch _ {
     panic("a writable view has more cells than its buffer")
   }
-
-  rows = [Piece.whole(layout)]
-  staging.grow_to(move.width * move.height, cells[0])
-  copy_pieces(cells, move.from, edit staging, rows, layout.end)
-  copy_pieces(staging, rows, edit cells, move.to, layout.end)
 }
 
-// Two halves in an order that's safe, if the move is worth halving and has such an order.
-fn Move.halves(self, grain: Grain) -> (Move, Move)? {
-  if @width * @height <= grain.cells { return none }
+fn Move.size(self) -> Size { @width * @height }
 
-  (left, top) = (@width / 2, @height / 2)
-  if top > 0 {
-    halves = in_safe_order(@part(0, 0, @width, top), @part(0, top, @width, @height - top))
-    if halves is not none { return halves }
+fn Move.is_apart(self) -> Bool { not addresses_of(@from).meets(addresses_of(@to)) }
+
+// Strips of whole rows, or squares if the source runs the other way.
+fn Move.parts(self, grain: Grain) -> List<Move> {
+  size = max(grain.part, @size() / most_parts)
+  width = min(@width, if @from[0].runs_down() { power_of_two_within(size.isqrt()) } else { size })
+  height = power_of_two_within(size / width)
+
+  var parts = List<Move>()
+  for top in 0..@height by height {
+    strip = @part(0, top, @width, min(height, @height - top))
+    for left in 0..@width by width {
+      parts.push(strip.part(left, 0, min(width, @width - left), strip.height))
+    }
   }
 
-  if @width <= grain.width { return none }
-  in_safe_order(@part(0, 0, left, @height), @part(left, 0, @width - left, @height))
+  parts
 }
 
-fn in_safe_order(take one: Move, take other: Move) -> (Move, Move)? {
-  if not may_overlap(one.to, other.from) { return (one, other) }
-  if not may_overlap(other.to, one.from) { return (other, one) }
-  none
+// Parts with such sides tend to line up with tiles.
+fn power_of_two_within(limit: Size) -> Int {
+  require limit >= 1
+
+  1 << (u64(limit).bit_width() - 1)
 }
 
 fn Move.part(self, left: Size, top: Size, width: Size, height: Size) -> Move {

@@ -4,7 +4,7 @@ import ../formula/span { Span }
 
 pub data Area { x: Span, y: Span }
 
-fn Area.meets(self, other: Area) -> Bool { @x.meets(other.x) and @y.meets(other.y) }
+pub fn Area.meets(self, other: Area) -> Bool { @x.meets(other.x) and @y.meets(other.y) }
 
 // Whether any two of the areas meet.
 pub fn any_meeting(areas: [Area]) -> Bool {

@@ -3,7 +3,7 @@
 import ../formula/piece { Piece, addresses_of }
 import ../formula/span { Span }
 import ./address_set { AddressSet }
-import ./areas { Area, any_meeting, any_meeting_between }
+import ./areas { Area, any_meeting }
 
 // Whether two coordinates of a view share a cell. The answer is exact. It comes from the formulas
 // alone, unless the view's rasters are unevenly interleaved, or one of them overlaps itself.
@@ -30,28 +30,6 @@ fn is_plainly_unshared(piece: Piece) -> Bool {
   piece.x.stride != 0 and piece.y.stride != 0 and piece.layout.has_independent_axes()
 }
 
-// Returns false only if the two views have no cell in common. It never visits their cells, so it
-// may return true for views that are just interleaved.
-pub fn may_overlap(ours: [Piece], theirs: [Piece]) -> Bool {
-  (our_rasters, their_rasters) = (by_raster(ours), by_raster(theirs))
-  any_meeting_between(our_rasters.map(extent_of), their_rasters.map(extent_of), (our, their) => {
-    (these, those) = (our_rasters[our], their_rasters[their])
-    layout = these[0].layout
-    if layout != those[0].layout or not layout.has_independent_axes() { return true }
-    any_meeting_between(these.map(place_of), those.map(place_of), (_, _) => true)
-  })
-}
-
-fn by_raster(pieces: [Piece]) -> List<List<Piece>> {
-  pieces.group_by(piece => piece.layout).values()
-}
-
-// The smallest rectangle of its raster that holds the piece.
-fn place_of(piece: Piece) -> Area {
-  (columns, rows) = piece.columns_and_rows()
-  Area { x: columns.bounds(), y: rows.bounds() }
-}
-
 // Whether pieces of one raster use the same column and row of it twice.
 fn shows_a_place_twice(pieces: [Piece]) -> Bool {
   var areas = List<Area>()
@@ -65,9 +43,6 @@ fn shows_a_place_twice(pieces: [Piece]) -> Bool {
 
   any_meeting(areas)
 }
-
-// The stretch of the buffer that the pieces lie in, as an area that's one cell high.
-fn extent_of(pieces: [Piece]) -> Area { Area { x: addresses_of(pieces), y: Span.between(0, 0) } }
 
 // Marks every cell, a run at a time.
 fn visits_an_address_twice(pieces: [Piece]) -> Bool {
