@@ -236,11 +236,11 @@ pub fn View.stacked(views: [View]) -> View fails Problem {
 // Returns the view's cells, row by row.
 pub fn View.read<T: Plain>(self, cells: [T]) -> List<T> fails Problem {
   @check_fits(cells.size)
-  plain = View.plain(@width, @height)
+  rows = Layout.strided(@width, @height, 1, @width, 0)
   if @pieces.is_empty() { return [] }
 
   var pixels = List.filled(@width * @height, cells[0])
-  copy_pieces(cells, @pieces, edit pixels, plain.pieces, @width * @height)
+  copy_pieces(cells, @pieces, edit pixels, [Piece.whole(rows)], @width * @height)
   pixels
 }
 

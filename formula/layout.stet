@@ -6,7 +6,7 @@ import ./axis { Axis, Period }
 
 pub type Layout {
   pub readonly start: Size,
-  pub readonly end: Size,  // Every address is below this.
+  pub readonly end: Size,  // One more than its highest address, or 0 if it's empty.
   pub readonly width: Size,
   pub readonly height: Size,
   order: Order,
@@ -43,7 +43,9 @@ pub fn Layout.tiled(
 
   tile = checked_size(i128(tile_width) * tile_height)
   row_of_tiles = checked_size(i128(tile) * width.ceil_div(tile_width))
-  end = checked_size(i128(row_of_tiles) * height.ceil_div(tile_height) + start)
+  padded_end = checked_size(i128(row_of_tiles) * height.ceil_div(tile_height) + start)
+  padding = (-height).floor_mod(tile_height) * tile_width + (-width).floor_mod(tile_width)
+  end = if width > 0 and height > 0 { padded_end - padding } else { 0 }
   Layout { start, end, width, height, order: :tiled(tile_width, tile_height) }
 }
 

@@ -86,6 +86,16 @@ test "a short buffer or a different size is refused before anything is written" 
   expect cells == [9, 9, 9, 9]
 }
 
+test "a buffer fits exactly when it reaches the view's highest address" (seed: u64) {
+  var rng = random.new(seed)
+  for _ in 0..10 {
+    (_, sample) = any_pair(edit rng)
+    needed = sample.grid.buffer_size()
+    expect sample.view.read(numbered(needed)) == sample.grid.addresses
+    expect sample.view.read(numbered(needed - 1)) fails :buffer_too_small(_)
+  }
+}
+
 test "an empty view reads and writes nothing" {
   var cells = List<Int>()
   view = View.plain(0, 7, start: 3)
