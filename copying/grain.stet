@@ -2,8 +2,8 @@
 pub data Grain {
   // A copy of this many cells is over before other cores could help.
   one_core: Size = 1 << 15,
-  // About how many cells a core copies at a time.
-  zone: Count = 1 << 20,
+  // About how many cells a core copies at a time, or eight times that in a huge copy.
+  zone: Count = 1 << 17,
   // How many pixels a core splits into planes at a time.
   pixels: Count = 1 << 12,
   // A tile with sides this long is worth planning by itself.
@@ -17,4 +17,7 @@ pub data Grain {
 pub type Count = Size where it >= 1
 
 // A package can't ask how many cores there are, and a multiple of four suits most machines.
-pub fn Grain.zone_count(self, cells: Size) -> Int { cells.ceil_div(@zone).round_up(4) }
+pub fn Grain.zone_count(self, cells: Size) -> Int {
+  count = cells.ceil_div(@zone)
+  max(min(count, 32), count / 8).round_up(4)
+}

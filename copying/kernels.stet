@@ -21,7 +21,7 @@ pub fn copy_nest<T: Plain>(source: [T], edit target: [T], nest: Nest) {
     copy_picked(source, edit target, nest)
   } else if merges_channels(nest) {
     copy_merged(source, edit target, nest)
-  } else if nest.loops[0].from.abs() > 1 and nest.as_transposition() is some(crossed) {
+  } else if nest.as_transposition() is some(crossed) {
     copy_transposed(source, edit target, crossed)
   } else if nest.repeats_its_run() {
     copy_pattern(source, edit target, nest)

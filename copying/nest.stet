@@ -66,6 +66,8 @@ pub fn Nest.ordered(self) -> Nest {
 // If some outer loop has a shorter stride in the source than the run does, returns the same copy
 // with that loop second, and going forward through the source.
 pub fn Nest.as_transposition(self) -> Nest? {
+  if @loops[0].from.abs() <= 1 { return none }
+
   var closest = 0
   for level, each in @loops {
     if each.from != 0 and each.from.abs() < @loops[closest].from.abs() { closest = level }

@@ -5,11 +5,11 @@ import ./fetching { Unfetched }
 import ./nest { Loop, Nest, Stride }
 
 // The side of a square that's transposed in vector registers.
-const square = 16
+pub const square = 16
 
 // A strip of squares goes down this many of the target's rows. Their cache lines have to stay in
 // the cache until the next strip has filled them.
-const band_rows = 64
+pub const band_rows = 64
 
 // The nest's first loop has the target's shortest stride, and its second goes forward by the
 // source's shortest.

@@ -3,10 +3,20 @@
 
 import ../formula/span { Span }
 import ./nest { Nest }
+import ./transposing { band_rows, square }
 
 // The size that cuts `span` into about `count` zones, for nests that write there.
 pub fn zone_size(span: Span, nests: [Nest], count: Int) -> Int {
-  share = span.size().ceil_div(count)
+  var share = span.size().ceil_div(count)
+
+  // A transposition reads one cell of each source line for each row that it writes, so a zone with
+  // few rows would waste most of what it fetched.
+  for nest in nests {
+    if nest.as_transposition() is some(crossed) and crossed.loops[1].count >= square {
+      row = crossed.loops[1].to
+      share = max(max(share, square * row), min(2 * band_rows * row, span.size().ceil_div(4)))
+    }
+  }
 
   // Cutting at a multiple of a stride keeps rows and tiles whole.
   var unit = 1
