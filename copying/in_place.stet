@@ -97,7 +97,8 @@ fn Move.is_apart(self) -> Bool { not addresses_of(@from).meets(addresses_of(@to)
 // Strips of whole rows, or squares if the source runs the other way.
 fn Move.parts(self, grain: Grain) -> List<Move> {
   size = max(grain.part, @size() / most_parts)
-  width = min(@width, if @from[0].runs_down() { power_of_two_within(size.isqrt()) } else { size })
+  side = max(power_of_two_within(size.isqrt()), size / @height)
+  width = min(@width, if @from[0].runs_down() { side } else { size })
   height = power_of_two_within(size / width)
 
   var parts = List<Move>()

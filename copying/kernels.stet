@@ -9,7 +9,8 @@ import ./transposing { copy_transposed }
 // around the other, as between tiles and rows, and this keeps both mostly sequential.
 const group_runs = 256
 
-// Runs that are at most this long are fetched this many cells before they're copied.
+// Runs are fetched this many cells before they're copied, unless they're longer than that, or so
+// short that asking would cost more than waiting.
 const lead_cells = 1024
 
 // A repeating pattern stops doubling at this length, so that it's read from the cache.
@@ -90,7 +91,7 @@ inline fn each_contiguous_run<T: Plain>(
     next: from,
     length,
     stride: group.from,
-    count: if lead > 0 { group.count } else { 0 },
+    count: if 8 <= length <= lead_cells { group.count } else { 0 },
   }
 
   ahead.fetch(source, lead)

@@ -2,6 +2,7 @@
 // target is cut into zones of addresses, and each zone runs the parts of the nests that land in it.
 
 import ../formula/span { Span }
+import ./channels { picks_a_channel }
 import ./nest { Nest }
 import ./transposing { band_rows, square }
 
@@ -12,9 +13,11 @@ pub fn zone_size(span: Span, nests: [Nest], count: Int) -> Int {
   // A transposition reads one cell of each source line for each row that it writes, so a zone with
   // few rows would waste most of what it fetched.
   for nest in nests {
-    if nest.as_transposition() is some(crossed) and crossed.loops[1].count >= square {
-      row = crossed.loops[1].to
-      share = max(max(share, square * row), min(2 * band_rows * row, span.size().ceil_div(4)))
+    if not picks_a_channel(nest) and nest.as_transposition() is some(crossed) {
+      rows = crossed.loops[1]
+      needed = min(rows.count, square) * rows.to
+      wanted = min(2 * band_rows * rows.to, span.size().ceil_div(4))
+      share = max(share, max(needed, wanted))
     }
   }
 
