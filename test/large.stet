@@ -1,4 +1,5 @@
-// Copies a raster of 64 million cells and mosaics of 65,536 parts, and checks every cell.
+// Copies a raster of 64 million cells, mosaics of 65,536 parts, and maps and inks with cells of
+// several sizes, and checks every cell.
 
 import rasterview { View, copy_between, copy_within }
 
@@ -58,8 +59,49 @@ fn check_mosaic(plain: View) {
   expect_rows("writing it back", cells, number)
 }
 
+fn noise(at: Int) -> u8 { u8((u64(at) *% 0x9e37_79b9_7f4a_7c15) >> 56) }
+
+// Compares a copy between buffers, and one in place, with a copy that goes a cell at a time.
+fn check_copy<T: Plain + Equal>(from: View, to: View, cell: fn(Int) -> T) {
+  source = List.filled_by(max(from.buffer_size(), to.buffer_size()), cell)
+  var expected = copy source, between = copy source, within = copy source
+  for y in 0..to.height {
+    for x in 0..to.width {
+      here = from.address(x, y) else panic("the source has a hole")
+      there = to.address(x, y) else panic("the target has a hole")
+      expected[there] = source[here]
+    }
+  }
+
+  copy_between(source, from, edit between, to)
+  copy_within(edit within, from, to)
+  if between != expected or within != expected { panic("a cell is wrong") }
+}
+
+fn check_world<T: Plain + Equal>(title: Str, cell: fn(Int) -> T) {
+  (width, height) = (2100, 1030)
+  world = View.tiled(width, height, 256, 256)
+  check_copy(world, View.plain(width, height), cell)
+  check_copy(world, View.tiled(width, height, 16, 16), cell)
+  check_copy(world.transpose().flip_x(), View.plain(height, width), cell)
+  check_copy(world.repeat(2, 1).crop(900, 0, width, height), world, cell)
+  check_copy(world.flip_x().flip_y(), world, cell)
+  for count in 2..=4 {
+    inks =
+      View.stacked(List.filled_by(count, ink => View.strided(701, 500, count, 701 * count, ink)))
+    plates = View.plain(inks.width, inks.height)
+    check_copy(inks, plates, cell)
+    check_copy(plates, inks, cell)
+  }
+
+  Console.print("{title}: passed")
+}
+
 fn main() {
   plain = View.plain(side, side)
   check_layouts(plain)
   check_mosaic(plain)
+  check_world("cells of 1 byte", noise)
+  check_world("cells of 2 bytes", at => u16(noise(at)) * 255 + noise(at + 1))
+  check_world("cells of 3 bytes", at => [noise(3 * at), noise(3 * at + 1), noise(3 * at + 2)])
 }

@@ -1,0 +1,5 @@
+#!/bin/sh
+# Tests run on one core and a lane at a time. This runs the threads and vector code that callers get.
+set -e
+stet build test/large.stet -o tmp/large_optimized
+tmp/large_optimized
