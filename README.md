@@ -55,27 +55,49 @@ A call that's refused fails with a `Problem`, such as `:shared_cell`, `:outside_
 `:buffer_too_small(needed)`, and writes nothing. Sizes and addresses go up to 2^56.
 
 ## Speed and memory
-These are times for a raster of 1 GiB on one core, as multiples of a plain memory copy, which took
-about 135 ms. To measure yours: `stet build bench/main.stet -o tmp/bench && tmp/bench`.
+A copy of more than 32,768 cells uses the cores that are idle, and its result doesn't depend on how
+many there are. Set `STET_CORES=1` to keep a program on one.
+
+bench/desk.stet times a graphics desk's work with a tiled world of 21,600 by 10,800 cells. On a shared
+machine with four cores it takes about 11 s, or 21 s on one of them:
+`stet build bench/desk.stet -o tmp/desk && tmp/desk`.
+
+| Job | 1-byte cells | 3-byte cells | 4-byte cells |
+|-|-:|-:|-:|
+| Compose and read a swatch of 24 by 24 | 1.2 us | 1.7 us | 1.6 us |
+| The same for an inset of 300 by 200 | 16 us | 42 us | 49 us |
+| That inset, copied to a page that's reused | 10 us | 20 us | 18 us |
+| Compose and read a map of 2,400 by 1,600 | 0.5 ms | 1.1 ms | 1.3 ms |
+| Copy the world to tiles of 512 by 512 | 17 ms | 55 ms | 72 ms |
+| Copy it to rows with a quarter turn | 24 ms | 96 ms | 54 ms |
+| Give it a half turn in place | 39 ms | 83 ms | 89 ms |
+| Merge four plates of 7,200 by 10,800 into a page | 14 ms | | |
+
+bench/main.stet copies a raster of 1 GiB. These are multiples of a plain memory copy on one core, which
+took about 190 ms. The first figure is for four cores, and the second for one.
 
 | Copy | 1-byte cells | 4-byte cells |
 |-|-:|-:|
-| The same layout, a crop or a flip | 1.0 | 1.1 |
-| A small repeated pattern | 0.7 | 0.9 |
-| Between rows and tiles of 256 by 256 | 1.3 | 1.2 |
-| Between such tiles that don't line up | 2.3 | 1.8 |
-| Tiles of 16 by 16 to rows | 3.4 | 2.0 |
-| Between such tiles that don't line up | 7.2 | 5.2 |
-| A mosaic of 1,024 parts | 1.6 | 2.0 |
-| A transpose or a quarter turn | 4.0 | 2.8 |
-| A scroll in place | 1.3 | 1.5 |
-| A transpose in place | 6.1 | 4.9 |
+| The same layout, a crop or a flip | 0.3, 1.1 | 0.3, 1.0 |
+| A small repeated pattern | 0.2, 0.6 | 0.1, 0.5 |
+| Between rows and tiles of 256 by 256 | 0.4, 1.3 | 0.3, 1.0 |
+| Between such tiles that don't line up | 0.4, 1.7 | 0.4, 1.2 |
+| Tiles of 16 by 16 to rows | 0.6, 2.3 | 0.4, 1.2 |
+| Between such tiles that don't line up | 1.6, 5.5 | 1.7, 4.7 |
+| A mosaic of 1,024 parts | 0.5, 1.8 | 0.4, 1.3 |
+| A transpose or a quarter turn | 1.5, 6.5 | 0.8, 2.6 |
+| A scroll in place | 0.6, 1.2 | 0.6, 1.7 |
+| A transpose in place | 1.6, 4.2 | 0.7, 2.1 |
 
-- `copy_within` scrolls, flips and untiles a strip at a time. If no strip can safely go first, as in a
-  transpose or a half turn, it makes a temporary copy of the whole view.
-- Each write first checks for shared cells, which normally takes only the formulas. If a mosaic's
-  rasters are interleaved in the buffer, or a raster's strides make it overlap itself, the check
-  marks every cell in a bitmap, at about 2 ns each.
+- `read` has to fill its new list before it copies to it. For many maps, it's quicker to keep one page
+  and use `copy_between`.
+- `copy_within` works in parts of up to about a million cells. It keeps only a few of them aside for a
+  scroll, a flip, a half turn or a square's transpose, and a row of tiles for untiling. Where most parts
+  need each other's places, as in an oblong's transpose, it can keep up to the whole view.
+- Each write first checks for shared cells, which normally takes only the formulas, even for a pixel's
+  channels. If a mosaic's rasters are interleaved unevenly, as RGB channels are in rows whose padding
+  isn't whole pixels, or a raster's strides make it overlap itself, the check marks every cell in a
+  bitmap, at about 2 ns each.
 - `address` searches a mosaic's parts in turn, so use `read` for more than a few cells.
 
 ## What's proved
@@ -92,6 +114,7 @@ For every call that returns:
 These are compared with a plain table of addresses, on random chains of steps and on chosen cases:
 - `read`, `fill`, both copies and `each_run` move the cells that the views show, and no others, even
   when the views overlap. test/large.stet checks 64 million cells, and a mosaic of 65,536 parts.
+  test/optimized.sh runs it again with the threads and vector code of an optimized build.
 - A view is writable exactly when it shares no cell, and a refused call writes nothing.
 - `buffer_size` is exact.
 
