@@ -3,3 +3,5 @@
 set -e
 stet build test/large.stet -o tmp/large_optimized
 tmp/large_optimized
+stet build test/generated.stet -o tmp/generated_optimized
+STET_CORES=4 tmp/generated_optimized 100 600
