@@ -11,15 +11,19 @@ import ./copying/in_place { Move, copy_in_place }
 import ./copying/between { copy_pieces }
 import ./copying/plan { each_nest }
 import ./formula/layout { Layout }
-import ./formula/piece { Piece, Row, addresses_of, any_shows }
+import ./formula/piece {
+  Piece, Row, addresses_of, all_cropped, any_shows, cover_count, cover_is_kept, cover_once,
+  one_piece_covers,
+}
 import ./formula/text { describe }
 import ./overlap/sharing { has_shared_cell }
 import ./problem { checked_size }
 
 pub type Problem = problem.Problem
 
-// Each coordinate inside a view is covered by exactly one of its pieces, and no piece is empty.
 pub type View { pub readonly width: Size, pub readonly height: Size, pieces: List<Piece> }
+  // Each coordinate inside a view is covered by exactly one of its pieces, and no other is covered.
+  claim cover_once(@pieces, @width, @height)
 
 // Whether the view has the address `cell` at (x, y). The claims below are in terms of this.
 pub spec fn View.shows(self, x: Int, y: Int, cell: Int) -> Bool { any_shows(@pieces, x, y, cell) }
@@ -88,12 +92,10 @@ fn View.whole(layout: Layout) -> View {
 
 // Returns where (x, y) is in the buffer, or none if it's outside the view.
 pub fn View.address(self, x: Int, y: Int) -> Int? {
-  claim if result is some(cell) {
-    @shows(x, y, cell)
-  } else {
-    every cell: Int { not @shows(x, y, cell) }
-  }
+  claim (result is not none) == (0 <= x < @width and 0 <= y < @height)
+  claim every cell: Int { @shows(x, y, cell) == (result == cell) }
 
+  proof if 0 <= x < @width and 0 <= y < @height { one_piece_covers(@pieces, x, y) }
   for piece in @pieces {
     if piece.address(x, y) is some(address) { return address }
   }
@@ -123,11 +125,7 @@ pub fn View.crop(self, left: Int, top: Int, width: Int, height: Int) -> View fai
   if width < 0 or height < 0 { fail :negative_size }
   if not (0 <= left <= @width - width and 0 <= top <= @height - height) { fail :outside_view }
 
-  View {
-    width,
-    height,
-    pieces: @pieces.filter_map(piece => piece.cropped(left, top, width, height)),
-  }
+  View { width, height, pieces: all_cropped(@pieces, left, top, width, height) }
 }
 
 // Swaps left and right.
@@ -137,7 +135,14 @@ pub fn View.flip_x(self) -> View {
     result.shows(x, y, cell) == @shows(@width - 1 - x, y, cell)
   }
 
-  View { ..self, pieces: @pieces.map(piece => Piece { ..piece, x: piece.x.mirrored(@width) }) }
+  pieces = @pieces.map(piece => Piece { ..piece, x: piece.x.mirrored(@width) })
+  prove every x in 0..@width {
+    every y in 0..@height { cover_count(pieces, x, y) == 1 }
+  } by {
+    cover_is_kept(pieces, x, y, @pieces, @width - 1 - x, y)
+  }
+
+  View { ..self, pieces }
 }
 
 // Swaps top and bottom.
@@ -147,7 +152,14 @@ pub fn View.flip_y(self) -> View {
     result.shows(x, y, cell) == @shows(x, @height - 1 - y, cell)
   }
 
-  View { ..self, pieces: @pieces.map(piece => Piece { ..piece, y: piece.y.mirrored(@height) }) }
+  pieces = @pieces.map(piece => Piece { ..piece, y: piece.y.mirrored(@height) })
+  prove every x in 0..@width {
+    every y in 0..@height { cover_count(pieces, x, y) == 1 }
+  } by {
+    cover_is_kept(pieces, x, y, @pieces, x, @height - 1 - y)
+  }
+
+  View { ..self, pieces }
 }
 
 // Swaps x and y. Follow it with flip_x for a quarter turn clockwise.
@@ -184,6 +196,12 @@ pub fn View.repeat(self, across: Int, down: Int) -> View fails Problem {
     Piece { ..piece, x: piece.x.repeated(@width, across), y: piece.y.repeated(@height, down) }
   })
 
+  prove every x in 0..width {
+    every y in 0..height { cover_count(pieces, x, y) == 1 }
+  } by {
+    cover_is_kept(pieces, x, y, @pieces, x % @width, y % @height)
+  }
+
   View { width, height, pieces }
 }
 
@@ -206,6 +224,7 @@ pub fn View.side_by_side(views: [View]) -> View fails Problem {
   var row = Row()
   for done, view in views {
     invariant row.width == total_width(views[..done])
+    invariant cover_once(row.pieces, row.width, height)
     invariant every x: Int, y: Int, cell: Int {
       any_shows(row.pieces, x, y, cell) == row_shows(views[..done], x, y, cell)
     }

@@ -89,6 +89,8 @@ pub fn Axis.cropped(self, low: Int, high: Int) -> Axis? {
     every at in low..high { @meaning(at) is none }
   }
 
+  claim if result is some(kept) { max(low, @first) <= kept.first < kept.end <= min(high, @end) }
+
   var first = max(low, @first), end = min(high, @end)
 
   // Trim any gaps from the ends. Within one block that's left to the inner axis, since doing it at

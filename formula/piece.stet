@@ -1,5 +1,7 @@
 // The part of a view that one formula describes.
 
+part proofs/piece
+
 import ./axis { Axis }
 import ./layout { Layout }
 import ./reach { Reach }
@@ -16,6 +18,29 @@ pub spec fn Piece.shows(self, x: Int, y: Int, cell: Int) -> Bool {
 
 pub spec fn any_shows(pieces: [Piece], x: Int, y: Int, cell: Int) -> Bool {
   any piece in pieces { piece.shows(x, y, cell) }
+}
+
+pub spec fn Piece.covers(self, x: Int, y: Int) -> Bool {
+  @x.meaning(x) is not none and @y.meaning(y) is not none
+}
+
+pub spec fn cover_count(pieces: [Piece], x: Int, y: Int) -> Int {
+  pieces.count(piece => piece.covers(x, y))
+}
+
+// Whether the pieces make up a view of this size, with no hole, no overlap and nothing outside it.
+pub spec fn cover_once(pieces: [Piece], width: Int, height: Int) -> Bool {
+  all_lie_in(pieces, width, height) and every x in 0..width {
+    every y in 0..height { cover_count(pieces, x, y) == 1 }
+  }
+}
+
+pub spec fn all_lie_in(pieces: [Piece], width: Int, height: Int) -> Bool {
+  every piece in pieces { piece.lies_in(width, height) }
+}
+
+pub spec fn Piece.lies_in(self, width: Int, height: Int) -> Bool {
+  0 <= @x.first < @x.end <= width and 0 <= @y.first < @y.end <= height
 }
 
 pub fn Piece.whole(layout: Layout) -> Piece {
@@ -53,9 +78,44 @@ pub fn Piece.cropped(self, left: Int, top: Int, width: Int, height: Int) -> Piec
       == (0 <= x < width and 0 <= y < height and @shows(left + x, top + y, cell))
   }
 
+  claim every x in 0..width {
+    every y in 0..height {
+      (result is some(kept) and kept.covers(x, y)) == @covers(left + x, top + y)
+    }
+  }
+
+  claim if result is some(kept) { kept.lies_in(width, height) }
+
   across = try @x.cropped(left, left + width)
   down = try @y.cropped(top, top + height)
   Piece { ..self, x: across.shifted(-left), y: down.shifted(-top) }
+}
+
+pub fn all_cropped(pieces: [Piece], left: Int, top: Int, width: Int, height: Int) -> List<Piece> {
+  claim all_lie_in(result, width, height)
+  claim every x: Int, y: Int, cell: Int {
+    any_shows(result, x, y, cell)
+      == (0 <= x < width and 0 <= y < height and any_shows(pieces, left + x, top + y, cell))
+  }
+
+  claim every x in 0..width {
+    every y in 0..height {
+      cover_count(result, x, y) == cover_count(pieces, left + x, top + y)
+    }
+  }
+
+  var kept = List<Piece>()
+  for done, piece in pieces {
+    invariant every x in 0..width {
+      every y in 0..height {
+        cover_count(kept, x, y) == cover_count(pieces[..done], left + x, top + y)
+      }
+    }
+
+    if piece.cropped(left, top, width, height) is some(part) { kept.push(part) }
+  }
+
+  kept
 }
 
 pub fn Piece.transposed(self) -> Piece {
@@ -71,6 +131,14 @@ pub fn Piece.joined(self, right: Piece) -> Piece? {
       both.shows(x, y, cell) == (@shows(x, y, cell) or right.shows(x, y, cell))
     }
   }
+
+  claim if result is some(both) {
+    every x: Int, y: Int {
+      Int(both.covers(x, y)) == Int(@covers(x, y)) + Int(right.covers(x, y))
+    }
+  }
+
+  claim if result is some(both) { both.x.first == @x.first and both.x.end == right.x.end }
 
   if right != Piece { ..self, x: right.x } { return none }
   Piece { ..self, x: try @x.joined(right.x) }
@@ -94,7 +162,33 @@ pub fn Row.add(edit self, pieces: [Piece], width: Int) {
       == (any_shows(old @pieces, x, y, cell) or any_shows(pieces, x - old @width, y, cell))
   }
 
-  for piece in pieces { @place(piece.moved_right(@width)) }
+  claim every height: Size {
+    if old @width >= 0
+        and width >= 0
+        and cover_once(old @pieces, old @width, height)
+        and cover_once(pieces, width, height) {
+      cover_once(@pieces, @width, height)
+    }
+  }
+
+  for done, piece in pieces {
+    invariant every height: Size {
+      if @width >= 0
+          and width >= 0
+          and all_lie_in(old @pieces, @width, height)
+          and all_lie_in(pieces, width, height) {
+        all_lie_in(@pieces, @width + width, height)
+      }
+    }
+
+    invariant every x: Int, y: Int {
+      cover_count(@pieces, x, y)
+        == cover_count(old @pieces, x, y) + cover_count(pieces[..done], x - @width, y)
+    }
+
+    @place(piece.moved_right(@width))
+  }
+
   @width += width
 }
 
@@ -102,6 +196,16 @@ fn Row.place(edit self, take piece: Piece) {
   claim every x: Int, y: Int, cell: Int {
     any_shows(@pieces, x, y, cell)
       == (any_shows(old @pieces, x, y, cell) or (old piece).shows(x, y, cell))
+  }
+
+  claim every x: Int, y: Int {
+    cover_count(@pieces, x, y) == cover_count(old @pieces, x, y) + Int((old piece).covers(x, y))
+  }
+
+  claim every width: Int, height: Int {
+    if all_lie_in(old @pieces, width, height) and (old piece).lies_in(width, height) {
+      all_lie_in(@pieces, width, height)
+    }
   }
 
   corner = (piece.x.end, piece.y.first)
