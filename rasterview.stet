@@ -13,7 +13,7 @@ import ./copying/plan { each_nest }
 import ./formula/layout { Layout }
 import ./formula/piece {
   Piece, Row, addresses_of, all_cropped, any_shows, cover_count, cover_is_kept, cover_once,
-  one_piece_covers,
+  one_piece_covers, pieces_stay_in_their_rasters,
 }
 import ./formula/text { describe }
 import ./overlap/sharing { has_shared_cell }
@@ -27,6 +27,18 @@ pub type View { pub readonly width: Size, pub readonly height: Size, pieces: Lis
 
 // Whether the view has the address `cell` at (x, y). The claims below are in terms of this.
 pub spec fn View.shows(self, x: Int, y: Int, cell: Int) -> Bool { any_shows(@pieces, x, y, cell) }
+
+// Whether all of the view's cells are in a buffer of this size.
+pub spec fn View.fits(self, size: Int) -> Bool {
+  every x: Int, y: Int, cell: Int {
+    if @shows(x, y, cell) { 0 <= cell < size }
+  }
+}
+
+// Whether this is the smallest buffer that the view fits.
+pub spec fn View.needs(self, size: Int) -> Bool {
+  @fits(size) and (size == 0 or not @fits(size - 1))
+}
 
 // Prints the view's size and its formula, as in "3 by 4: 637 + x*100 - y".
 pub View is Shown {
@@ -105,6 +117,9 @@ pub fn View.address(self, x: Int, y: Int) -> Int? {
 
 // The fewest cells that a buffer under this view can have: one more than its highest address.
 pub fn View.buffer_size(self) -> Size {
+  claim @needs(result)
+
+  proof pieces_stay_in_their_rasters(@pieces)
   if @pieces.is_empty() { 0 } else { addresses_of(@pieces).high + 1 }
 }
 
@@ -135,7 +150,7 @@ pub fn View.flip_x(self) -> View {
     result.shows(x, y, cell) == @shows(@width - 1 - x, y, cell)
   }
 
-  pieces = @pieces.map(piece => Piece { ..piece, x: piece.x.mirrored(@width) })
+  pieces = @pieces.map(piece => piece.flipped_x(@width))
   prove every x in 0..@width {
     every y in 0..@height { cover_count(pieces, x, y) == 1 }
   } by {
@@ -152,7 +167,7 @@ pub fn View.flip_y(self) -> View {
     result.shows(x, y, cell) == @shows(x, @height - 1 - y, cell)
   }
 
-  pieces = @pieces.map(piece => Piece { ..piece, y: piece.y.mirrored(@height) })
+  pieces = @pieces.map(piece => piece.flipped_y(@height))
   prove every x in 0..@width {
     every y in 0..@height { cover_count(pieces, x, y) == 1 }
   } by {
@@ -192,9 +207,7 @@ pub fn View.repeat(self, across: Int, down: Int) -> View fails Problem {
   height = checked_size(i128(@height) * down)
   if width == 0 or height == 0 { return View { width, height, pieces: [] } }
 
-  pieces = @pieces.map(piece => {
-    Piece { ..piece, x: piece.x.repeated(@width, across), y: piece.y.repeated(@height, down) }
-  })
+  pieces = @pieces.map(piece => piece.repeated(@width, @height, across, down))
 
   prove every x in 0..width {
     every y in 0..height { cover_count(pieces, x, y) == 1 }
@@ -317,6 +330,11 @@ fn View.check_writable(self) fails Problem {
 }
 
 fn View.check_fits(self, buffer_size: Size) fails Problem {
+  claim succeeds == @fits(buffer_size)
+  claim if fails { fails :buffer_too_small(needed) and @needs(needed) }
+
+  proof pieces_stay_in_their_rasters(@pieces)
+
   // A buffer usually holds its whole raster, which is quicker to test.
   if @pieces.all(piece => piece.layout.end <= buffer_size) { return }
 

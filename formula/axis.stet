@@ -1,18 +1,43 @@
 // The address formula for one direction of a view. A cell's address is the sum of an offset for its
 // x and an offset for its y, so each direction can be cropped, flipped and repeated by itself.
 
+part proofs/axis
+
 // Gives an offset to the coordinates in first..end. Without blocks, the offset starts at `base` and
 // grows by `stride` for each coordinate. With them, it grows by `stride` for each block, and the
 // blocks' inner axis adds the rest.
 //
 // The inner axis may cover just a part of its block, which leaves gaps. That's how one part of a
 // mosaic appears in every repeat of that mosaic. An axis never begins or ends in a gap.
-pub data Axis { first: Int, end: Int, base: Int, stride: Int, blocks: Blocks? = none }
+pub type Axis {
+  pub readonly first: Int,
+  pub readonly end: Int,
+  pub readonly base: Int,
+  pub readonly stride: Int,
+  pub readonly blocks: Blocks? = none,
+}
+  // Blocks with a stride of 0 are repeats, whose inner axis gives the whole offset. Others are
+  // tiles.
+  claim if @blocks is some(blocks) {
+    if @stride == 0 { @base == 0 } else { blocks.are_tiles(@stride) }
+  }
 
 // Divides an axis into blocks of `period` coordinates, such as tiles or repeats. The axis starts
 // `phase` coordinates into its first block, which lets a crop begin in the middle of one.
 pub data Blocks { period: Period, phase: Int, inner: Frozen<Axis> }
   where 0 <= phase < period and 0 <= inner.first and inner.end <= period
+
+// Whether each block is full, goes the same way as the stride, and ends before the next begins.
+spec fn Blocks.are_tiles(self, stride: Int) -> Bool {
+  @inner.blocks is none
+    and @inner.first == 0
+    and @inner.end == @period
+    and if stride > 0 {
+      @inner.stride > 0 and @period * @inner.stride <= stride
+    } else {
+      @inner.stride < 0 and @period * @inner.stride >= stride
+    }
+}
 
 pub type Period = Int where it >= 1
 
@@ -26,11 +51,24 @@ pub spec fn Axis.meaning(self, at: Int) -> Int? {
   @base + position / blocks.period * @stride + within
 }
 
+pub spec fn Axis.has_offset(self, offset: Int) -> Bool {
+  any at in @first..@end { @meaning(at) == offset }
+}
+
+pub spec fn Axis.has_offset_twice(self, offset: Int) -> Bool {
+  any at in @first..@end {
+    any other in @first..@end {
+      at != other and @meaning(at) == offset and @meaning(other) == offset
+    }
+  }
+}
+
 pub fn Axis.even(size: Int, stride: Int) -> Axis { Axis { first: 0, end: size, base: 0, stride } }
 
 // Neighbors in a tile are `step` apart, and tiles are `stride` apart. The axis only has blocks if
 // one stride can't describe it.
 pub fn Axis.tiled(size: Int, tile: Period, step: Int, stride: Int) -> Axis {
+  proved require step > 0, stride == 0 or stride >= tile * step
   claim every at: Int {
     result.meaning(at)
       == if 0 <= at < size { some(at / tile * stride + at % tile * step) } else { none }
@@ -108,19 +146,28 @@ pub fn Axis.cropped(self, low: Int, high: Int) -> Axis? {
   base = @base + position / blocks.period * @stride
   phase = position % blocks.period
 
-  // Counting from the block that has `first` changes no coordinate's place in its block.
-  prove every past in 0..end - first {
-    (position + past) / blocks.period == position / blocks.period + (phase + past) / blocks.period
-      and (position + past) % blocks.period == (phase + past) % blocks.period
-  }
-
   if phase + end - first > blocks.period {
-    return Axis { first, end, base, stride: @stride, blocks: Blocks { ..blocks, phase } }
+    kept = Axis { first, end, base, stride: @stride, blocks: Blocks { ..blocks, phase } }
+    prove every at in first..end { kept.meaning(at) == @meaning(at) } by {
+      counted_from(self, first, at)
+    }
+
+    return kept
   }
 
   // What's left lies in one block, so the blocks are dropped.
+  proof in_one_block(self, first, end)
   inner = try blocks.inner.cropped(phase, phase + end - first)
-  Axis { ..inner, base: base + inner.base }.shifted(first - phase)
+  inner.raised(base).shifted(first - phase)
+}
+
+// Adds to every offset.
+fn Axis.raised(take self, amount: Int) -> Axis {
+  proved require amount == 0 or @blocks is none
+  claim result.first == @first and result.end == @end
+  claim every at: Int { result.meaning(at) == plus(amount, @meaning(at)) }
+
+  Axis { ..self, base: @base + amount }
 }
 
 // The first coordinate that's covered, from `start` on.

@@ -1,6 +1,8 @@
 // How a whole raster is stored. A layout is checked once, as it's made, so that every address in it
 // fits in a buffer, and the sums that views make from its strides can't overflow.
 
+part proofs/layout
+
 import ../problem { Problem, checked_size }
 import ./axis { Axis, Period }
 
@@ -11,9 +13,42 @@ pub type Layout {
   pub readonly height: Size,
   order: Order,
 }
+  claim every column in 0..@width {
+    every row in 0..@height {
+      0 <= @start + @order.column_offset(column) + @order.row_offset(row, @width) < @end
+    }
+  }
 
 // The numbers are for x and then y: two strides, or a tile's two sides.
 type Order = strided(Int, Int) | tiled(Period, Period)
+
+spec fn Order.column_offset(self, column: Int) -> Int {
+  match self {
+    :strided(stride, _) => column * stride
+    :tiled(width, height) => column / width * (width * height) + column % width
+  }
+}
+
+spec fn Order.row_offset(self, row: Int, columns: Size) -> Int {
+  match self {
+    :strided(_, stride) => row * stride
+    :tiled(width, height) =>
+      row / height * (columns.ceil_div(width) * width * height) + row % height * width
+  }
+}
+
+pub spec fn is_small(offset: Int) -> Bool { -(1 << 56) <= offset <= 1 << 56 }
+
+// Whether one of the raster's columns has this offset from the start.
+pub spec fn Layout.has_column(self, offset: Int) -> Bool {
+  opaque
+  any column in 0..@width { @order.column_offset(column) == offset }
+}
+
+pub spec fn Layout.has_row(self, offset: Int) -> Bool {
+  opaque
+  any row in 0..@height { @order.row_offset(row, @width) == offset }
+}
 
 pub fn Layout.strided(width: Size, height: Size, x_stride: Int, y_stride: Int, start: Int) -> Layout
     fails Problem {
@@ -28,6 +63,8 @@ pub fn Layout.strided(width: Size, height: Size, x_stride: Int, y_stride: Int, s
     end = checked_size(max(across, 0) + max(down, 0) + start + 1)
   }
 
+  proof strides_are_bounded(width, x_stride)
+  proof strides_are_bounded(height, y_stride)
   Layout { start: checked_size(start), end, width, height, order: :strided(x_stride, y_stride) }
 }
 
@@ -46,11 +83,37 @@ pub fn Layout.tiled(
   padded_end = checked_size(i128(row_of_tiles) * height.ceil_div(tile_height) + start)
   padding = (-height).floor_mod(tile_height) * tile_width + (-width).floor_mod(tile_width)
   end = if width > 0 and height > 0 { padded_end - padding } else { 0 }
-  Layout { start, end, width, height, order: :tiled(tile_width, tile_height) }
+  proof last_tiled_cell_is_highest(width, tile_width, 1, tile)
+  proof if width > 0 {
+    last_tiled_cell_is_highest(height, tile_height, tile_width, row_of_tiles)
+  }
+
+  order = Order.tiled(tile_width, tile_height)
+  prove if width > 0 and height > 0 {
+    end == start + order.column_offset(width - 1) + order.row_offset(height - 1, width) + 1
+  }
+
+  prove every at in 0..width {
+    0 <= order.column_offset(at) <= order.column_offset(width - 1)
+  }
+
+  prove every at in 0..height {
+    width == 0 or 0 <= order.row_offset(at, width) <= order.row_offset(height - 1, width)
+  }
+
+  Layout { start, end, width, height, order }
 }
 
 // The offset of each column from the start.
 pub fn Layout.columns(self) -> Axis {
+  proved require @width > 0, @height > 0
+  claim result.first == 0 and result.end == @width
+  claim every at in 0..@width { result.meaning(at) == @order.column_offset(at) }
+  claim every at in 0..@width {
+    result.meaning(at) is some(offset) and is_small(offset) and @has_column(offset)
+  }
+
+  prove @order.row_offset(0, @width) == 0
   match @order {
     :strided(stride, _) => Axis.even(@width, stride)
     :tiled(width, height) => Axis.tiled(@width, width, 1, width * height)
@@ -59,6 +122,14 @@ pub fn Layout.columns(self) -> Axis {
 
 // The offset of each row from the start.
 pub fn Layout.rows(self) -> Axis {
+  proved require @width > 0, @height > 0
+  claim result.first == 0 and result.end == @height
+  claim every at in 0..@height { result.meaning(at) == @order.row_offset(at, @width) }
+  claim every at in 0..@height {
+    result.meaning(at) is some(offset) and is_small(offset) and @has_row(offset)
+  }
+
+  prove @order.column_offset(0) == 0
   match @order {
     :strided(_, stride) => Axis.even(@height, stride)
     :tiled(width, height) =>

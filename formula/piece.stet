@@ -2,13 +2,33 @@
 
 part proofs/piece
 
-import ./axis { Axis }
-import ./layout { Layout }
+import ./axis { Axis, Period }
+import ./layout { Layout, is_small }
 import ./reach { Reach }
 import ./span { Span }
 
 // Covers each (x, y) that both of its axes cover. If it's transposed, x picks the raster's row.
-pub data Piece { layout: Layout, x: Axis, y: Axis, is_transposed: Bool = false }
+pub type Piece {
+  pub readonly layout: Layout,
+  pub readonly x: Axis,
+  pub readonly y: Axis,
+  pub readonly is_transposed: Bool = false,
+}
+  // A piece never leaves its raster.
+  claim picks_columns(if @is_transposed { @y } else { @x }, @layout)
+  claim picks_rows(if @is_transposed { @x } else { @y }, @layout)
+
+spec fn picks_columns(axis: Axis, layout: Layout) -> Bool {
+  every at in axis.first..axis.end {
+    if axis.meaning(at) is some(offset) { is_small(offset) and layout.has_column(offset) }
+  }
+}
+
+spec fn picks_rows(axis: Axis, layout: Layout) -> Bool {
+  every at in axis.first..axis.end {
+    if axis.meaning(at) is some(offset) { is_small(offset) and layout.has_row(offset) }
+  }
+}
 
 pub spec fn Piece.shows(self, x: Int, y: Int, cell: Int) -> Bool {
   @x.meaning(x) is some(across)
@@ -44,6 +64,8 @@ pub spec fn Piece.lies_in(self, width: Int, height: Int) -> Bool {
 }
 
 pub fn Piece.whole(layout: Layout) -> Piece {
+  require layout.width > 0, layout.height > 0
+
   Piece { layout, x: layout.columns(), y: layout.rows() }
 }
 
@@ -61,11 +83,32 @@ pub fn Piece.columns_and_rows(self) -> (Reach, Reach) {
 // The lowest and highest addresses that the pieces use.
 pub fn addresses_of(pieces: [Piece]) -> Span {
   require not pieces.is_empty()
+  claim every x: Int, y: Int, cell: Int {
+    if any_shows(pieces, x, y, cell) { result.has(cell) }
+  }
 
-  Span.around(pieces.map(piece => {
-    (start, x, y) = (piece.layout.start, Reach(piece.x).bounds(), Reach(piece.y).bounds())
-    Span { low: start + x.low + y.low, high: start + x.high + y.high }
-  }))
+  claim any x: Int, y: Int { any_shows(pieces, x, y, result.high) }
+
+  Span.around(pieces.map(piece => piece.addresses()))
+}
+
+pub fn Piece.addresses(self) -> Span {
+  claim every x: Int, y: Int, cell: Int {
+    if @shows(x, y, cell) { result.has(cell) }
+  }
+
+  claim any x: Int, y: Int { @shows(x, y, result.high) }
+
+  (start, x, y) = (@layout.start, Reach(@x).bounds(), Reach(@y).bounds())
+  prove every at in @x.first..@x.end {
+    if @x.meaning(at) is some(offset) { @x.has_offset(offset) and x.has(offset) }
+  }
+
+  prove every at in @y.first..@y.end {
+    if @y.meaning(at) is some(offset) { @y.has_offset(offset) and y.has(offset) }
+  }
+
+  Span { low: start + x.low + y.low, high: start + x.high + y.high }
 }
 
 // Whether neighbors in a column are closer in memory than neighbors in a row.
@@ -122,6 +165,14 @@ pub fn Piece.transposed(self) -> Piece {
   Piece { ..self, x: @y, y: @x, is_transposed: not @is_transposed }
 }
 
+pub fn Piece.flipped_x(self, width: Int) -> Piece { Piece { ..self, x: @x.mirrored(width) } }
+pub fn Piece.flipped_y(self, height: Int) -> Piece { Piece { ..self, y: @y.mirrored(height) } }
+
+// `width` and `height` are the view's.
+pub fn Piece.repeated(self, width: Period, height: Period, across: Int, down: Int) -> Piece {
+  Piece { ..self, x: @x.repeated(width, across), y: @y.repeated(height, down) }
+}
+
 pub fn Piece.moved_right(self, distance: Int) -> Piece { Piece { ..self, x: @x.shifted(distance) } }
 
 // One piece in place of this one and its neighbor on the right, if one formula describes both.
@@ -140,7 +191,10 @@ pub fn Piece.joined(self, right: Piece) -> Piece? {
 
   claim if result is some(both) { both.x.first == @x.first and both.x.end == right.x.end }
 
-  if right != Piece { ..self, x: right.x } { return none }
+  if right.layout != @layout or right.y != @y or right.is_transposed != @is_transposed {
+    return none
+  }
+
   Piece { ..self, x: try @x.joined(right.x) }
 }
 

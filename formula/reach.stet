@@ -1,6 +1,8 @@
 // Which offsets an axis uses, worked out without visiting its coordinates.
 
-import ./axis { Axis, Blocks }
+part proofs/reach
+
+import ./axis { Axis, Blocks, offsets_go_one_way }
 import ./span { Span }
 
 // Each span stands for neighboring columns (or rows) of the raster, from the offset at one of its
@@ -8,21 +10,54 @@ import ./span { Span }
 // coordinate that has it. If it is true, some two coordinates have the same offset.
 pub data Reach { spans: List<Span>, repeats: Bool }
 
+pub spec fn Reach.times_listed(self, offset: Int) -> Int { @spans.count(span => span.has(offset)) }
+
 pub fn Reach.new(axis: Axis) -> Reach {
+  claim every offset: Int {
+    if axis.has_offset(offset) { result.times_listed(offset) >= 1 }
+  }
+
+  claim every offset: Int {
+    if axis.has_offset_twice(offset) { result.repeats or result.times_listed(offset) >= 2 }
+  }
+
+  claim every span in result.spans { axis.has_offset(span.high) }
+
   var reach = Reach { spans: [], repeats: false }
   reach.add(axis)
   reach
 }
 
-pub fn Reach.bounds(self) -> Span { Span.around(@spans) }
+pub fn Reach.bounds(self) -> Span {
+  claim every offset: Int {
+    if @times_listed(offset) >= 1 { result.has(offset) }
+  }
+
+  claim any span in @spans { span.high == result.high }
+
+  Span.around(@spans)
+}
 
 fn Reach.add(edit self, axis: Axis) {
+  claim if old @repeats { @repeats }
+  claim every offset: Int {
+    @times_listed(offset) >= (old self).times_listed(offset) + Int(axis.has_offset(offset))
+  }
+
+  claim every offset: Int {
+    if axis.has_offset_twice(offset) and not @repeats {
+      @times_listed(offset) >= (old self).times_listed(offset) + 2
+    }
+  }
+
+  claim every span in @spans { (old @spans).has(span) or axis.has_offset(span.high) }
+
   size = axis.end - axis.first
   if axis.stride == 0 and size > axis.period() { @repeats = true }
 
-  // Blocks with a stride of 0 are repeats. Their base is 0, so the inner axis gives the whole
-  // offset.
   if axis.stride == 0 and axis.blocks is some(Blocks { period, phase, inner }) {
+    proof repeats_go_round(axis)
+
     // allow(may-not-terminate): each call gets an axis with fewer levels of blocks.
     if size >= period { return @add(inner.value) }
 
@@ -31,6 +66,7 @@ fn Reach.add(edit self, axis: Axis) {
     if inner.cropped(0, phase + size - period) is some(head) { @add(head) }
   } else {
     // Repeats are always outside tiles, so from here on the offsets only go one way.
+    proof ends_are_extreme(axis)
     @spans.push(Span.between(axis.covered_offset(axis.first), axis.covered_offset(axis.end - 1)))
   }
 }

@@ -1,11 +1,15 @@
 // The numbers from `low` to `high`, including both.
 pub data Span { low: Int, high: Int }
 
+pub spec fn Span.has(self, number: Int) -> Bool { @low <= number <= @high }
+
 pub fn Span.between(a: Int, b: Int) -> Span { Span { low: min(a, b), high: max(a, b) } }
 
 // The smallest span that holds all of these.
 pub fn Span.around(spans: [Span]) -> Span {
   require not spans.is_empty()
+  claim every span in spans { result.holds(span) }
+  claim any span in spans { span.high == result.high }
 
   var all = spans[0]
   for span in spans {

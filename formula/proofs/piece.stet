@@ -39,3 +39,11 @@ pub proof fn one_piece_covers(pieces: [Piece], x: Int, y: Int) {
 
   if pieces.size > 0 { one_piece_covers(pieces[..pieces.size - 1], x, y) }
 }
+
+pub proof fn pieces_stay_in_their_rasters(pieces: [Piece]) {
+  claim every piece in pieces {
+    every x: Int, y: Int, cell: Int {
+      if piece.shows(x, y, cell) { 0 <= cell < piece.layout.end }
+    }
+  }
+}
