@@ -3,7 +3,7 @@
 import ../formula/axis { Axis }
 import ../formula/piece { Piece }
 import ../formula/span { Span }
-import ../overlap/areas { Area, any_meeting_between }
+import ../overlap/areas { Area, Sweep }
 import ./nest { Loop, Nest, once }
 
 // Equal runs along one direction, at equal distances. `from` and `to` are the first one's offsets.
@@ -20,10 +20,10 @@ pub fn each_nest<E>(from: [Piece], to: [Piece], large: Int, visit: fn(Nest) fail
     return
   }
 
-  _ = any_meeting_between(from.map(area_of), to.map(area_of), (source, target) => {
+  var sweep = Sweep(from.map(area_of), to.map(area_of))
+  while sweep.next() is some((source, target)) {
     each_nest_of(from[source], to[target], large, visit)
-    false
-  })
+  }
 }
 
 fn area_of(piece: Piece) -> Area {

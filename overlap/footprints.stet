@@ -3,7 +3,7 @@
 import ../formula/layout { Layout }
 import ../formula/piece { Piece, addresses_of }
 import ../formula/span { Span }
-import ./areas { Area, any_meeting_between }
+import ./areas { Area, Sweep }
 
 // A stretch of the buffer that holds some cells of the view with the index `owner`.
 type Footprint { owner: Int, addresses: Span, place: Place? }
@@ -15,13 +15,12 @@ type Place { layout: Layout, area: Area }
 // cell in common. It may also do so for two that are just interleaved.
 pub fn each_overlap(ours: [[Piece]], theirs: [[Piece]], visit: fn(Int, Int)) {
   (these, those) = (footprints_of(ours), footprints_of(theirs))
-  _ = any_meeting_between(these.map(extent_of), those.map(extent_of), (this, that) => {
+  var sweep = Sweep(these.map(extent_of), those.map(extent_of))
+  while sweep.next() is some((this, that)) {
     if not are_apart(these[this].place, those[that].place) {
       visit(these[this].owner, those[that].owner)
     }
-
-    false
-  })
+  }
 }
 
 // A view's footprints never meet each other, so even a mosaic has few pairs to compare.
