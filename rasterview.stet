@@ -40,6 +40,13 @@ pub spec fn View.needs(self, size: Int) -> Bool {
   @fits(size) and (size == 0 or not @fits(size - 1))
 }
 
+// Whether two of the view's coordinates show the same cell.
+pub spec fn View.shares_a_cell(self) -> Bool {
+  any x: Int, y: Int, other_x: Int, other_y: Int, cell: Int {
+    @shows(x, y, cell) and @shows(other_x, other_y, cell) and (x != other_x or y != other_y)
+  }
+}
+
 // Prints the view's size and its formula, as in "3 by 4: 637 + x*100 - y".
 pub View is Shown {
   fn text(self) -> Text {
@@ -124,7 +131,11 @@ pub fn View.buffer_size(self) -> Size {
 }
 
 // A view can be written to unless two of its coordinates share a cell.
-pub fn View.is_writable(self) -> Bool { not has_shared_cell(@pieces) }
+pub fn View.is_writable(self) -> Bool {
+  claim if @shares_a_cell() { not result }
+
+  not has_shared_cell(@pieces)
+}
 
 // The rectangle whose top left is (left, top). It has to lie inside the view, and may be empty.
 pub fn View.crop(self, left: Int, top: Int, width: Int, height: Int) -> View fails Problem {

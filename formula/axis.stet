@@ -97,16 +97,29 @@ pub fn Axis.covered_offset(self, at: Int) -> Int {
   @offset(at) else panic("the axis doesn't cover this coordinate")
 }
 
+pub spec fn Axis.innermost_stride(self) -> Int {
+  if @blocks is some(blocks) { blocks.inner.innermost_stride() } else { @stride }
+}
+
 // The distance between neighbors in a run.
 pub fn Axis.step(self) -> Int {
+  claim result == @innermost_stride()
+
   if @blocks is some(blocks) { blocks.inner.step() } else { @stride }
 }
 
 // Where the run ends that has the covered coordinate `at`. Its offsets are evenly spaced.
 pub fn Axis.run_end(self, at: Int) -> Int {
+  claim if @meaning(at) is some(offset) {
+    at < result <= @end and every later in at..result {
+      @meaning(later) == offset + (later - at) * @innermost_stride()
+    }
+  }
+
   Blocks { period, phase, inner } = @blocks else return @end
 
   within = (at - @first + phase) % period
+  proof if at >= @first { in_one_block(self, at, @end) }
   min(@end, at + inner.run_end(within) - within)
 }
 

@@ -5,6 +5,7 @@ part proofs/layout
 
 import ../problem { Problem, checked_size }
 import ./axis { Axis, Period }
+import ./steps { divides, divides_multiples, fewest_steps_that_meet, magnitude }
 
 pub type Layout {
   pub readonly start: Size,
@@ -13,6 +14,7 @@ pub type Layout {
   pub readonly height: Size,
   order: Order,
 }
+  claim if @order is :strided(x_stride, y_stride) { is_small(x_stride) and is_small(y_stride) }
   claim every column in 0..@width {
     every row in 0..@height {
       0 <= @start + @order.column_offset(column) + @order.row_offset(row, @width) < @end
@@ -137,17 +139,39 @@ pub fn Layout.rows(self) -> Axis {
   }
 }
 
+pub spec fn Layout.is_spaced_by(self, spacing: Int) -> Bool {
+  match @order {
+    :strided(x_stride, y_stride) => divides(spacing, x_stride) and divides(spacing, y_stride)
+    :tiled(_, _) => divides(spacing, 1)
+  }
+}
+
 // The distance between any two of the raster's cells is a multiple of this, which may be 0.
 pub fn Layout.spacing(self) -> Size {
+  claim @is_spaced_by(result)
+
   match @order {
     :strided(x_stride, y_stride) => x_stride.abs().gcd(y_stride.abs())
     :tiled(_, _) => 1
   }
 }
 
-// Whether a move across the raster can never be undone by a move down it. If so, two cells have the
-// same address only if their columns have the same offset, and so do their rows.
+// Whether two cells have the same address only if their columns have the same offset, and so do
+// their rows.
+pub spec fn Layout.is_untangled(self) -> Bool {
+  opaque
+  every column: Int, row: Int, other_column: Int, other_row: Int {
+    if @has_column(column) and @has_row(row) and @has_column(other_column) and @has_row(other_row) {
+      column + row != other_column + other_row or column == other_column
+    }
+  }
+}
+
+// Whether a move across the raster can never be undone by a move down it.
 pub fn Layout.has_independent_axes(self) -> Bool {
+  claim if result { @is_untangled() }
+
+  proof untangled_layouts(self)
   :strided(x_stride, y_stride) = @order else return true
   if x_stride == 0 or y_stride == 0 or y_stride >= i128(@width) * x_stride.abs() { return true }
 

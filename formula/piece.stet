@@ -40,6 +40,32 @@ pub spec fn any_shows(pieces: [Piece], x: Int, y: Int, cell: Int) -> Bool {
   any piece in pieces { piece.shows(x, y, cell) }
 }
 
+// Whether no two coordinates show the same cell.
+pub spec fn is_unshared(pieces: [Piece]) -> Bool {
+  every x: Int, y: Int, other_x: Int, other_y: Int, cell: Int {
+    if any_shows(pieces, x, y, cell) and any_shows(pieces, other_x, other_y, cell) {
+      x == other_x and y == other_y
+    }
+  }
+}
+
+// Whether (x, y) is in the raster's column and row that have these offsets.
+pub spec fn Piece.picks(self, x: Int, y: Int, column: Int, row: Int) -> Bool {
+  if @is_transposed {
+    @x.meaning(x) == row and @y.meaning(y) == column
+  } else {
+    @x.meaning(x) == column and @y.meaning(y) == row
+  }
+}
+
+pub spec fn Piece.column_at(self, x: Int, y: Int) -> Int {
+  (if @is_transposed { @y.meaning(y) } else { @x.meaning(x) }) else 0
+}
+
+pub spec fn Piece.row_at(self, x: Int, y: Int) -> Int {
+  (if @is_transposed { @x.meaning(x) } else { @y.meaning(y) }) else 0
+}
+
 pub spec fn Piece.covers(self, x: Int, y: Int) -> Bool {
   @x.meaning(x) is not none and @y.meaning(y) is not none
 }
@@ -77,6 +103,22 @@ pub fn Piece.address(self, x: Int, y: Int) -> Int? {
 
 // The offsets that the piece uses, in the raster's own two directions.
 pub fn Piece.columns_and_rows(self) -> (Reach, Reach) {
+  claim every x: Int, y: Int, column: Int, row: Int {
+    if @picks(x, y, column, row) {
+      result.0.times_listed(column) >= 1 and result.1.times_listed(row) >= 1
+    }
+  }
+
+  claim result.0.repeats
+    or result.1.repeats
+    or every x: Int, y: Int, other_x: Int, other_y: Int, column: Int, row: Int {
+      if @picks(x, y, column, row) and @picks(other_x, other_y, column, row) {
+        (x == other_x and y == other_y)
+          or result.0.times_listed(column) >= 2
+          or result.1.times_listed(row) >= 2
+      }
+    }
+
   if @is_transposed { (Reach(@y), Reach(@x)) } else { (Reach(@x), Reach(@y)) }
 }
 

@@ -33,3 +33,63 @@ pub proof fn steps_carry_on(start: Int, at: Int, origin: Int, step: Int) {
     )
   }
 }
+
+pub spec fn magnitude(number: Int) -> Int { max(number, -number) }
+
+// 0 divides only itself.
+pub spec fn divides(divisor: Int, number: Int) -> Bool {
+  if divisor > 0 { number % divisor == 0 } else { number == 0 }
+}
+
+pub proof fn divides_multiples(divisor: Int, number: Int, times: Int) {
+  require divides(divisor, number)
+  claim divides(divisor, times * number)
+
+  if divisor > 0 {
+    prove times * number == times * (number / divisor) * divisor
+    division_is_unique(magnitude(times * number), divisor, magnitude(times * (number / divisor)), 0)
+  }
+}
+
+pub proof fn divides_in_turn(divisor: Int, middle: Int) {
+  require divides(divisor, middle)
+  claim every number: Int {
+    if divides(middle, number) { divides(divisor, number) }
+  } by {
+    if middle > 0 { divides_multiples(divisor, middle, number / middle) }
+  }
+}
+
+// Two strides first cover the same distance at their least common multiple.
+pub proof fn fewest_steps_that_meet(stride: Int, steps: Int, other: Int, other_steps: Int) {
+  require 0 < magnitude(stride) <= 1 << 56, 0 < magnitude(other) <= 1 << 56
+  require steps != 0, steps * stride == other_steps * other
+
+  spec unit = stride.abs().gcd(other.abs())
+  claim magnitude(steps) * magnitude(stride) >= magnitude(other)
+  claim magnitude(steps) >= magnitude(other) / unit
+    and magnitude(other_steps) >= magnitude(stride) / unit
+
+  (a, m, b, n) = (magnitude(stride), magnitude(steps), magnitude(other), magnitude(other_steps))
+  prove m * a == n * b and n > 0
+  common = common_unit(a, m, b, n)
+  prove unit % common == 0
+  prove common <= unit
+  prove b <= m * unit and a <= n * unit
+}
+
+// Euclid's algorithm, by subtraction.
+spec fn common_unit(a: Int, m: Int, b: Int, n: Int) -> Int {
+  require a > 0, b > 0, m > 0, n > 0, m * a == n * b
+  decreases a + b
+  claim 0 < result <= a and a % result == 0 and b % result == 0
+  claim b <= m * result and a <= n * result
+
+  if a == b {
+    a
+  } else if a > b {
+    common_unit(a - b, m, b, n - m)
+  } else {
+    common_unit(a, m - n, b - a, n)
+  }
+}

@@ -8,7 +8,7 @@ const page_size = page_words * 64
 pub type AddressSet { pages: Map<Int, [u64; page_words]> }
 
 pub spec fn AddressSet.has(self, address: Int) -> Bool {
-  address >= 0
+  0 <= address <= 1 << 57
     and @pages.get(address / page_size) is some(words)
     and has_bit(words, address % page_size)
 }

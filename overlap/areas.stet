@@ -4,6 +4,8 @@ import ../formula/span { Span }
 
 pub data Area { x: Span, y: Span }
 
+pub spec fn Area.has(self, x: Int, y: Int) -> Bool { @x.has(x) and @y.has(y) }
+
 pub fn Area.meets(self, other: Area) -> Bool { @x.meets(other.x) and @y.meets(other.y) }
 
 // Whether any two of the areas meet.

@@ -1,76 +1,238 @@
 // Decides whether coordinates share cells.
 
-import ../formula/piece { Piece, addresses_of }
+part proofs/sharing
+
+import ../formula/axis { Axis, offsets_go_one_way }
+import ../formula/layout { Layout, cells_are_spaced }
+import ../formula/piece { Piece, addresses_of, any_shows, is_unshared, same_cell_same_place }
 import ../formula/span { Span }
+import ../formula/steps { divides_in_turn, divides_multiples, is_on_step }
 import ./address_set { AddressSet }
 import ./areas { Area, any_meeting }
 
 // Whether two coordinates of a view share a cell. The answer is exact. It comes from the formulas
 // alone, unless the view's rasters are unevenly interleaved, or one of them overlaps itself.
 pub fn has_shared_cell(pieces: [Piece]) -> Bool {
+  claim result or is_unshared(pieces)
+
   if pieces is [only] and is_plainly_unshared(only) { return false }
 
   // Rasters can't meet if their addresses leave different remainders, as a pixel's channels do.
-  var spacing: Size = 0
-  for piece in pieces { spacing = spacing.gcd(piece.layout.spacing()) }
-
+  spacing = common_spacing(pieces)
+  rasters = pieces.group_by(piece => piece.layout).entry_list()
   var extents = List<Area>(), is_tangled = false
-  for layout, parts in pieces.group_by(piece => piece.layout) {
+  for done, raster in rasters {
+    invariant extents.size == done
+    invariant every at in 0..done { is_extent_of(extents[at], rasters[at].value, spacing) }
+    invariant is_tangled or every at in 0..done { is_unshared(rasters[at].value) }
+
+    (layout, parts) = (raster.key, raster.value)
+    prove every part in parts { part.layout == layout and pieces.has(part) }
     if shows_a_place_twice(parts) { return true }
     if not layout.has_independent_axes() { is_tangled = true }
-    remainder = layout.start % max(spacing, 1)
-    extents.push(Area { x: addresses_of(parts), y: Span.between(remainder, remainder) })
+    proof if not is_tangled { places_decide_sharing(parts, layout) }
+    extents.push(extent_of(parts, layout, spacing))
   }
 
-  (is_tangled or any_meeting(extents)) and visits_an_address_twice(pieces)
+  if is_tangled or any_meeting(extents) { return visits_an_address_twice(pieces) }
+
+  spec groups = rasters.map(raster => raster.value)
+  prove every piece in pieces {
+    any raster in rasters { raster.key == piece.layout and raster.value.has(piece) }
+  }
+
+  proof rasters_are_apart(pieces, groups, extents, spacing)
+  false
 }
 
 // The usual target: a part of a raster, with no repeats.
 fn is_plainly_unshared(piece: Piece) -> Bool {
+  claim if result { is_unshared([piece]) }
+
+  proof unrepeated_piece_is_unshared(piece)
   piece.x.stride != 0 and piece.y.stride != 0 and piece.layout.has_independent_axes()
+}
+
+fn common_spacing(pieces: [Piece]) -> Size {
+  claim result >= 1 and every piece in pieces { piece.layout.is_spaced_by(result) }
+
+  var spacing: Size = 0
+  for done, piece in pieces {
+    invariant every earlier in pieces[..done] { earlier.layout.is_spaced_by(spacing) }
+
+    own = piece.layout.spacing()
+    common = spacing.gcd(own)
+    proof divides_in_turn(common, spacing)
+    proof divides_in_turn(common, own)
+    spacing = common
+  }
+
+  max(spacing, 1)
+}
+
+// The addresses of some parts of a raster, by the remainder that they all leave.
+fn extent_of(parts: [Piece], layout: Layout, spacing: Size) -> Area {
+  proved require spacing >= 1,
+    every part in parts { part.layout == layout and layout.is_spaced_by(spacing) }
+  claim is_extent_of(result, parts, spacing)
+
+  remainder = layout.start % spacing
+  prove every part in parts { leaves_remainder(part, spacing, remainder) } by {
+    cells_leave_one_remainder(part, spacing)
+  }
+
+  Area { x: addresses_of(parts), y: Span.between(remainder, remainder) }
 }
 
 // Whether pieces of one raster use the same column and row of it twice.
 fn shows_a_place_twice(pieces: [Piece]) -> Bool {
+  claim result or every column: Int, row: Int { not picks_twice(pieces, column, row) }
+
   var areas = List<Area>()
-  for piece in pieces {
+  for done, piece in pieces {
+    invariant lists_places(areas, pieces[..done])
+
     (columns, rows) = piece.columns_and_rows()
     if columns.repeats or rows.repeats { return true }
-    for x in columns.spans {
-      for y in rows.spans { areas.push(Area { x, y }) }
+    spec before = areas
+    add_areas(edit areas, columns.spans, rows.spans)
+    prove every column: Int, row: Int {
+      times_covered(areas, column, row)
+        >= times_covered(before, column, row) + times_picked([piece], column, row)
     }
+
+    proof places_add_up(before, areas, pieces, done)
   }
 
-  any_meeting(areas)
-}
-
-// Marks every cell, a run at a time.
-fn visits_an_address_twice(pieces: [Piece]) -> Bool {
-  var visited = AddressSet()
-  for piece in pieces {
-    if not visit(if piece.runs_down() { piece.transposed() } else { piece }, edit visited) {
-      return true
-    }
+  if any_meeting(areas) { return true }
+  prove every column: Int, row: Int { times_covered(areas, column, row) <= 1 } by {
+    covered_at_most_once(areas, column, row)
   }
 
   false
 }
 
-// Returns false if it comes to an address that was visited before.
-fn visit(piece: Piece, edit visited: AddressSet) -> Bool {
-  var next_y = 0
-  while piece.y.next_covered(next_y) is some(y) {
-    row = piece.layout.start + piece.y.covered_offset(y)
-    var next_x = 0
-    while piece.x.next_covered(next_x) is some(x) {
-      next_x = piece.x.run_end(x)
-      run = Span.between(piece.x.covered_offset(x), piece.x.covered_offset(next_x - 1))
-      step = if next_x - x == 1 { 1 } else { piece.x.step().abs() }
-      if step == 0 or not visited.add_new(row + run.low, row + run.high, step) { return false }
+fn add_areas(edit areas: List<Area>, columns: [Span], rows: [Span]) {
+  claim every x: Int, y: Int {
+    times_covered(areas, x, y)
+      == times_covered(old areas, x, y) + times_in(columns, x) * times_in(rows, y)
+  }
+
+  for across, column in columns {
+    invariant every x: Int, y: Int {
+      times_covered(areas, x, y)
+        == times_covered(old areas, x, y) + times_in(columns[..across], x) * times_in(rows, y)
     }
 
-    next_y = y + 1
+    spec before = areas
+    for down, row in rows {
+      invariant every x: Int, y: Int {
+        times_covered(areas, x, y)
+          == times_covered(before, x, y) + if column.has(x) { times_in(rows[..down], y) } else { 0 }
+      }
+
+      areas.push(Area { x: column, y: row })
+    }
+  }
+}
+
+// Marks every cell, a run at a time.
+fn visits_an_address_twice(pieces: [Piece]) -> Bool {
+  claim result or is_unshared(pieces)
+
+  var visited = AddressSet()
+  for done, piece in pieces {
+    invariant is_unshared(pieces[..done])
+    invariant every x: Int, y: Int, cell: Int {
+      if any_shows(pieces[..done], x, y, cell) { visited.has(cell) }
+    }
+
+    if not visit(piece, edit visited) { return true }
+  }
+
+  false
+}
+
+// This and those below return false if they come to an address that was visited before.
+fn visit(piece: Piece, edit visited: AddressSet) -> Bool {
+  claim visited.grew_from(old visited)
+  claim if result { is_unshared([piece]) }
+  claim every x: Int, y: Int, cell: Int {
+    if result and piece.shows(x, y, cell) { visited.gained(cell, old visited) }
+  }
+
+  if piece.runs_down() {
+    visit_lines(piece.layout.start, piece.x, piece.y, edit visited)
+  } else {
+    visit_lines(piece.layout.start, piece.y, piece.x, edit visited)
+  }
+}
+
+fn visit_lines(start: Int, lines: Axis, along: Axis, edit visited: AddressSet) -> Bool {
+  claim visited.grew_from(old visited)
+  claim if result {
+    are_lines_new(start, lines, lines.end, along, visited, old visited)
+  }
+
+  var next = lines.first
+  while lines.next_covered(next) is some(line) {
+    invariant visited.grew_from(old visited)
+    invariant are_lines_new(start, lines, next, along, visited, old visited)
+
+    if not visit_line(start + lines.covered_offset(line), along, edit visited) { return false }
+    next = line + 1
   }
 
   true
+}
+
+fn visit_line(start: Int, along: Axis, edit visited: AddressSet) -> Bool {
+  claim visited.grew_from(old visited)
+  claim if result {
+    are_cells_new(start, along, along.first, along.end, visited, old visited)
+  }
+
+  var next = along.first
+  while along.next_covered(next) is some(first) {
+    invariant visited.grew_from(old visited)
+    invariant are_cells_new(start, along, along.first, next, visited, old visited)
+
+    offset = along.covered_offset(first)
+    next = along.run_end(first)
+    spec before = visited
+    if not visit_run(start + offset, first, next, along.step(), edit visited) { return false }
+    prove every at in first..next {
+      along.meaning(at) is some(own)
+        and start + own == run_address(start + offset, first, at, along.innermost_stride())
+    }
+
+    prove are_cells_new(start, along, first, next, visited, before)
+  }
+
+  true
+}
+
+// The coordinate `first` has the address `start`.
+fn visit_run(start: Int, first: Int, end: Int, step: Int, edit visited: AddressSet) -> Bool {
+  require first < end
+  claim visited.grew_from(old visited)
+  claim if result { end == first + 1 or step != 0 }
+  claim every at in first..end {
+    if result {
+      visited.gained(run_address(start, first, at, step), old visited)
+    }
+  }
+
+  run = Span.between(start, start + (end - 1 - first) * step)
+  spacing = if end - first == 1 { 1 } else { step.abs() }
+  if spacing == 0 { return false }
+
+  prove every at in first..end {
+    run.has(run_address(start, first, at, step))
+      and is_on_step(run_address(start, first, at, step), run.low, spacing)
+  } by {
+    divides_multiples(spacing, spacing, if step > 0 { at - first } else { end - 1 - at })
+  }
+
+  visited.add_new(run.low, run.high, spacing)
 }

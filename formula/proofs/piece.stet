@@ -47,3 +47,24 @@ pub proof fn pieces_stay_in_their_rasters(pieces: [Piece]) {
     }
   }
 }
+
+// In an untangled raster, a cell has only one place.
+pub proof fn same_cell_same_place(
+  piece: Piece,
+  x: Int,
+  y: Int,
+  other: Piece,
+  other_x: Int,
+  other_y: Int,
+  cell: Int,
+) {
+  require piece.layout == other.layout, piece.layout.is_untangled()
+  require piece.shows(x, y, cell), other.shows(other_x, other_y, cell)
+
+  spec column = piece.column_at(x, y)
+  spec row = piece.row_at(x, y)
+  claim is_small(column) and is_small(row)
+  claim piece.picks(x, y, column, row) and other.picks(other_x, other_y, column, row)
+
+  unfold piece.layout.is_untangled()
+}

@@ -1,0 +1,198 @@
+// The terms and lemmas behind the test for shared cells.
+
+part of sharing
+
+spec fn any_picks(pieces: [Piece], x: Int, y: Int, column: Int, row: Int) -> Bool {
+  any piece in pieces { piece.picks(x, y, column, row) }
+}
+
+spec fn picks_twice(pieces: [Piece], column: Int, row: Int) -> Bool {
+  any x: Int, y: Int, other_x: Int, other_y: Int {
+    any_picks(pieces, x, y, column, row)
+      and any_picks(pieces, other_x, other_y, column, row)
+      and (x != other_x or y != other_y)
+  }
+}
+
+// How many coordinates have this place in the raster, counting no further than two.
+spec fn times_picked(pieces: [Piece], column: Int, row: Int) -> Int {
+  if picks_twice(pieces, column, row) {
+    2
+  } else {
+    Int(any x: Int, y: Int { any_picks(pieces, x, y, column, row) })
+  }
+}
+
+spec fn times_in(spans: [Span], number: Int) -> Int { spans.count(span => span.has(number)) }
+
+spec fn times_covered(areas: [Area], x: Int, y: Int) -> Int { areas.count(area => area.has(x, y)) }
+
+spec fn lists_places(areas: [Area], pieces: [Piece]) -> Bool {
+  every column: Int, row: Int {
+    times_covered(areas, column, row) >= times_picked(pieces, column, row)
+  }
+}
+
+proof fn places_add_up(before: [Area], areas: [Area], pieces: [Piece], done: Int) {
+  require 0 <= done < pieces.size, lists_places(before, pieces[..done])
+  require every column: Int, row: Int {
+    times_covered(areas, column, row)
+      >= times_covered(before, column, row) + times_picked([pieces[done]], column, row)
+  }
+
+  claim lists_places(areas, pieces[..done + 1])
+
+  prove every x: Int, y: Int, column: Int, row: Int {
+    any_picks(pieces[..done + 1], x, y, column, row)
+      == (any_picks(pieces[..done], x, y, column, row)
+        or any_picks([pieces[done]], x, y, column, row))
+  }
+
+  prove every column: Int, row: Int {
+    times_picked(pieces[..done + 1], column, row)
+      <= times_picked(pieces[..done], column, row) + times_picked([pieces[done]], column, row)
+  }
+}
+
+proof fn covered_at_most_once(areas: [Area], x: Int, y: Int) {
+  require every one in 0..areas.size {
+    every other in 0..one { not areas[one].meets(areas[other]) }
+  }
+
+  claim times_covered(areas, x, y) <= 1
+
+  if areas.size > 0 { covered_at_most_once(areas[..areas.size - 1], x, y) }
+}
+
+proof fn places_decide_sharing(parts: [Piece], layout: Layout) {
+  require layout.is_untangled(), every part in parts { part.layout == layout }
+  require every column: Int, row: Int { not picks_twice(parts, column, row) }
+  claim is_unshared(parts)
+
+  prove every one: Size, other: Size, x: Int, y: Int, other_x: Int, other_y: Int, cell: Int {
+    if one < parts.size
+        and other < parts.size
+        and parts[one].shows(x, y, cell)
+        and parts[other].shows(other_x, other_y, cell) {
+      x == other_x and y == other_y
+    }
+  } by {
+    same_cell_same_place(parts[one], x, y, parts[other], other_x, other_y, cell)
+    (column, row) = (parts[one].column_at(x, y), parts[one].row_at(x, y))
+    prove any_picks(parts, x, y, column, row) and any_picks(parts, other_x, other_y, column, row)
+    prove not picks_twice(parts, column, row)
+  }
+}
+
+proof fn unrepeated_piece_is_unshared(piece: Piece) {
+  claim if piece.x.stride != 0 and piece.y.stride != 0 and piece.layout.is_untangled() {
+    is_unshared([piece])
+  }
+
+  if piece.x.stride != 0 and piece.y.stride != 0 and piece.layout.is_untangled() {
+    offsets_differ(piece.x)
+    offsets_differ(piece.y)
+    places_decide_sharing([piece], piece.layout)
+  }
+}
+
+proof fn offsets_differ(axis: Axis) {
+  require axis.stride != 0
+  claim every at: Int, other: Int {
+    if at != other and axis.meaning(at) is not none and axis.meaning(other) is not none {
+      axis.meaning(at) != axis.meaning(other)
+    }
+  } by {
+    offsets_go_one_way(axis, min(at, other), max(at, other))
+  }
+}
+
+spec fn leaves_remainder(piece: Piece, spacing: Int, remainder: Int) -> Bool {
+  spacing >= 1 and every x: Int, y: Int, cell: Int {
+    if piece.shows(x, y, cell) { cell % spacing == remainder }
+  }
+}
+
+proof fn cells_leave_one_remainder(piece: Piece, spacing: Int) {
+  require spacing >= 1, piece.layout.is_spaced_by(spacing)
+  claim leaves_remainder(piece, spacing, piece.layout.start % spacing)
+
+  prove every x: Int, y: Int, cell: Int {
+    if piece.shows(x, y, cell) { cell % spacing == piece.layout.start % spacing }
+  } by {
+    cells_are_spaced(piece.layout, spacing, piece.column_at(x, y), piece.row_at(x, y))
+  }
+}
+
+spec fn is_extent_of(extent: Area, parts: [Piece], spacing: Int) -> Bool {
+  spacing >= 1 and every x: Int, y: Int, cell: Int {
+    if any_shows(parts, x, y, cell) { extent.has(cell, cell % spacing) }
+  }
+}
+
+proof fn rasters_are_apart(pieces: [Piece], groups: [List<Piece>], extents: [Area], spacing: Int) {
+  require extents.size == groups.size
+  require every piece in pieces {
+    any group in groups { group.has(piece) }
+  }
+
+  require every at, group in groups {
+    is_unshared(group) and is_extent_of(extents[at], group, spacing)
+  }
+
+  require every one in 0..extents.size {
+    every other in 0..extents.size { one == other or not extents[one].meets(extents[other]) }
+  }
+
+  claim is_unshared(pieces)
+
+  prove every x: Int, y: Int, cell: Int {
+    if any_shows(pieces, x, y, cell) {
+      any group in groups { any_shows(group, x, y, cell) }
+    }
+  }
+}
+
+spec fn run_address(start: Int, first: Int, at: Int, step: Int) -> Int {
+  start + (at - first) * step
+}
+
+// Whether the coordinates in first..end have different addresses, which have all been added since
+// `before`.
+spec fn are_cells_new(
+  start: Int,
+  along: Axis,
+  first: Int,
+  end: Int,
+  visited: AddressSet,
+  before: AddressSet,
+) -> Bool {
+  every at in first..end {
+    if along.meaning(at) is some(offset) {
+      visited.gained(start + offset, before)
+        and every other in first..end { other == at or along.meaning(other) != offset }
+    }
+  }
+}
+
+// The same, for the whole of each line before `end`.
+spec fn are_lines_new(
+  start: Int,
+  lines: Axis,
+  end: Int,
+  along: Axis,
+  visited: AddressSet,
+  before: AddressSet,
+) -> Bool {
+  every line: Int, at: Int {
+    if line < end and lines.meaning(line) is some(down) and along.meaning(at) is some(across) {
+      visited.gained(start + down + across, before) and every other_line: Int, other: Int {
+        if other_line < end
+            and lines.meaning(other_line) is some(other_down)
+            and along.meaning(other) is some(other_across) {
+          down + across != other_down + other_across or (line == other_line and at == other)
+        }
+      }
+    }
+  }
+}
