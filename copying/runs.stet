@@ -1,0 +1,246 @@
+// Divides the coordinates that two axes both cover into runs.
+
+part proofs/runs
+
+import ../formula/axis { Axis, plus }
+import ../formula/steps { divides, divides_multiples }
+import ./nest { Loop, Pair, once, sheet_reaches }
+
+// Equal runs along one direction, at equal distances. `from` and `to` are the first one's offsets.
+pub data Runs { from: Int, to: Int, within: Loop, between: Loop }
+
+pub spec fn Runs.moves(self, offsets: Pair) -> Bool {
+  sheet_reaches(@between, @within, offsets.less(@from, @to))
+}
+
+// The same direction of a source and a target.
+pub data Axes { from: Axis, to: Axis }
+
+fn Axes.first(self) -> Int { max(@from.first, @to.first) }
+fn Axes.end(self) -> Int { min(@from.end, @to.end) }
+
+pub spec fn Axes.pairs_at(self, at: Int, offsets: Pair) -> Bool {
+  @from.meaning(at) == offsets.from and @to.meaning(at) == offsets.to
+}
+
+pub spec fn Axes.pairs_in(self, first: Int, end: Int, offsets: Pair) -> Bool {
+  any at in first..end { @pairs_at(at, offsets) }
+}
+
+// Whether some coordinate has these two offsets.
+pub spec fn Axes.pairs(self, offsets: Pair) -> Bool {
+  @pairs_in(max(@from.first, @to.first), min(@from.end, @to.end), offsets)
+}
+
+// Gives the runs of two axes. A tile or repeat whose side is at least `large` gets runs of its own
+// if smaller ones divide it.
+pub type Walk { large: Int, stretch: Stretch, rests: List<Rest> }
+
+// The blocks of the coarser axis that are left, from the coordinate `at` on.
+type Rest { axes: Axes, at: Int }
+
+spec fn Rest.owes(self, offsets: Pair) -> Bool {
+  @axes.pairs_in(@at, min(@axes.from.end, @axes.to.end), offsets)
+}
+
+// Whether these offsets are in the runs that are still to come.
+pub spec fn Walk.owes(self, offsets: Pair) -> Bool {
+  opaque
+  @stretch.owes(offsets) or any rest in @rests { rest.owes(offsets) }
+}
+
+pub inline fn Walk.new(take axes: Axes, large: Int) -> Walk {
+  claim every offsets: Pair { result.owes(offsets) == axes.pairs(offsets) }
+
+  var rests = List<Rest>()
+  stretch = begin(axes, large, edit rests)
+  Walk { large, stretch, rests }
+}
+
+pub fn Walk.next(edit self) -> Runs? {
+  claim every offsets: Pair {
+    (old self).owes(offsets) == (result is some(runs) and (runs.moves(offsets) or @owes(offsets)))
+  }
+
+  claim every offsets: Pair {
+    if result is none { not @owes(offsets) }
+  }
+
+  loop {
+    invariant every offsets: Pair { @owes(offsets) == (old self).owes(offsets) }
+
+    if @stretch.next() is some(runs) { return runs }
+
+    rest = try @rests.pop()
+    if next_block(rest, edit @rests) is some(block) { @stretch = begin(block, @large, edit @rests) }
+  }
+}
+
+// Returns a stretch of all that the axes pair up, or else an empty one, and leaves them in `rests`.
+inline fn begin(take axes: Axes, large: Int, edit rests: List<Rest>) -> Stretch {
+  claim every offsets: Pair {
+    (result.owes(offsets) or any rest in rests { rest.owes(offsets) })
+      == (axes.pairs(offsets) or any rest in old rests { rest.owes(offsets) })
+  }
+
+  if not axes.is_subdivided(large) { return Stretch(axes) }
+
+  rests.push(Rest { axes, at: axes.first() })
+  Stretch { axes }
+}
+
+// Cuts off the first of the blocks, and leaves any others in `rests`.
+fn next_block(take rest: Rest, edit rests: List<Rest>) -> Axes? {
+  claim every offsets: Pair {
+    ((result is some(block) and block.pairs(offsets)) or any left in rests { left.owes(offsets) })
+      == (rest.owes(offsets) or any left in old rests { left.owes(offsets) })
+  }
+
+  (low, end) = (rest.at, rest.axes.end())
+  high = min(rest.axes.coarse().next_edge(low + 1), end)
+  block = rest.axes.cropped(low, high)
+  if high < end { rests.push(Rest { ..rest, at: high }) }
+  block
+}
+
+fn Axes.cropped(self, low: Int, high: Int) -> Axes? {
+  claim every offsets: Pair {
+    (result is some(kept) and kept.pairs(offsets)) == @pairs_in(low, high, offsets)
+  }
+
+  Axes { from: try @from.cropped(low, high), to: try @to.cropped(low, high) }
+}
+
+fn Axes.coarse(self) -> read Axis {
+  if @from.period() > @to.period() { @from } else { @to }
+}
+
+// Whether the coarser axis has large blocks, which each hold cycles of smaller ones. Those may be
+// the other axis's. They may also be its own, as when a tiled map wraps around.
+fn Axes.is_subdivided(self, large: Int) -> Bool {
+  blocks = @coarse().blocks else return false
+  size = @end() - @first()
+  own_period = if size < 2 * blocks.period { blocks.inner.period() } else { 1 }
+  fine_period = max(min(@from.period(), @to.period()), own_period)
+  blocks.period >= large and 1 < fine_period <= min(size, blocks.period) / 4
+}
+
+// The pattern of runs comes round again after a common multiple of the two periods, so only the
+// first cycle and the ragged ends are walked.
+type Stretch { axes: Axes, head: Leg = Leg {}, cycle: Leg = Leg {}, tail: Leg = Leg {} }
+
+// The coordinates in at..end, each of which stands for one in every pass of `between`.
+type Leg { at: Int = 0, end: Int = 0, between: Loop = once }
+
+spec fn Stretch.owes(self, offsets: Pair) -> Bool {
+  @head.owes(@axes, offsets) or @cycle.owes(@axes, offsets) or @tail.owes(@axes, offsets)
+}
+
+spec fn Leg.owes(self, axes: Axes, offsets: Pair) -> Bool {
+  any at in @at..@end { axes.leads_to(at, @between, offsets) }
+}
+
+spec fn Axes.leads_to(self, at: Int, between: Loop, offsets: Pair) -> Bool {
+  @from.meaning(at) is some(from)
+    and @to.meaning(at) is some(to)
+    and between.reaches(offsets.less(from, to))
+}
+
+inline fn Stretch.new(take axes: Axes) -> Stretch {
+  claim every offsets: Pair { result.owes(offsets) == axes.pairs(offsets) }
+
+  (first, end) = (axes.first(), axes.end())
+  proof once_leads_nowhere_else(axes)
+  cycle = axes.first_cycle() else return Stretch { axes, head: Leg { at: first, end } }
+  tail = Leg { at: cycle.at + cycle.between.count * (cycle.end - cycle.at), end }
+  Stretch { axes, head: Leg { at: first, end: cycle.at }, cycle, tail }
+}
+
+// Returns none unless there are blocks, and room for two cycles of them.
+fn Axes.first_cycle(self) -> Leg? {
+  claim if result is some(cycle) {
+    end = cycle.at + cycle.between.count * (cycle.end - cycle.at)
+    @first() <= cycle.at <= end <= @end() and every offsets: Pair {
+      cycle.owes(self, offsets) == @pairs_in(cycle.at, end, offsets)
+    }
+  }
+
+  if @from.blocks is none and @to.blocks is none { return none }
+
+  // Starting at the edge of a block means that no run is cut in two by the end of a cycle.
+  start = @coarse().next_edge(@first())
+  length = try common_multiple(@from.period(), @to.period())
+  if length > (@end() - start) / 2 { return none }
+
+  between = Loop {
+    count: (@end() - start) / length,
+    from: length / @from.period() * @from.stride,
+    to: length / @to.period() * @to.stride,
+  }
+
+  proof first_cycle_stands_for_all(self, start, length, between)
+  Leg { at: start, end: start + length, between }
+}
+
+fn common_multiple(one: Int, other: Int) -> Int? {
+  require one > 0, other > 0
+  claim if result is some(both) { both > 0 and divides(one, both) and divides(other, both) }
+
+  unit = one.gcd(other)
+  prove one / unit * other == other / unit * one
+  proof divides_multiples(one, one, other / unit)
+  proof divides_multiples(other, other, one / unit)
+  (one / unit).checked_mul(other)
+}
+
+inline fn Stretch.next(edit self) -> Runs? {
+  claim every offsets: Pair {
+    (old self).owes(offsets) == ((result is some(runs) and runs.moves(offsets)) or @owes(offsets))
+  }
+
+  claim every offsets: Pair {
+    if result is none { not @owes(offsets) }
+  }
+
+  @head.next(@axes) else @cycle.next(@axes) else @tail.next(@axes)
+}
+
+inline fn Leg.next(edit self, axes: Axes) -> Runs? {
+  claim every offsets: Pair {
+    (old self).owes(axes, offsets)
+      == ((result is some(runs) and runs.moves(offsets)) or @owes(axes, offsets))
+  }
+
+  claim if result is none { @at >= @end }
+
+  while @at < @end {
+    invariant @end == old @end and @between == old @between
+    invariant every offsets: Pair { @owes(axes, offsets) == (old self).owes(axes, offsets) }
+
+    next = max(axes.from.next_covered(@at) else @end, axes.to.next_covered(@at) else @end)
+    if next == @at { return @take_runs(axes) }
+    @at = next
+  }
+
+  none
+}
+
+// Both axes cover the coordinate that the leg has come to.
+fn Leg.take_runs(edit self, axes: Axes) -> Runs {
+  require @at < @end
+  claim every offsets: Pair {
+    (old self).owes(axes, offsets) == (result.moves(offsets) or @owes(axes, offsets))
+  }
+
+  (from, to, first) = (axes.from, axes.to, @at)
+  @at = min(@end, min(from.run_end(first), to.run_end(first)))
+  runs = Runs {
+    from: from.covered_offset(first),
+    to: to.covered_offset(first),
+    within: Loop { count: @at - first, from: from.step(), to: to.step() },
+    between: @between,
+  }
+
+  proof runs_stand_for_coordinates(runs, axes, first, @at)
+  runs
+}
