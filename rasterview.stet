@@ -9,7 +9,7 @@ part meanings
 
 import ./copying/in_place { Move, copy_in_place }
 import ./copying/between { copy_pieces }
-import ./copying/plan { each_nest }
+import ./copying/plan { Plan }
 import ./formula/layout { Layout }
 import ./formula/piece {
   Piece, Row, addresses_of, all_cropped, any_shows, cover_count, cover_is_kept, cover_once,
@@ -320,13 +320,14 @@ pub data Run { from: Int, to: Int, length: Int, from_step: Int, to_step: Int }
 pub fn each_run<E>(from: View, to: View, visit: fn(Run) fails E) fails Problem | E {
   check_same_size(from, to)
   to.check_writable()
-  each_nest(from.pieces, to.pieces, Int.max_value(), nest => {
+  var plan = Plan(from.pieces, to.pieces, Int.max_value())
+  while plan.next() is some(nest) {
     run = nest.loops[0]
     (from_step, to_step) = if run.count == 1 { (1, 1) } else { (run.from, run.to) }
     nest.each_run((source, target) => {
       visit(Run { from: source, to: target, length: run.count, from_step, to_step })
     })
-  })
+  }
 }
 
 fn check_copy(source_size: Size, from: View, target_size: Size, to: View) fails Problem {

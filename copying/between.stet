@@ -6,7 +6,7 @@ import ./channels { copy_split, splits_channels, with_channels_joined }
 import ./kernels { copy_nest }
 import ./grain { Grain }
 import ./nest { Nest }
-import ./plan { each_nest }
+import ./plan { Plan }
 import ./zones { each_part_in, zone_size }
 
 // If a slice is just the later part of a buffer, its start is the address of its first cell.
@@ -22,24 +22,24 @@ pub fn copy_pieces<T: Plain>(
   grain: Grain = Grain {},
   starts: Starts = Starts {},
 ) {
+  var plan = Plan(from, to, grain.tile_side)
   if size <= grain.one_core {
-    return each_nest(
-      from,
-      to,
-      grain.tile_side,
-      nest => copy_nest(source, edit target, nest.moved(-starts.source, -starts.target)),
-    )
+    while plan.next() is some(nest) {
+      copy_nest(source, edit target, nest.moved(-starts.source, -starts.target))
+    }
+
+    return
   }
 
   var batch = List<Nest>()
-  each_nest(from, to, grain.tile_side, nest => {
+  while plan.next() is some(nest) {
     if batch.size == grain.batch {
       copy_batch(source, edit target, batch, grain)
       batch.clear()
     }
 
     batch.push(nest.moved(-starts.source, -starts.target))
-  })
+  }
 
   copy_batch(source, edit target, batch, grain)
 }

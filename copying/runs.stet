@@ -32,6 +32,27 @@ pub spec fn Axes.pairs(self, offsets: Pair) -> Bool {
   @pairs_in(max(@from.first, @to.first), min(@from.end, @to.end), offsets)
 }
 
+// The one run of two axes that have no blocks, if they meet.
+pub inline fn only_run(from: Axis, to: Axis) -> Runs? {
+  claim every offsets: Pair {
+    if result is some(run) { run.moves(offsets) == Axes { from, to }.pairs(offsets) }
+  }
+
+  (first, end) = (max(from.first, to.first), min(from.end, to.end))
+  if from.blocks is not none or to.blocks is not none or first >= end { return none }
+
+  run = Runs {
+    from: from.base + (first - from.first) * from.stride,
+    to: to.base + (first - to.first) * to.stride,
+    within: Loop { count: end - first, from: from.stride, to: to.stride },
+    between: once,
+  }
+
+  proof once_leads_nowhere_else(Axes { from, to })
+  proof runs_stand_for_coordinates(run, Axes { from, to }, first, end)
+  run
+}
+
 // Gives the runs of two axes. A tile or repeat whose side is at least `large` gets runs of its own
 // if smaller ones divide it.
 pub type Walk { large: Int, stretch: Stretch, rests: List<Rest> }

@@ -82,16 +82,13 @@ pub fn Sweep.next(edit self) -> (Int, Int)? {
   claim @ours == old @ours and @theirs == old @theirs
   claim if result is some((our, their)) { @is_pair(our, their) }
   claim every our: Int, their: Int {
-    if (old self).owes(our, their) {
-      result is some(pair) and (pair == (our, their) or @owes(our, their))
-    }
+    (old self).owes(our, their)
+      == (result is some(pair) and (pair == (our, their) or @owes(our, their)))
   }
 
   while @found.is_empty() and @step < @ours.size + @theirs.size {
     invariant @ours == old @ours and @theirs == old @theirs
-    invariant every our: Int, their: Int {
-      if (old self).owes(our, their) { @owes(our, their) }
-    }
+    invariant every our: Int, their: Int { @owes(our, their) == (old self).owes(our, their) }
 
     @take_step()
   }
@@ -102,9 +99,7 @@ pub fn Sweep.next(edit self) -> (Int, Int)? {
 fn Sweep.take_step(edit self) {
   require @found.is_empty()
   claim @ours == old @ours and @theirs == old @theirs
-  claim every our: Int, their: Int {
-    if (old self).owes(our, their) { @owes(our, their) }
-  }
+  claim every our: Int, their: Int { @owes(our, their) == (old self).owes(our, their) }
 
   if @step < @ours.size {
     our = Int(@step)
@@ -127,7 +122,12 @@ fn beginning_in(
   is_across: Bool,
 ) -> List<Int> {
   proved require is_order_of(order, others, is_across)
-  claim every at in result { 0 <= at < others.size and area.meets(others[at]) }
+  claim every at in result {
+    0 <= at < others.size
+      and area.meets(others[at])
+      and others[at].span(is_across).low >= area.span(is_across).low + inset
+  }
+
   claim every at, other in others {
     if area.meets(other) and other.span(is_across).low >= area.span(is_across).low + inset {
       result.has(at)
