@@ -1,0 +1,90 @@
+// One trip through a nest's two inner loops, which is what a kernel copies at a time.
+
+part proofs/sheet
+
+import ./effect { has_copied, is_at, is_moved_to, is_same_outside }
+import ./nest { Loop, Nest, Pair, by_layers, sheet_is_reached, sheet_passes, sheet_reaches }
+
+// Each pass of `rows` copies one run. `from` and `to` are the first cell's addresses.
+pub data Sheet { from: Int, to: Int, run: Loop, rows: Loop }
+
+pub spec fn Sheet.moves(self, pair: Pair) -> Bool {
+  sheet_reaches(@run, @rows, pair.less(@from, @to))
+}
+
+pub spec fn Sheet.row_moves(self, row: Int, pair: Pair) -> Bool {
+  @run.reaches(pair.less(@from, @to).back(@rows, row))
+}
+
+pub spec fn Sheet.source_at(self, column: Int, row: Int) -> Int {
+  @from + row * @rows.from + column * @run.from
+}
+
+pub spec fn Sheet.target_at(self, column: Int, row: Int) -> Int {
+  @to + row * @rows.to + column * @run.to
+}
+
+pub spec fn Sheet.is_copied<T: Exact>(self, source: [T], before: [T], after: [T]) -> Bool {
+  opaque
+  has_copied(source, before, after, pair => @moves(pair))
+}
+
+pub spec fn Sheet.is_row_copied<T: Exact>(
+  self,
+  row: Int,
+  source: [T],
+  before: [T],
+  after: [T],
+) -> Bool {
+  opaque
+  has_copied(source, before, after, pair => @row_moves(row, pair))
+}
+
+// The same for the rows in 0..end.
+pub spec fn Sheet.is_copied_to<T: Exact>(
+  self,
+  end: Int,
+  source: [T],
+  before: [T],
+  after: [T],
+) -> Bool {
+  opaque
+
+  claim if end == 0 and identical(before, after) { result }
+  claim if end == @rows.count and result { @is_copied(source, before, after) }
+
+  has_copied(source, before, after, pair => any row in 0..end { @row_moves(row, pair) })
+}
+
+// Runs a nest by giving each of its sheets to `kernel`.
+pub inline fn copy_sheets<T: Plain>(
+  source: [T],
+  edit target: [T],
+  nest: Nest,
+  kernel: fn([T], edit [T], Sheet),
+) {
+  claim has_copied(source, old target, target, pair => nest.moves(pair))
+
+  [run, rows, sheets, layers] = nest.loops
+  for layer in 0..layers.count {
+    invariant has_copied(source, old target, target, pair => any done in 0..layer {
+      nest.layer_moves(done, pair)
+    })
+
+    spec before = target
+    (from, to) = (nest.from + layer * layers.from, nest.to + layer * layers.to)
+    for index in 0..sheets.count {
+      invariant has_copied(source, before, target, pair => any done in 0..index {
+        nest.sheet_moves(done, layer, pair)
+      })
+
+      sheet = Sheet { from: from + index * sheets.from, to: to + index * sheets.to, run, rows }
+      prove every pair: Pair { sheet.moves(pair) == nest.sheet_moves(index, layer, pair) }
+      kernel(source, edit target, sheet)
+    }
+
+    prove has_copied(source, before, target, pair => nest.layer_moves(layer, pair))
+  }
+
+  proof by_layers(nest)
+}
