@@ -58,12 +58,20 @@ pub spec fn loops_reach(loops: [Loop; 4], offsets: Pair) -> Bool {
 // What a nest means: whether it copies the cell at `pair.from` to `pair.to`.
 pub spec fn Nest.moves(self, pair: Pair) -> Bool { loops_reach(@loops, pair.less(@from, @to)) }
 
+pub spec fn any_moves(nests: [Nest], pair: Pair) -> Bool {
+  any nest in nests { nest.moves(pair) }
+}
+
 pub spec fn Nest.is_same_copy(self, other: Nest) -> Bool {
   every pair: Pair { @moves(pair) == other.moves(pair) }
 }
 
 pub spec fn Nest.goes_forward(self) -> Bool {
   every each in @loops { each.to >= 0 }
+}
+
+pub spec fn all_go_forward(nests: [Nest]) -> Bool {
+  every nest in nests { nest.goes_forward() }
 }
 
 // How many cells it copies.
@@ -173,6 +181,8 @@ pub fn Nest.as_transposition(self) -> Nest? {
   if nest.loops[1].from < 0 { nest.reverse_loop(1) }
   nest
 }
+
+pub fn Nest.is_one_sheet(self) -> Bool { @loops[2].count == 1 and @loops[3].count == 1 }
 
 // Whether the second loop lays copies of one run end to end.
 pub fn Nest.repeats_its_run(self) -> Bool {

@@ -56,6 +56,15 @@ pub spec fn Sheet.is_copied_to<T: Exact>(
   has_copied(source, before, after, pair => any row in 0..end { @row_moves(row, pair) })
 }
 
+pub inline fn Sheet.only(nest: Nest) -> Sheet {
+  proved require nest.is_one_sheet()
+  claim every pair: Pair { result.moves(pair) == nest.moves(pair) }
+
+  proof by_layers(nest)
+  prove every pair: Pair { nest.layer_moves(0, pair) == nest.sheet_moves(0, 0, pair) }
+  Sheet { from: nest.from, to: nest.to, run: nest.loops[0], rows: nest.loops[1] }
+}
+
 // Runs a nest by giving each of its sheets to `kernel`.
 pub inline fn copy_sheets<T: Plain>(
   source: [T],
