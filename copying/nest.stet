@@ -204,7 +204,7 @@ fn Nest.reverse_loop(edit self, level: Level) {
   }
 }
 
-inline fn Nest.swap_loops(edit self, one: Level, other: Level) {
+pub inline fn Nest.swap_loops(edit self, one: Level, other: Level) {
   claim @is_same_copy(old self)
 
   spec before = self
@@ -247,16 +247,6 @@ fn Loop.carries_on_from(self, inner: Loop) -> Bool {
 // Calls `body` with the source and target addresses of each pass.
 pub inline fn Loop.walk<E>(self, from: Int, to: Int, body: fn(Int, Int) fails E) fails E {
   for pass in 0..@count { body(from + pass * @from, to + pass * @to) }
-}
-
-// Divides the loop into parts of at most `size` passes, and calls `body` with where each one
-// starts.
-pub inline fn Loop.in_parts(self, size: Int, from: Int, to: Int, body: fn(Int, Int, Loop)) {
-  require size > 0
-
-  for pass in 0..@count by size {
-    body(from + pass * @from, to + pass * @to, Loop { ..self, count: min(size, @count - pass) })
-  }
 }
 
 // Calls `body` with the source and target addresses that each run starts at.

@@ -97,3 +97,41 @@ pub inline fn copy_sheets<T: Plain>(
 
   proof by_layers(nest)
 }
+
+// Copies a rectangle of the sheet, a cell at a time.
+pub inline fn copy_strip<T: Plain>(
+  source: [T],
+  edit target: [T],
+  sheet: Sheet,
+  left: Size,
+  right: Size,
+  top: Size,
+  bottom: Size,
+) {
+  proved require right <= sheet.run.count, bottom <= sheet.rows.count
+  claim sheet.has_begun(
+    source,
+    old target,
+    target,
+    (x, y) => left <= x < right and top <= y < bottom,
+  )
+
+  Sheet { run, rows, .. } = sheet
+  for row in top..bottom {
+    invariant sheet.has_begun(
+      source,
+      old target,
+      target,
+      (x, y) => left <= x < right and top <= y < row,
+    )
+
+    spec before = target
+    (from, to) = (sheet.from + row * rows.from, sheet.to + row * rows.to)
+    for column in left..right {
+      invariant sheet.has_begun(source, before, target, (x, y) => left <= x < column and y == row)
+
+      target[to + column * run.to] = source[from + column * run.from]
+      proof cell_is_filled(sheet, column, row, source, target)
+    }
+  }
+}

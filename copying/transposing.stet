@@ -4,7 +4,7 @@
 import ./effect { has_copied, is_at, is_same_outside }
 import ./fetching { Unfetched }
 import ./nest { Nest, Stride }
-import ./sheet { Sheet, cell_is_filled, cells_make_sheet, copy_sheets }
+import ./sheet { Sheet, cell_is_filled, cells_make_sheet, copy_sheets, copy_strip }
 
 // The side of a square that's transposed in vector registers.
 pub const square = 16
@@ -54,43 +54,6 @@ fn copy_by_cells<T: Plain>(source: [T], edit target: [T], sheet: Sheet) {
       )
 
       copy_strip(source, edit target, sheet, left, min(left + square, width), top, bottom)
-    }
-  }
-}
-
-inline fn copy_strip<T: Plain>(
-  source: [T],
-  edit target: [T],
-  sheet: Sheet,
-  left: Size,
-  right: Size,
-  top: Size,
-  bottom: Size,
-) {
-  proved require right <= sheet.run.count, bottom <= sheet.rows.count
-  claim sheet.has_begun(
-    source,
-    old target,
-    target,
-    (x, y) => left <= x < right and top <= y < bottom,
-  )
-
-  Sheet { run, rows, .. } = sheet
-  for row in top..bottom {
-    invariant sheet.has_begun(
-      source,
-      old target,
-      target,
-      (x, y) => left <= x < right and top <= y < row,
-    )
-
-    spec before = target
-    (from, to) = (sheet.from + row * rows.from, sheet.to + row * rows.to)
-    for column in left..right {
-      invariant sheet.has_begun(source, before, target, (x, y) => left <= x < column and y == row)
-
-      target[to + column * run.to] = source[from + column * run.from]
-      proof cell_is_filled(sheet, column, row, source, target)
     }
   }
 }

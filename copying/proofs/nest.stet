@@ -117,6 +117,14 @@ pub proof fn by_passes(nest: Nest, level: Level, pair: Pair) {
   }
 }
 
+pub proof fn by_all_passes(nest: Nest, level: Level) {
+  claim every pair: Pair {
+    nest.moves(pair) == nest.moves_in(level, 0, nest.loops[level].count, pair)
+  } by {
+    by_passes(nest, level, pair)
+  }
+}
+
 proof fn some_passes(nest: Nest, part: Nest, level: Level, first: Int, pair: Pair) {
   spec each = nest.loops[level]
   spec count = part.loops[level].count
