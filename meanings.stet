@@ -34,19 +34,71 @@ spec fn column_shows(views: [View], x: Int, y: Int, cell: Int) -> Bool {
   column_shows(before, x, y, cell) or last.shows(x, y - total_height(before), cell)
 }
 
-proof fn column_is_turned_row(views: [View], turned: [View]) {
-  require turned.size == views.size
-  require every at, view in views {
-    turned[at].width == view.height
-      and every x: Int, y: Int, cell: Int { turned[at].shows(y, x, cell) == view.shows(x, y, cell) }
+pub spec fn View.has_cell(self, cell: Int) -> Bool {
+  any x: Int, y: Int { @shows(x, y, cell) }
+}
+
+// Whether all of the view's cells are in a buffer of this size.
+pub spec fn View.fits(self, size: Int) -> Bool {
+  every x: Int, y: Int, cell: Int {
+    if @shows(x, y, cell) { 0 <= cell < size }
+  }
+}
+
+// Whether this is the smallest buffer that the view fits.
+pub spec fn View.needs(self, size: Int) -> Bool {
+  @fits(size) and (size == 0 or not @fits(size - 1))
+}
+
+// Whether two of the view's coordinates show the same cell.
+pub spec fn View.shares_a_cell(self) -> Bool {
+  any x: Int, y: Int, other_x: Int, other_y: Int, cell: Int {
+    @shows(x, y, cell) and @shows(other_x, other_y, cell) and (x != other_x or y != other_y)
+  }
+}
+
+// Whether both indexes are in range, and have the same value.
+pub spec fn is_copy_of<T: Exact>(target: [T], to: Int, source: [T], from: Int) -> Bool {
+  0 <= to < target.size and 0 <= from < source.size and identical(target[to], source[from])
+}
+
+// Whether `to` now shows at each coordinate what `from` showed of `source`, and no other cell has
+// changed.
+pub spec fn is_copied<T: Exact>(
+  source: [T],
+  from: View,
+  before: [T],
+  after: [T],
+  to: View,
+) -> Bool {
+  after.size == before.size
+    and (every x: Int, y: Int, here: Int, there: Int {
+      if from.shows(x, y, here) and to.shows(x, y, there) { is_copy_of(after, there, source, here) }
+    })
+    and every at, cell in after { to.has_cell(at) or identical(cell, before[at]) }
+}
+
+spec fn are_same_size(from: View, to: View) -> Bool {
+  from.width == to.width and from.height == to.height
+}
+
+spec fn can_copy(source_size: Int, from: View, target_size: Int, to: View) -> Bool {
+  are_same_size(from, to) and from.fits(source_size) and to.fits(target_size) and to.is_writable()
+}
+
+// A difference in size comes first, then a short source, then a short target, then a shared cell.
+spec fn is_first_problem(
+  reason: Problem,
+  source_size: Int,
+  from: View,
+  target_size: Int,
+  to: View,
+) -> Bool {
+  if not are_same_size(from, to) { return reason is :mismatched_sizes }
+  if not from.fits(source_size) {
+    return reason is :buffer_too_small(size) and from.needs(size)
   }
 
-  claim total_width(turned) == total_height(views)
-  claim every x: Int, y: Int, cell: Int {
-    row_shows(turned, y, x, cell) == column_shows(views, x, y, cell)
-  }
-
-  if views.size > 0 {
-    column_is_turned_row(views[..views.size - 1], turned[..views.size - 1])
-  }
+  if not to.fits(target_size) { return reason is :buffer_too_small(size) and to.needs(size) }
+  reason is :shared_cell
 }

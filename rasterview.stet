@@ -5,11 +5,13 @@
 
 pub module
 
-part meanings
+part meanings, proofs/rasterview
 
 import ./copying/in_place { Move, copy_in_place }
 import ./copying/between { copy_pieces }
-import ./copying/plan { Plan }
+import ./copying/effect { has_copied }
+import ./copying/nest { Pair }
+import ./copying/plan { Plan, are_paired }
 import ./formula/layout { Layout }
 import ./formula/piece {
   Piece, Row, addresses_of, all_cropped, any_shows, cover_count, cover_is_kept, cover_once,
@@ -28,25 +30,6 @@ pub type View { pub readonly width: Size, pub readonly height: Size, pieces: Lis
 // Whether the view has the address `cell` at (x, y). The claims below are in terms of this.
 pub spec fn View.shows(self, x: Int, y: Int, cell: Int) -> Bool { any_shows(@pieces, x, y, cell) }
 
-// Whether all of the view's cells are in a buffer of this size.
-pub spec fn View.fits(self, size: Int) -> Bool {
-  every x: Int, y: Int, cell: Int {
-    if @shows(x, y, cell) { 0 <= cell < size }
-  }
-}
-
-// Whether this is the smallest buffer that the view fits.
-pub spec fn View.needs(self, size: Int) -> Bool {
-  @fits(size) and (size == 0 or not @fits(size - 1))
-}
-
-// Whether two of the view's coordinates show the same cell.
-pub spec fn View.shares_a_cell(self) -> Bool {
-  any x: Int, y: Int, other_x: Int, other_y: Int, cell: Int {
-    @shows(x, y, cell) and @shows(other_x, other_y, cell) and (x != other_x or y != other_y)
-  }
-}
-
 // Prints the view's size and its formula, as in "3 by 4: 637 + x*100 - y".
 pub View is Shown {
   fn text(self) -> Text {
@@ -57,6 +40,7 @@ pub View is Shown {
 
 // A raster that's stored row by row, beginning at the address `start`.
 pub fn View.plain(width: Int, height: Int, start: Int = 0) -> View fails Problem {
+  claim if succeeds { result.width == width and result.height == height }
   claim if succeeds {
     every x: Int, y: Int, cell: Int {
       result.shows(x, y, cell)
@@ -71,6 +55,7 @@ pub fn View.plain(width: Int, height: Int, start: Int = 0) -> View fails Problem
 // rows stored bottom up, storage by columns, and one channel of interleaved pixels.
 pub fn View.strided(width: Int, height: Int, x_stride: Int, y_stride: Int, start: Int = 0) -> View
     fails Problem {
+  claim if succeeds { result.width == width and result.height == height }
   claim if succeeds {
     every x: Int, y: Int, cell: Int {
       result.shows(x, y, cell)
@@ -90,6 +75,7 @@ pub fn View.tiled(
   tile_height: Int,
   start: Int = 0,
 ) -> View fails Problem {
+  claim if succeeds { result.width == width and result.height == height }
   claim if succeeds {
     every x: Int, y: Int, cell: Int {
       result.shows(x, y, cell)
@@ -278,24 +264,48 @@ pub fn View.stacked(views: [View]) -> View fails Problem {
 
 // Returns the view's cells, row by row.
 pub fn View.read<T: Plain>(self, cells: [T]) -> List<T> fails Problem {
+  claim succeeds == (@fits(cells.size) and @width * @height <= 1 << 56)
+  claim if succeeds { result.size == @width * @height }
+  claim every x: Int, y: Int, cell: Int {
+    if succeeds and @shows(x, y, cell) { is_copy_of(result, y * @width + x, cells, cell) }
+  }
+
   @check_fits(cells.size)
-  rows = Layout.strided(@width, @height, 1, @width, 0)
-  if @pieces.is_empty() { return [] }
+  rows = View.plain(@width, @height)
+  if @width == 0 or @height == 0 { return [] }
 
   var pixels = List.filled(@width * @height, cells[0])
-  copy_pieces(cells, @pieces, edit pixels, [Piece.whole(rows)], @width * @height)
+  spec blank = pixels
+  copy_pieces(cells, @pieces, edit pixels, rows.pieces, @width * @height)
+  proof rows_share_no_cell(rows)
+  proof pairs_are_cells(cells, self, blank, pixels, rows)
   pixels
 }
 
 // Sets each of the view's cells to `value`.
 pub fn View.fill<T: Plain>(self, edit cells: [T], value: T) fails Problem {
+  claim if fails { identical(cells, old cells) }
+  claim succeeds == (@fits(cells.size) and @is_writable())
+  claim every at, cell in cells {
+    if succeeds {
+      identical(cell, if @has_cell(at) { value } else { (old cells)[at] })
+    }
+  }
+
   copy_between([value], View.strided(@width, @height, 0, 0), edit cells, self)
 }
 
 // Copies what `from` shows of `source` to the same coordinates of `to`, in `target`.
 pub fn copy_between<T: Plain>(source: [T], from: View, edit target: [T], to: View) fails Problem {
+  claim if fails { identical(target, old target) }
+  claim if to.shares_a_cell() { fails }
+  claim succeeds == can_copy(source.size, from, target.size, to)
+  claim if fails reason { is_first_problem(reason, source.size, from, target.size, to) }
+  claim if succeeds { is_copied(source, from, old target, target, to) }
+
   check_copy(source.size, from, target.size, to)
   copy_pieces(source, from.pieces, edit target, to.pieces, to.width * to.height)
+  proof pairs_are_cells(source, from, old target, target, to)
 }
 
 // Copies between two views of one buffer. They may overlap, and the result is as if all of `from`
@@ -331,6 +341,10 @@ pub fn each_run<E>(from: View, to: View, visit: fn(Run) fails E) fails Problem |
 }
 
 fn check_copy(source_size: Size, from: View, target_size: Size, to: View) fails Problem {
+  claim succeeds == can_copy(source_size, from, target_size, to)
+  claim if to.shares_a_cell() { fails }
+  claim if fails reason { is_first_problem(reason, source_size, from, target_size, to) }
+
   check_same_size(from, to)
   from.check_fits(source_size)
   to.check_fits(target_size)
