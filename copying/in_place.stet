@@ -6,7 +6,7 @@
 
 import ../formula/layout { Layout }
 import ../formula/piece { Piece, addresses_of }
-import ../overlap/footprints { each_overlap }
+import ../overlap/footprints { overwriters_of }
 import ./between { Starts, copy_pieces }
 import ./grain { Grain }
 import ./schedule { safe_order }
@@ -24,26 +24,14 @@ pub fn copy_in_place<T: Plain>(edit cells: [T], move: Move, grain: Grain = Grain
 
   parts = (if piece.runs_down() { move.transposed() } else { move }).parts(grain)
   var saved = List.filled(parts.size, List<T>())
-  for step in safe_order(overwriters_of(parts)) {
+  overwriters = overwriters_of(parts.map(part => part.from[..]), parts.map(part => part.to[..]))
+  for step in safe_order(overwriters) {
     match step {
       :direct(index) => parts[index].run(edit cells, edit spare, grain)
       :save(index) => saved[index] = parts[index].save(cells, edit spare, grain)
       :restore(index) => parts[index].restore(saved[index].take(), edit cells, edit spare, grain)
     }
   }
-}
-
-fn overwriters_of(parts: [Move]) -> List<List<Int>> {
-  var overwriters = List.filled(parts.size, List<Int>())
-  each_overlap(
-    parts.map(part => part.from[..]),
-    parts.map(part => part.to[..]),
-    (reader, writer) => {
-      if reader != writer { overwriters[reader].push(writer) }
-    },
-  )
-
-  overwriters
 }
 
 // Does a whole move at once. `spare` has lists to save cells in, which are still in the cache.

@@ -40,6 +40,10 @@ pub spec fn any_shows(pieces: [Piece], x: Int, y: Int, cell: Int) -> Bool {
   any piece in pieces { piece.shows(x, y, cell) }
 }
 
+pub spec fn has_cell(pieces: [Piece], cell: Int) -> Bool {
+  any x: Int, y: Int { any_shows(pieces, x, y, cell) }
+}
+
 // Whether no two coordinates show the same cell.
 pub spec fn is_unshared(pieces: [Piece]) -> Bool {
   every x: Int, y: Int, other_x: Int, other_y: Int, cell: Int {

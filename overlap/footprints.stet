@@ -1,7 +1,9 @@
 // Finds which of many views may have cells in common, without visiting those cells.
 
+part proofs/footprints
+
 import ../formula/layout { Layout }
-import ../formula/piece { Piece, addresses_of }
+import ../formula/piece { Piece, has_cell }
 import ../formula/span { Span }
 import ./areas { Area, Sweep }
 
@@ -11,41 +13,103 @@ type Footprint { owner: Int, addresses: Span, place: Place? }
 // A rectangle of a raster whose axes are independent. It's known if it holds all of those cells.
 type Place { layout: Layout, area: Area }
 
-// Calls `visit` at least once with the indexes of each of our views and each of theirs that have a
-// cell in common. It may also do so for two that are just interleaved.
-pub fn each_overlap(ours: [[Piece]], theirs: [[Piece]], visit: fn(Int, Int)) {
-  (these, those) = (footprints_of(ours), footprints_of(theirs))
-  var sweep = Sweep(these.map(extent_of), those.map(extent_of))
-  while sweep.next() is some((this, that)) {
-    if not are_apart(these[this].place, those[that].place) {
-      visit(these[this].owner, those[that].owner)
+pub spec fn overlap(one: [Piece], other: [Piece]) -> Bool {
+  any cell: Int { has_cell(one, cell) and has_cell(other, cell) }
+}
+
+// For each source, lists the targets that have a cell in common with it, apart from the one with
+// the same index. It may also list one that's just interleaved with it, or list one twice.
+pub fn overwriters_of(sources: [[Piece]], targets: [[Piece]]) -> List<List<Int>> {
+  claim result.size == sources.size
+  claim every reader, source in sources {
+    every writer, target in targets {
+      if reader != writer and overlap(source, target) { result[reader].has(writer) }
     }
   }
+
+  (these, those) = (footprints_of(sources), footprints_of(targets))
+  var overwriters = List.filled(sources.size, List<Int>())
+  var sweep = Sweep(these.map(extent_of), those.map(extent_of))
+  while sweep.next() is some((this, that)) {
+    invariant overwriters.size == sources.size
+    invariant every one, source in these {
+      every other, target in those {
+        if source.owner != target.owner and source.meets(target) {
+          sweep.owes(one, other)
+            or (overwriters.get(source.owner) is some(listed) and listed.has(target.owner))
+        }
+      }
+    }
+
+    (reader, writer) = (these[this].owner, those[that].owner)
+    if reader != writer and not are_apart(these[this].place, those[that].place) {
+      overwriters[reader].push(writer)
+    }
+  }
+
+  overwriters
 }
 
 // A view's footprints never meet each other, so even a mosaic has few pairs to compare.
 fn footprints_of(views: [[Piece]]) -> List<Footprint> {
-  var all = List<Footprint>()
-  for owner, pieces in views {
-    each_piece = pieces.map(piece => Footprint {
-      owner,
-      addresses: addresses_of([piece]),
-      place: place_of(piece),
-    })
-
-    for next in each_piece.sorted_by(footprint => footprint.addresses.low) {
-      if edit all.last() is some(last)
-          and last.owner == owner
-          and last.addresses.meets(next.addresses) {
-        last.addresses = Span.around([last.addresses, next.addresses])
-        last.place = place_around(last.place, next.place)
-      } else {
-        all.push(next)
-      }
+  claim every owner, pieces in views {
+    every cell: Int {
+      if has_cell(pieces, cell) { is_held(cell, owner, result) }
     }
   }
 
+  var all = List<Footprint>()
+  for owner, pieces in views {
+    invariant every done in 0..owner {
+      every cell: Int {
+        if has_cell(views[done], cell) { is_held(cell, done, all) }
+      }
+    }
+
+    each_piece = pieces.map(piece => Footprint.of(piece, owner))
+    prove every cell: Int {
+      if has_cell(pieces, cell) { is_held(cell, owner, each_piece) }
+    }
+
+    add_merged(edit all, each_piece.sorted_by(footprint => footprint.addresses.low))
+  }
+
   all
+}
+
+fn Footprint.of(piece: Piece, owner: Int) -> Footprint {
+  claim result.owner == owner
+  claim every x: Int, y: Int, cell: Int {
+    if piece.shows(x, y, cell) { result.holds(cell) }
+  }
+
+  Footprint { owner, addresses: piece.addresses(), place: place_of(piece) }
+}
+
+fn add_merged(edit all: List<Footprint>, footprints: [Footprint]) {
+  claim holds_both(all, old all, footprints)
+
+  for done, next in footprints {
+    invariant holds_both(all, old all, footprints[..done])
+
+    if edit all.last() is some(last)
+        and last.owner == next.owner
+        and last.addresses.meets(next.addresses) {
+      last.absorb(next)
+    } else {
+      all.push(next)
+    }
+  }
+}
+
+fn Footprint.absorb(edit self, other: Footprint) {
+  claim @owner == old @owner
+  claim every cell: Int {
+    if (old self).holds(cell) or other.holds(cell) { @holds(cell) }
+  }
+
+  @addresses = Span.around([@addresses, other.addresses])
+  @place = place_around(@place, other.place)
 }
 
 // Its addresses, as an area that's one cell high.
@@ -54,6 +118,12 @@ fn extent_of(footprint: Footprint) -> Area {
 }
 
 fn place_of(piece: Piece) -> Place? {
+  claim every x: Int, y: Int, cell: Int {
+    if result is some(place) and piece.shows(x, y, cell) {
+      place.holds_at(cell, piece.column_at(x, y), piece.row_at(x, y))
+    }
+  }
+
   if not piece.layout.has_independent_axes() { return none }
 
   (columns, rows) = piece.columns_and_rows()
@@ -61,6 +131,10 @@ fn place_of(piece: Piece) -> Place? {
 }
 
 fn place_around(one: Place?, other: Place?) -> Place? {
+  claim every cell: Int {
+    if may_hold(one, cell) or may_hold(other, cell) { may_hold(result, cell) }
+  }
+
   (this, that) = (try one, try other)
   if this.layout != that.layout { return none }
 
@@ -70,6 +144,10 @@ fn place_around(one: Place?, other: Place?) -> Place? {
 }
 
 fn are_apart(one: Place?, other: Place?) -> Bool {
+  claim every cell: Int {
+    if may_hold(one, cell) and may_hold(other, cell) { not result }
+  }
+
   one is some(this)
     and other is some(that)
     and this.layout == that.layout
