@@ -311,11 +311,26 @@ pub fn copy_between<T: Plain>(source: [T], from: View, edit target: [T], to: Vie
 // Copies between two views of one buffer. They may overlap, and the result is as if all of `from`
 // had been read first.
 pub fn copy_within<T: Plain>(edit cells: [T], from: View, to: View) fails Problem {
+  claim if fails { identical(cells, old cells) }
+  claim if to.shares_a_cell() { fails }
+  claim succeeds == can_copy(cells.size, from, cells.size, to)
+  claim if fails reason { is_first_problem(reason, cells.size, from, cells.size, to) }
+  claim if succeeds { is_copied(old cells, from, old cells, cells, to) }
+
   check_copy(cells.size, from, cells.size, to)
   copy_in_place(edit cells, move_between(from, to))
+  proof pairs_are_cells(old cells, from, old cells, cells, to)
 }
 
 fn move_between(from: View, to: View) -> Move {
+  claim every size: Size {
+    if are_same_size(from, to) and from.fits(size) { result.fits(size) }
+  }
+
+  prove every x: Int, y: Int {
+    from.shows(x, y, from.cell_at(x, y)) == (0 <= x < from.width and 0 <= y < from.height)
+  }
+
   Move { width: to.width, height: to.height, from: from.pieces, to: to.pieces }
 }
 

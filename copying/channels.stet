@@ -6,9 +6,7 @@ part proofs/channels
 import parallel
 import ./effect { has_copied, is_at, is_same_outside }
 import ./nest { Loop, Nest, Pair, all_go_forward, any_moves, by_layers, by_passes, without_loop }
-import ./sheet {
-  Sheet, cell_is_filled, cells_make_sheet, copy_sheets, line_is_row, line_is_sheet, one_more_row,
-}
+import ./sheet { Sheet, cell_is_filled, cells_make_sheet, line_is_row, line_is_sheet, one_more_row }
 
 const most_channels = 4
 
@@ -77,13 +75,7 @@ pub fn merges_channels(nest: Nest) -> Bool {
   run.to == 1 and 2 <= run.count <= most_channels and row.from == 1 and row.to == run.count
 }
 
-pub fn copy_picked<T: Plain>(source: [T], edit target: [T], nest: Nest) {
-  claim has_copied(source, old target, target, pair => nest.moves(pair))
-
-  copy_sheets(source, edit target, nest, pick_rows)
-}
-
-inline fn pick_rows<T: Plain>(source: [T], edit target: [T], sheet: Sheet) {
+pub inline fn copy_picked<T: Plain>(source: [T], edit target: [T], sheet: Sheet) {
   require sheet.run.to == 1, 2 <= sheet.run.from <= most_channels
   claim sheet.is_copied(source, old target, target)
 
@@ -229,13 +221,7 @@ simd fn pick_every<T: Plain, channels>(pixels: [T], edit plane: [T]) {
   for at in 0..plane.size { plane[at] = pixels[channels * at] }
 }
 
-pub fn copy_merged<T: Plain>(source: [T], edit target: [T], nest: Nest) {
-  claim has_copied(source, old target, target, pair => nest.moves(pair))
-
-  copy_sheets(source, edit target, nest, merge_row)
-}
-
-inline fn merge_row<T: Plain>(source: [T], edit target: [T], sheet: Sheet) {
+pub inline fn copy_merged<T: Plain>(source: [T], edit target: [T], sheet: Sheet) {
   require sheet.run.to == 1, 2 <= sheet.run.count <= most_channels
   require sheet.rows.from == 1, sheet.rows.to == sheet.run.count
   claim sheet.is_copied(source, old target, target)

@@ -4,12 +4,18 @@
 // into parts that fit in the cache, and a part is only kept aside while another needs the place it
 // came from.
 
+part proofs/in_place
+
 import ../formula/layout { Layout }
-import ../formula/piece { Piece, addresses_of }
-import ../overlap/footprints { overwriters_of }
+import ../formula/piece { Piece, addresses_of, all_cropped, any_shows, has_cell, is_unshared }
+import ../overlap/footprints { overlap, overwriters_of }
+import ../overlap/sharing { unrepeated_piece_is_unshared }
 import ./between { Starts, copy_pieces }
+import ./effect { has_copied, is_moved_to, is_same_outside }
 import ./grain { Grain }
-import ./schedule { safe_order }
+import ./nest { Pair }
+import ./plan { are_paired }
+import ./schedule { Step, may_follow, safe_order, stage_of }
 
 // Every part might overlap every other, so a huge copy gets larger parts and not more of them.
 const most_parts = 4096
@@ -17,65 +23,153 @@ const most_parts = 4096
 // Two views of this size. Both fit the buffer, and `to` has no shared cell.
 pub data Move { width: Size, height: Size, from: List<Piece>, to: List<Piece> }
 
+pub spec fn Move.pairs(self, pair: Pair) -> Bool { are_paired(@from, @to, pair) }
+
+// Whether the source has a cell in the buffer at each coordinate, and the target has none outside
+// them.
+pub spec fn Move.fits(self, size: Int) -> Bool {
+  opaque
+
+  claim if result { @is_bounded() }
+
+  (every x: Int, y: Int {
+    if @has(x, y) {
+      any cell in 0..size { any_shows(@from, x, y, cell) }
+    }
+  })
+    and every x: Int, y: Int, cell: Int {
+      if any_shows(@to, x, y, cell) { @has(x, y) }
+    }
+}
+
+spec fn Move.has(self, x: Int, y: Int) -> Bool { 0 <= x < @width and 0 <= y < @height }
+
 pub fn copy_in_place<T: Plain>(edit cells: [T], move: Move, grain: Grain = Grain {}) {
+  proved require move.fits(cells.size)
+  claim has_copied(old cells, old cells, cells, pair => move.pairs(pair))
+
   piece = move.to.first() else return
   var spare = List<List<T>>()
   if move.size() <= grain.part or move.is_apart() { return move.run(edit cells, edit spare, grain) }
 
   parts = (if piece.runs_down() { move.transposed() } else { move }).parts(grain)
-  var saved = List.filled(parts.size, List<T>())
+  prove every pair: Pair { any_pairs(parts, pair) == move.pairs(pair) }
+  copy_parts(edit cells, parts, edit spare, grain)
+}
+
+fn copy_parts<T: Plain>(edit cells: [T], parts: [Move], edit spare: List<List<T>>, grain: Grain) {
+  proved require every part in parts { part.fits(cells.size) }
+  claim has_copied(old cells, old cells, cells, pair => any_pairs(parts, pair))
+
   overwriters = overwriters_of(parts.map(part => part.from[..]), parts.map(part => part.to[..]))
-  for step in safe_order(overwriters) {
+  prove lists_overlaps(overwriters, parts)
+  steps = safe_order(overwriters)
+  var saved = List.filled_by(parts.size, _ => Saved<T> { cells: [], pieces: [] })
+  for done, step in steps {
+    invariant saved.size == parts.size and has_taken(steps[..done], parts, old cells, cells)
+    invariant every index, part in parts {
+      if stage_of(index, steps[..done]) is :saved { saved[index].holds(part, old cells) }
+    }
+
+    spec before = cells
+    prove may_follow(step, steps[..done], overwriters)
     match step {
       :direct(index) => parts[index].run(edit cells, edit spare, grain)
-      :save(index) => saved[index] = parts[index].save(cells, edit spare, grain)
-      :restore(index) => parts[index].restore(saved[index].take(), edit cells, edit spare, grain)
+      :save(index) => {
+        saved[index] = parts[index].save(cells, edit spare, grain)
+        proof saved_while_intact(saved[index], parts[index], old cells, cells)
+      }
+      :restore(index) => parts[index].restore(edit saved[index], edit cells, edit spare, grain)
     }
+
+    proof one_more_is_taken(steps[..done + 1], parts, overwriters, old cells, before, cells)
   }
+
+  proof all_are_taken(steps, parts, old cells, cells)
 }
 
 // Does a whole move at once. `spare` has lists to save cells in, which are still in the cache.
 fn Move.run<T: Plain>(self, edit cells: [T], edit spare: List<List<T>>, grain: Grain) {
+  proved require @fits(cells.size)
+  claim has_copied(old cells, old cells, cells, pair => @pairs(pair))
+
   (source, target) = (addresses_of(@from), addresses_of(@to))
+  prove every pair: Pair {
+    if @pairs(pair) { source.has(pair.from) and target.has(pair.to) }
+  }
+
   split = max(source.low, target.low)
   if source.meets(target) {
-    saved = @save(cells, edit spare, grain)
-    @restore(saved, edit cells, edit spare, grain)
+    var saved = @save(cells, edit spare, grain)
+    @restore(edit saved, edit cells, edit spare, grain)
   } else if source.low < target.low {
     starts = Starts { target: split }
     copy_pieces(cells[..split], @from, edit cells[split..], @to, @size(), grain, starts)
+    proof copied_across(self, starts, split, cells.size - split, old cells, cells)
   } else {
     starts = Starts { source: split }
     copy_pieces(cells[split..], @from, edit cells[..split], @to, @size(), grain, starts)
+    proof copied_across(self, starts, cells.size - split, split, old cells, cells)
   }
 }
 
-fn Move.save<T: Plain>(self, cells: [T], edit spare: List<List<T>>, grain: Grain) -> List<T> {
-  layout = @saved_layout(grain)
-  var saved = spare.pop() else List<T>()
-  saved.grow_to(layout.end, cells[0])
-  copy_pieces(cells, @from, edit saved, [Piece.whole(layout)], @size(), grain)
+// A move's source cells, while they're kept aside, and the view that says where each one is.
+type Saved<T: Plain> { cells: List<T>, pieces: List<Piece> }
+
+fn Move.save<T: Plain>(self, cells: [T], edit spare: List<List<T>>, grain: Grain) -> Saved<T> {
+  proved require @fits(cells.size)
+  claim result.holds(self, cells)
+
+  slots = @slots(grain)
+  var aside = spare.pop() else List<T>()
+  aside.grow_to(slots.layout.end, cells[0])
+  spec before = aside
+  copy_pieces(cells, @from, edit aside, [slots], @size(), grain)
+  saved = Saved { cells: aside, pieces: [slots] }
+  proof copied_aside(self, cells, before, saved)
   saved
 }
 
 fn Move.restore<T: Plain>(
   self,
-  take saved: List<T>,
+  edit saved: Saved<T>,
   edit cells: [T],
   edit spare: List<List<T>>,
   grain: Grain,
 ) {
-  copy_pieces(saved, [Piece.whole(@saved_layout(grain))], edit cells, @to, @size(), grain)
-  spare.push(saved)
+  proved require @fits(cells.size)
+  claim every source: List<T> {
+    if (old saved).holds(self, source) {
+      has_copied(source, old cells, cells, pair => @pairs(pair))
+    }
+  } by {
+    copied_back(self, source, old saved, old cells, cells)
+  }
+
+  copy_pieces(saved.cells, saved.pieces, edit cells, @to, @size(), grain)
+  spare.push(saved.cells.take())
 }
 
 // Cells are saved in about the target's order, so that each core restores those that it saved.
-fn Move.saved_layout(self, grain: Grain) -> Layout {
+fn Move.slots(self, grain: Grain) -> Piece {
+  claim is_unshared([result]) and @has_slots([result], result.layout.end)
+
   period = @to[0].x.period()
   panel = if grain.tile_side <= period <= @width / 4 { period } else { @width }
-  Layout.tiled(@width, @height, panel, @height, 0) catch _ {
+  layout = Layout.tiled(@width, @height, panel, @height, 0) catch _ {
     panic("a writable view has more cells than its buffer")
   }
+
+  slots = Piece.whole(layout)
+  prove layout.has_independent_axes()
+  proof unrepeated_piece_is_unshared(slots)
+  prove every x: Int, y: Int {
+    if @has(x, y) {
+      any_shows([slots], x, y, slots.column_at(x, y) + slots.row_at(x, y))
+    }
+  }
+
+  slots
 }
 
 fn Move.size(self) -> Size { @width * @height }
@@ -84,6 +178,10 @@ fn Move.is_apart(self) -> Bool { not addresses_of(@from).meets(addresses_of(@to)
 
 // Strips of whole rows, or squares if the source runs the other way.
 fn Move.parts(self, grain: Grain) -> List<Move> {
+  proved require @is_bounded()
+  claim every part in result { part.fits_like(self) }
+  claim every pair: Pair { any_pairs(result, pair) == @pairs(pair) }
+
   size = max(grain.part, @size() / most_parts)
   side = max(power_of_two_within(size.isqrt()), size / @height)
   width = min(@width, if @from[0].runs_down() { side } else { size })
@@ -91,10 +189,31 @@ fn Move.parts(self, grain: Grain) -> List<Move> {
 
   var parts = List<Move>()
   for top in 0..@height by height {
-    strip = @part(0, top, @width, min(height, @height - top))
-    for left in 0..@width by width {
-      parts.push(strip.part(left, 0, min(width, @width - left), strip.height))
+    invariant every part in parts { part.fits_like(self) }
+    invariant every pair: Pair {
+      any_pairs(parts, pair) == @pairs_in(0, 0, @width, min(top, @height), pair)
     }
+
+    parts.append(@part(0, top, @width, min(height, @height - top)).columns(width))
+  }
+
+  parts
+}
+
+fn Move.columns(self, width: Size) -> List<Move> {
+  claim every part in result { part.fits_like(self) }
+  claim every pair: Pair {
+    any_pairs(result, pair) == @pairs_in(0, 0, @width, @height, pair)
+  }
+
+  var parts = List<Move>()
+  for left in 0..@width by width {
+    invariant every part in parts { part.fits_like(self) }
+    invariant every pair: Pair {
+      any_pairs(parts, pair) == @pairs_in(0, 0, min(left, @width), @height, pair)
+    }
+
+    parts.push(@part(left, 0, min(width, @width - left), @height))
   }
 
   parts
@@ -108,12 +227,31 @@ fn power_of_two_within(limit: Size) -> Int {
 }
 
 fn Move.part(self, left: Size, top: Size, width: Size, height: Size) -> Move {
-  from = @from.filter_map(piece => piece.cropped(left, top, width, height))
-  to = @to.filter_map(piece => piece.cropped(left, top, width, height))
-  Move { width, height, from, to }
+  proved require left + width <= @width, top + height <= @height
+  claim result.width == width and result.height == height and result.fits_like(self)
+  claim every pair: Pair {
+    result.pairs(pair) == @pairs_in(left, top, width, height, pair)
+  }
+
+  claim every pair: Pair {
+    result.pairs(pair) == result.pairs_in(0, 0, width, height, pair)
+  }
+
+  from = all_cropped(@from, left, top, width, height)
+  to = all_cropped(@to, left, top, width, height)
+  part = Move { width, height, from, to }
+  proof part_is_cropped(self, part, left, top)
+  part
 }
 
 fn Move.transposed(self) -> Move {
+  claim result.fits_like(self) and every pair: Pair { result.pairs(pair) == @pairs(pair) }
+
   (from, to) = (@from.map(piece => piece.transposed()), @to.map(piece => piece.transposed()))
+  prove every x: Int, y: Int, cell: Int {
+    any_shows(from, x, y, cell) == any_shows(@from, y, x, cell)
+      and any_shows(to, x, y, cell) == any_shows(@to, y, x, cell)
+  }
+
   Move { width: @height, height: @width, from, to }
 }

@@ -3,10 +3,8 @@
 import ./channels { copy_merged, copy_picked, merges_channels, picks_a_channel }
 import ./effect { has_copied, is_at }
 import ./fetching { Unfetched }
-import ./nest { Nest, by_all_passes }
-import ./sheet {
-  Sheet, cells_make_sheet, copy_sheets, copy_strip, line_is_row, line_is_sheet, one_more_row,
-}
+import ./nest { Nest, Pair, by_all_passes, by_layers }
+import ./sheet { Sheet, cells_make_sheet, copy_strip, line_is_row, line_is_sheet, one_more_row }
 import ./transposing { copy_transposed }
 
 // Runs are copied in groups of this many. Going through either buffer in its own order would jump
@@ -25,16 +23,49 @@ pub fn copy_nest<T: Plain>(source: [T], edit target: [T], nest: Nest) {
   claim has_copied(source, old target, target, pair => nest.moves(pair))
 
   if picks_a_channel(nest) {
-    copy_picked(source, edit target, nest)
+    copy_sheets(source, edit target, nest, copy_picked)
   } else if merges_channels(nest) {
-    copy_merged(source, edit target, nest)
+    copy_sheets(source, edit target, nest, copy_merged)
   } else if nest.as_transposition() is some(crossed) {
-    copy_transposed(source, edit target, crossed)
+    copy_sheets(source, edit target, crossed, copy_transposed)
   } else if nest.repeats_its_run() {
     copy_sheets(source, edit target, nest, copy_pattern)
   } else {
     copy_runs(source, edit target, nest)
   }
+}
+
+// Runs a nest by giving each of its sheets to `kernel`.
+inline fn copy_sheets<T: Plain>(
+  source: [T],
+  edit target: [T],
+  nest: Nest,
+  kernel: fn([T], edit [T], Sheet),
+) {
+  claim has_copied(source, old target, target, pair => nest.moves(pair))
+
+  [run, rows, sheets, layers] = nest.loops
+  for layer in 0..layers.count {
+    invariant has_copied(source, old target, target, pair => any done in 0..layer {
+      nest.layer_moves(done, pair)
+    })
+
+    spec before = target
+    (from, to) = (nest.from + layer * layers.from, nest.to + layer * layers.to)
+    for index in 0..sheets.count {
+      invariant has_copied(source, before, target, pair => any done in 0..index {
+        nest.sheet_moves(done, layer, pair)
+      })
+
+      sheet = Sheet { from: from + index * sheets.from, to: to + index * sheets.to, run, rows }
+      prove every pair: Pair { sheet.moves(pair) == nest.sheet_moves(index, layer, pair) }
+      kernel(source, edit target, sheet)
+    }
+
+    prove has_copied(source, before, target, pair => nest.layer_moves(layer, pair))
+  }
+
+  proof by_layers(nest)
 }
 
 fn copy_runs<T: Plain>(source: [T], edit target: [T], nest: Nest) {

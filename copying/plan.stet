@@ -10,6 +10,7 @@ import ./runs { Axes, Runs, Walk, only_run }
 
 // What a copy means: whether the two views show these two cells at the same coordinates.
 pub spec fn are_paired(from: [Piece], to: [Piece], pair: Pair) -> Bool {
+  opaque
   any x: Int, y: Int {
     any_shows(from, x, y, pair.from) and any_shows(to, x, y, pair.to)
   }

@@ -65,39 +65,6 @@ pub inline fn Sheet.only(nest: Nest) -> Sheet {
   Sheet { from: nest.from, to: nest.to, run: nest.loops[0], rows: nest.loops[1] }
 }
 
-// Runs a nest by giving each of its sheets to `kernel`.
-pub inline fn copy_sheets<T: Plain>(
-  source: [T],
-  edit target: [T],
-  nest: Nest,
-  kernel: fn([T], edit [T], Sheet),
-) {
-  claim has_copied(source, old target, target, pair => nest.moves(pair))
-
-  [run, rows, sheets, layers] = nest.loops
-  for layer in 0..layers.count {
-    invariant has_copied(source, old target, target, pair => any done in 0..layer {
-      nest.layer_moves(done, pair)
-    })
-
-    spec before = target
-    (from, to) = (nest.from + layer * layers.from, nest.to + layer * layers.to)
-    for index in 0..sheets.count {
-      invariant has_copied(source, before, target, pair => any done in 0..index {
-        nest.sheet_moves(done, layer, pair)
-      })
-
-      sheet = Sheet { from: from + index * sheets.from, to: to + index * sheets.to, run, rows }
-      prove every pair: Pair { sheet.moves(pair) == nest.sheet_moves(index, layer, pair) }
-      kernel(source, edit target, sheet)
-    }
-
-    prove has_copied(source, before, target, pair => nest.layer_moves(layer, pair))
-  }
-
-  proof by_layers(nest)
-}
-
 // Copies a rectangle of the sheet, a cell at a time.
 pub inline fn copy_strip<T: Plain>(
   source: [T],

@@ -1,10 +1,10 @@
 // Copies between layouts that run in different directions. Going a cell at a time would fetch a
 // whole cache line for each one, so this works in squares, and in bands that fit in the cache.
 
-import ./effect { has_copied, is_at, is_same_outside }
+import ./effect { is_at, is_same_outside }
 import ./fetching { Unfetched }
 import ./nest { Nest, Stride }
-import ./sheet { Sheet, cell_is_filled, cells_make_sheet, copy_sheets, copy_strip }
+import ./sheet { Sheet, cell_is_filled, cells_make_sheet, copy_strip }
 
 // The side of a square that's transposed in vector registers.
 pub const square = 16
@@ -13,15 +13,9 @@ pub const square = 16
 // the cache until the next strip has filled them.
 pub const band_rows = 64
 
-// The nest's first loop has the target's shortest stride, and its second goes forward by the
+// The sheet's run has the target's shortest stride, and its rows go forward by the
 // source's shortest.
-pub fn copy_transposed<T: Plain>(source: [T], edit target: [T], nest: Nest) {
-  claim has_copied(source, old target, target, pair => nest.moves(pair))
-
-  copy_sheets(source, edit target, nest, copy_crossed)
-}
-
-inline fn copy_crossed<T: Plain>(source: [T], edit target: [T], sheet: Sheet) {
+pub inline fn copy_transposed<T: Plain>(source: [T], edit target: [T], sheet: Sheet) {
   claim sheet.is_copied(source, old target, target)
 
   if has_squares(sheet) {

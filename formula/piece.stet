@@ -37,6 +37,8 @@ pub spec fn Piece.shows(self, x: Int, y: Int, cell: Int) -> Bool {
 }
 
 pub spec fn any_shows(pieces: [Piece], x: Int, y: Int, cell: Int) -> Bool {
+  claim if result { 0 <= cell < 1 << 56 }
+
   any piece in pieces { piece.shows(x, y, cell) }
 }
 

@@ -84,7 +84,7 @@ proof fn places_decide_sharing(parts: [Piece], layout: Layout) {
   }
 }
 
-proof fn unrepeated_piece_is_unshared(piece: Piece) {
+pub proof fn unrepeated_piece_is_unshared(piece: Piece) {
   claim if piece.x.stride != 0 and piece.y.stride != 0 and piece.layout.is_untangled() {
     is_unshared([piece])
   }

@@ -1,0 +1,287 @@
+// The terms and lemmas behind a copy in place.
+
+part of in_place
+
+spec fn any_pairs(parts: [Move], pair: Pair) -> Bool {
+  any part in parts { part.pairs(pair) }
+}
+
+spec fn Move.pairs_at(self, x: Int, y: Int, pair: Pair) -> Bool {
+  any_shows(@from, x, y, pair.from) and any_shows(@to, x, y, pair.to)
+}
+
+spec fn Move.pairs_in(self, left: Int, top: Int, width: Int, height: Int, pair: Pair) -> Bool {
+  any x: Int, y: Int {
+    left <= x < left + width and top <= y < top + height and @pairs_at(x, y, pair)
+  }
+}
+
+spec fn Move.is_bounded(self) -> Bool {
+  opaque
+  every pair: Pair { @pairs(pair) == @pairs_in(0, 0, @width, @height, pair) }
+}
+
+// Whether it fits every buffer that the whole move does.
+spec fn Move.fits_like(self, whole: Move) -> Bool {
+  every size: Size {
+    if whole.fits(size) { @fits(size) }
+  }
+}
+
+proof fn part_is_cropped(whole: Move, part: Move, left: Size, top: Size) {
+  require left + part.width <= whole.width, top + part.height <= whole.height
+  require every x: Int, y: Int, cell: Int {
+    any_shows(part.from, x, y, cell)
+        == (part.has(x, y) and any_shows(whole.from, left + x, top + y, cell))
+      and any_shows(part.to, x, y, cell)
+        == (part.has(x, y) and any_shows(whole.to, left + x, top + y, cell))
+  }
+
+  claim part.fits_like(whole)
+  claim every pair: Pair {
+    part.pairs(pair) == whole.pairs_in(left, top, part.width, part.height, pair)
+  }
+
+  prove every x: Int, y: Int {
+    if part.has(x, y) { whole.has(left + x, top + y) }
+  }
+
+  prove every x: Int, y: Int, pair: Pair {
+    if whole.pairs_at(x, y, pair) and part.has(x - left, y - top) {
+      part.pairs_at(x - left, y - top, pair)
+    }
+  }
+}
+
+// A copy from one slice of the buffer to another is a copy within the whole.
+proof fn copied_across<T: Exact>(
+  move: Move,
+  starts: Starts,
+  sources: Int,
+  targets: Int,
+  before: [T],
+  after: [T],
+) {
+  require 0 <= sources <= before.size - starts.source,
+    is_same_outside(before, after, starts.target, targets)
+  require every pair: Pair {
+    if move.pairs(pair) and 0 <= pair.from < before.size and 0 <= pair.to < before.size {
+      0 <= pair.from - starts.source < sources and 0 <= pair.to - starts.target < targets
+    }
+  }
+
+  spec source = before[starts.source..][..sources]
+  spec was = before[starts.target..][..targets]
+  spec now = after[starts.target..][..targets]
+
+  require has_copied(
+    source,
+    was,
+    now,
+    pair => are_paired(move.from, move.to, starts.added_to(pair)),
+  )
+
+  claim has_copied(before, before, after, pair => move.pairs(pair))
+
+  prove every to in starts.target..starts.target + targets {
+    identical(now[to - starts.target], after[to]) and identical(was[to - starts.target], before[to])
+  }
+
+  prove every from in starts.source..starts.source + sources {
+    identical(source[from - starts.source], before[from])
+  }
+
+  prove every pair: Pair {
+    starts.added_to(pair.less(starts.source, starts.target)) == pair
+  }
+}
+
+// Whether each coordinate has a place among `size` cells.
+spec fn Move.has_slots(self, slots: [Piece], size: Int) -> Bool {
+  (every x: Int, y: Int {
+    if @has(x, y) {
+      any slot: Int { any_shows(slots, x, y, slot) }
+    }
+  })
+    and every x: Int, y: Int, slot: Int {
+      if any_shows(slots, x, y, slot) { @has(x, y) and slot < size }
+    }
+}
+
+// Whether it has what the move's source shows of these cells.
+spec fn Saved.holds(self, move: Move, source: [T]) -> Bool {
+  opaque
+
+  claim if result { move.has_slots(@pieces, @cells.size) }
+
+  move.has_slots(@pieces, @cells.size) and every x: Int, y: Int, slot: Size {
+    if slot < @cells.size and any_shows(@pieces, x, y, slot) {
+      any cell in 0..source.size {
+        any_shows(move.from, x, y, cell) and identical(@cells[slot], source[cell])
+      }
+    }
+  }
+}
+
+proof fn copied_aside<T: Plain>(move: Move, source: [T], before: [T], saved: Saved<T>) {
+  require move.fits(source.size),
+    is_unshared(saved.pieces),
+    move.has_slots(saved.pieces, before.size)
+  require has_copied(source, before, saved.cells, pair => are_paired(move.from, saved.pieces, pair))
+  claim saved.holds(move, source)
+
+  prove every x: Int, y: Int, cell: Int, slot: Int {
+    if any_shows(move.from, x, y, cell) and any_shows(saved.pieces, x, y, slot) {
+      are_paired(move.from, saved.pieces, Pair { from: cell, to: slot })
+    }
+  }
+
+  unfold saved.holds(move, source)
+}
+
+proof fn copied_back<T: Plain>(move: Move, source: [T], saved: Saved<T>, before: [T], after: [T]) {
+  require move.fits(before.size), saved.holds(move, source)
+  require has_copied(saved.cells, before, after, pair => are_paired(saved.pieces, move.to, pair))
+  claim has_copied(source, before, after, pair => move.pairs(pair))
+
+  prove every slot: Size, to: Int {
+    if slot < saved.cells.size and are_paired(saved.pieces, move.to, Pair { from: slot, to }) {
+      is_moved_to(saved.cells[slot], source, to, pair => move.pairs(pair))
+    }
+  } by {
+    unfold saved.holds(move, source)
+  }
+
+  prove every from: Int, to: Int {
+    if move.pairs(Pair { from, to }) {
+      any slot in 0..saved.cells.size { are_paired(saved.pieces, move.to, Pair { from: slot, to }) }
+    }
+  } by {
+    target_has_a_slot(move, before.size, saved.pieces, saved.cells.size, Pair { from, to })
+  }
+}
+
+proof fn target_has_a_slot(move: Move, size: Int, slots: [Piece], count: Int, pair: Pair) {
+  require move.fits(size), move.has_slots(slots, count), move.pairs(pair)
+  claim any slot in 0..count { are_paired(slots, move.to, Pair { from: slot, to: pair.to }) }
+
+  prove every x: Int, y: Int, slot: Int {
+    if any_shows(slots, x, y, slot) and any_shows(move.to, x, y, pair.to) {
+      are_paired(slots, move.to, Pair { from: slot, to: pair.to })
+    }
+  }
+}
+
+spec fn lists_overlaps(overwriters: [List<Int>], parts: [Move]) -> Bool {
+  overwriters.size == parts.size and every reader, source in parts {
+    every writer, target in parts {
+      if reader != writer and overlap(source.from, target.to) { overwriters[reader].has(writer) }
+    }
+  }
+}
+
+// Whether the move's source cells are still as they were at first.
+spec fn Move.is_intact<T: Exact>(self, first: [T], cells: [T]) -> Bool {
+  cells.size == first.size and every at, cell in cells {
+    if has_cell(@from, at) { identical(cell, first[at]) }
+  }
+}
+
+spec fn is_written(pair: Pair, steps: [Step], parts: [Move]) -> Bool {
+  any index, part in parts { stage_of(index, steps) is :written and part.pairs(pair) }
+}
+
+// The parts that are written have copied the cells as they were at first, and the unread ones still
+// can.
+spec fn has_taken<T: Exact>(steps: [Step], parts: [Move], first: [T], cells: [T]) -> Bool {
+  opaque
+
+  claim if steps.is_empty() and identical(cells, first) { result }
+  claim every index, part in parts {
+    if result and stage_of(index, steps) is :unread { part.is_intact(first, cells) }
+  }
+
+  has_copied(first, first, cells, pair => is_written(pair, steps, parts))
+    and every index, part in parts {
+      if stage_of(index, steps) is :unread { part.is_intact(first, cells) }
+    }
+}
+
+proof fn saved_while_intact<T: Plain>(saved: Saved<T>, part: Move, first: [T], cells: [T]) {
+  require saved.holds(part, cells), part.is_intact(first, cells)
+  claim saved.holds(part, first)
+
+  unfold saved.holds(part, cells)
+  unfold saved.holds(part, first)
+}
+
+proof fn run_while_intact<T: Exact>(part: Move, first: [T], before: [T], after: [T]) {
+  require part.is_intact(first, before), has_copied(before, before, after, pair => part.pairs(pair))
+  claim has_copied(first, before, after, pair => part.pairs(pair))
+}
+
+proof fn others_stay_intact<T: Exact>(
+  writer: Move,
+  reader: Move,
+  first: [T],
+  before: [T],
+  after: [T],
+) {
+  require reader.is_intact(first, before), not overlap(reader.from, writer.to)
+  require has_copied(first, before, after, pair => writer.pairs(pair))
+  claim reader.is_intact(first, after)
+}
+
+proof fn one_more_is_taken<T: Exact>(
+  steps: [Step],
+  parts: [Move],
+  overwriters: [List<Int>],
+  first: [T],
+  before: [T],
+  after: [T],
+) {
+  require steps.size > 0
+
+  spec earlier = steps[..steps.size - 1]
+  spec step = steps[steps.size - 1]
+
+  require lists_overlaps(overwriters, parts), may_follow(step, earlier, overwriters)
+  require has_taken(earlier, parts, first, before)
+  require match step {
+    :direct(index) => has_copied(before, before, after, pair => parts[index].pairs(pair))
+    :save(_) => identical(after, before)
+    :restore(index) => has_copied(first, before, after, pair => parts[index].pairs(pair))
+  }
+
+  claim has_taken(steps, parts, first, after)
+
+  unfold has_taken(earlier, parts, first, before)
+  writer = parts[step.part()]
+  prove every index in 0..parts.size {
+    index == step.part() or stage_of(index, steps) == stage_of(index, earlier)
+  }
+
+  prove every pair: Pair {
+    is_written(pair, steps, parts)
+      == (is_written(pair, earlier, parts) or (step is not :save(_) and writer.pairs(pair)))
+  }
+
+  if step is :direct(_) { run_while_intact(writer, first, before, after) }
+  if step is not :save(_) {
+    prove every index, part in parts {
+      if stage_of(index, steps) is :unread { part.is_intact(first, after) }
+    } by {
+      others_stay_intact(writer, part, first, before, after)
+    }
+  }
+
+  unfold has_taken(steps, parts, first, after)
+}
+
+proof fn all_are_taken<T: Exact>(steps: [Step], parts: [Move], first: [T], cells: [T]) {
+  require has_taken(steps, parts, first, cells),
+    every index in 0..parts.size { stage_of(index, steps) is :written }
+  claim has_copied(first, first, cells, pair => any_pairs(parts, pair))
+
+  unfold has_taken(steps, parts, first, cells)
+}
