@@ -102,3 +102,13 @@ spec fn is_first_problem(
   if not to.fits(target_size) { return reason is :buffer_too_small(size) and to.needs(size) }
   reason is :shared_cell
 }
+
+spec fn Run.moves(self, pair: Pair) -> Bool {
+  any at in 0..@length {
+    pair.from == @from + at * @from_step and pair.to == @to + at * @to_step
+  }
+}
+
+spec fn was_reported(pair: Pair) -> Bool {
+  any report(run, _) returned _ { run.moves(pair) }
+}

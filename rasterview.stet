@@ -10,8 +10,9 @@ part meanings, proofs/rasterview
 import ./copying/in_place { Move, copy_in_place }
 import ./copying/between { copy_pieces }
 import ./copying/effect { has_copied }
-import ./copying/nest { Pair }
+import ./copying/nest { Nest, Pair, by_layers }
 import ./copying/plan { Plan, are_paired }
+import ./copying/sheet { Sheet }
 import ./formula/layout { Layout }
 import ./formula/piece {
   Piece, Row, addresses_of, all_cropped, any_shows, cover_count, cover_is_kept, cover_once,
@@ -343,17 +344,116 @@ pub data Run { from: Int, to: Int, length: Int, from_step: Int, to_step: Int }
 // aren't in memory, as in a file that's too large to load. If both views are of the same file and
 // overlap, it's up to you to read the source first.
 pub fn each_run<E>(from: View, to: View, visit: fn(Run) fails E) fails Problem | E {
+  // A run only pairs cells that have the same coordinates, and no coordinate is left out.
+  claim before report(run, _) {
+    not to.shares_a_cell() and every pair: Pair {
+      if run.moves(pair) { are_paired(from.pieces, to.pieces, pair) }
+    }
+  } except [visit]
+
+  claim if succeeds {
+    every pair: Pair {
+      if are_paired(from.pieces, to.pieces, pair) { was_reported(pair) }
+    }
+  } except [visit]
+
+  claim if to.shares_a_cell() { fails }
+
   check_same_size(from, to)
   to.check_writable()
   var plan = Plan(from.pieces, to.pieces, Int.max_value())
   while plan.next() is some(nest) {
-    run = nest.loops[0]
-    (from_step, to_step) = if run.count == 1 { (1, 1) } else { (run.from, run.to) }
-    nest.each_run((source, target) => {
-      visit(Run { from: source, to: target, length: run.count, from_step, to_step })
-    })
+    invariant every pair: Pair {
+      if plan.owes(pair) { are_paired(from.pieces, to.pieces, pair) }
+    }
+
+    invariant every pair: Pair {
+      if are_paired(from.pieces, to.pieces, pair) { plan.owes(pair) or was_reported(pair) }
+    }
+
+    report_nest(nest, visit)
   }
 }
+
+fn report_nest<E>(nest: Nest, visit: fn(Run) fails E) fails E {
+  claim before report(run, _) {
+    every pair: Pair {
+      if run.moves(pair) { nest.moves(pair) }
+    }
+  } except [visit]
+
+  claim if succeeds {
+    every pair: Pair {
+      if nest.moves(pair) { was_reported(pair) }
+    }
+  } except [visit]
+
+  proof by_layers(nest)
+  for layer in 0..nest.loops[3].count {
+    invariant every done in 0..layer {
+      every pair: Pair {
+        if nest.layer_moves(done, pair) { was_reported(pair) }
+      }
+    }
+
+    for index in 0..nest.loops[2].count {
+      invariant every done in 0..layer {
+        every pair: Pair {
+          if nest.layer_moves(done, pair) { was_reported(pair) }
+        }
+      }
+
+      invariant every done in 0..index {
+        every pair: Pair {
+          if nest.sheet_moves(done, layer, pair) { was_reported(pair) }
+        }
+      }
+
+      report_sheet(Sheet.of(nest, index, layer), visit)
+    }
+  }
+}
+
+fn report_sheet<E>(sheet: Sheet, visit: fn(Run) fails E) fails E {
+  claim before report(run, _) {
+    every pair: Pair {
+      if run.moves(pair) { sheet.moves(pair) }
+    }
+  } except [visit]
+
+  claim if succeeds {
+    every pair: Pair {
+      if sheet.moves(pair) { was_reported(pair) }
+    }
+  } except [visit]
+
+  for row in 0..sheet.rows.count {
+    invariant every done in 0..row {
+      every pair: Pair {
+        if sheet.row_moves(done, pair) { was_reported(pair) }
+      }
+    }
+
+    report(Run.of(sheet, row), visit)
+  }
+}
+
+fn Run.of(sheet: Sheet, row: Int) -> Run {
+  claim every pair: Pair { result.moves(pair) == sheet.row_moves(row, pair) }
+
+  Sheet { from, to, run, rows } = sheet
+  (from_step, to_step) = if run.count == 1 { (1, 1) } else { (run.from, run.to) }
+  Run {
+    from: from + row * rows.from,
+    to: to + row * rows.to,
+    length: run.count,
+    from_step,
+    to_step,
+  }
+}
+
+// Every run goes through here, since a claim can't name the calls of a parameter.
+fn report<E>(run: Run, visit: fn(Run) fails E) fails E { visit(run) }
 
 fn check_copy(source_size: Size, from: View, target_size: Size, to: View) fails Problem {
   claim succeeds == can_copy(source_size, from, target_size, to)

@@ -44,22 +44,18 @@ inline fn copy_sheets<T: Plain>(
 ) {
   claim has_copied(source, old target, target, pair => nest.moves(pair))
 
-  [run, rows, sheets, layers] = nest.loops
-  for layer in 0..layers.count {
+  for layer in 0..nest.loops[3].count {
     invariant has_copied(source, old target, target, pair => any done in 0..layer {
       nest.layer_moves(done, pair)
     })
 
     spec before = target
-    (from, to) = (nest.from + layer * layers.from, nest.to + layer * layers.to)
-    for index in 0..sheets.count {
+    for index in 0..nest.loops[2].count {
       invariant has_copied(source, before, target, pair => any done in 0..index {
         nest.sheet_moves(done, layer, pair)
       })
 
-      sheet = Sheet { from: from + index * sheets.from, to: to + index * sheets.to, run, rows }
-      prove every pair: Pair { sheet.moves(pair) == nest.sheet_moves(index, layer, pair) }
-      kernel(source, edit target, sheet)
+      kernel(source, edit target, Sheet.of(nest, index, layer))
     }
 
     prove has_copied(source, before, target, pair => nest.layer_moves(layer, pair))

@@ -243,18 +243,3 @@ inline fn Nest.merge_loop(edit self, level: Level) {
 fn Loop.carries_on_from(self, inner: Loop) -> Bool {
   @from == inner.count * inner.from and @to == inner.count * inner.to
 }
-
-// Calls `body` with the source and target addresses of each pass.
-pub inline fn Loop.walk<E>(self, from: Int, to: Int, body: fn(Int, Int) fails E) fails E {
-  for pass in 0..@count { body(from + pass * @from, to + pass * @to) }
-}
-
-// Calls `body` with the source and target addresses that each run starts at.
-pub inline fn Nest.each_run<E>(self, body: fn(Int, Int) fails E) fails E {
-  @each_sheet((from, to) => @loops[1].walk(from, to, body))
-}
-
-// The same for each trip through the two inner loops.
-pub inline fn Nest.each_sheet<E>(self, body: fn(Int, Int) fails E) fails E {
-  @loops[3].walk(@from, @to, (from, to) => @loops[2].walk(from, to, body))
-}

@@ -62,7 +62,16 @@ pub inline fn Sheet.only(nest: Nest) -> Sheet {
 
   proof by_layers(nest)
   prove every pair: Pair { nest.layer_moves(0, pair) == nest.sheet_moves(0, 0, pair) }
-  Sheet { from: nest.from, to: nest.to, run: nest.loops[0], rows: nest.loops[1] }
+  Sheet.of(nest, 0, 0)
+}
+
+// The sheet at these passes of the nest's third and fourth loops.
+pub inline fn Sheet.of(nest: Nest, index: Int, layer: Int) -> Sheet {
+  claim every pair: Pair { result.moves(pair) == nest.sheet_moves(index, layer, pair) }
+
+  [run, rows, sheets, layers] = nest.loops
+  from = nest.from + layer * layers.from + index * sheets.from
+  Sheet { from, to: nest.to + layer * layers.to + index * sheets.to, run, rows }
 }
 
 // Copies a rectangle of the sheet, a cell at a time.
