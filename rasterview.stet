@@ -272,12 +272,13 @@ pub fn View.read<T: Plain>(self, cells: [T]) -> List<T> fails Problem {
   }
 
   @check_fits(cells.size)
-  rows = View.plain(@width, @height)
+  layout = Layout.strided(@width, @height, 1, @width, 0)
   if @width == 0 or @height == 0 { return [] }
 
   var pixels = List.filled(@width * @height, cells[0])
   spec blank = pixels
-  copy_pieces(cells, @pieces, edit pixels, rows.pieces, @width * @height)
+  copy_pieces(cells, @pieces, edit pixels, [Piece.whole(layout)], @width * @height)
+  spec rows = View.whole(layout)
   proof rows_share_no_cell(rows)
   proof pairs_are_cells(cells, self, blank, pixels, rows)
   pixels

@@ -135,7 +135,7 @@ pub fn Nest.ordered(self) -> Nest {
     }
 
     if nest.loops[next].to < 0 { nest.reverse_loop(next) }
-    nest.swap_loops(used, next)
+    if used < next { nest.swap_loops(used, next) }
     for level in reverse 0..used {
       invariant nest.is_same_copy(self)
       invariant every done in 0..=next { nest.loops[done].to >= 0 }

@@ -65,7 +65,7 @@ inline fn only_nest(from: Piece, to: Piece) -> Nest? {
 }
 
 // `from` and `to` are where the two rasters start.
-fn nest_of(from: Int, to: Int, x: Runs, y: Runs) -> Nest {
+inline fn nest_of(from: Int, to: Int, x: Runs, y: Runs) -> Nest {
   claim result.goes_forward()
   claim every pair: Pair {
     result.moves(pair) == any across: Pair, down: Pair {

@@ -80,34 +80,35 @@ pub inline fn copy_strip<T: Plain>(
   edit target: [T],
   sheet: Sheet,
   left: Size,
-  right: Size,
+  width: Size,
   top: Size,
   bottom: Size,
 ) {
-  proved require right <= sheet.run.count, bottom <= sheet.rows.count
+  proved require left + width <= sheet.run.count, bottom <= sheet.rows.count
   claim sheet.has_begun(
     source,
     old target,
     target,
-    (x, y) => left <= x < right and top <= y < bottom,
+    (x, y) => 0 <= x - left < width and top <= y < bottom,
   )
 
   Sheet { run, rows, .. } = sheet
+  (left_from, left_to) = (sheet.from + left * run.from, sheet.to + left * run.to)
   for row in top..bottom {
     invariant sheet.has_begun(
       source,
       old target,
       target,
-      (x, y) => left <= x < right and top <= y < row,
+      (x, y) => 0 <= x - left < width and top <= y < row,
     )
 
     spec before = target
-    (from, to) = (sheet.from + row * rows.from, sheet.to + row * rows.to)
-    for column in left..right {
-      invariant sheet.has_begun(source, before, target, (x, y) => left <= x < column and y == row)
+    (from, to) = (left_from + row * rows.from, left_to + row * rows.to)
+    for pass in 0..width {
+      invariant sheet.has_begun(source, before, target, (x, y) => 0 <= x - left < pass and y == row)
 
-      target[to + column * run.to] = source[from + column * run.from]
-      proof cell_is_filled(sheet, column, row, source, target)
+      target[to + pass * run.to] = source[from + pass * run.from]
+      proof cell_is_filled(sheet, left + pass, row, source, target)
     }
   }
 }

@@ -47,7 +47,7 @@ fn copy_by_cells<T: Plain>(source: [T], edit target: [T], sheet: Sheet) {
         (x, y) => y < top or (y < bottom and x < left),
       )
 
-      copy_strip(source, edit target, sheet, left, min(left + square, width), top, bottom)
+      copy_strip(source, edit target, sheet, left, min(square, width - left), top, bottom)
     }
   }
 }
