@@ -101,23 +101,41 @@ took about 190 ms. The first figure is for four cores, and the second for one.
 - `address` searches a mosaic's parts in turn, so use `read` for more than a few cells.
 
 ## What's proved
-For every call that returns:
-- A plain, strided or tiled raster shows the cell that its layout gives at each coordinate, and nothing
-  outside its edges.
+These hold for every call that returns or is refused. The claims are in rasterview.stet, their terms in
+meanings.stet, and the lemmas in the folders named proofs/.
+- A plain, strided or tiled raster shows the cell that its layout gives at each coordinate.
 - A crop, flip, transpose, repeat or mosaic has the right size, and shows exactly the cells that it
   should of the views that it was made from. So any chain of them shows what its steps would one at
-  a time, and `address` reports that.
-- Those steps are refused only for a crop outside the view, a negative number, a ragged mosaic or a
-  side over 2^56.
+  a time. Those steps are refused only for a crop outside the view, a negative number, a ragged mosaic
+  or a side over 2^56.
+- A view shows exactly one cell at each of its coordinates, and none outside them. `address` returns it.
+- `buffer_size` is the smallest buffer that has all of a view's cells. A buffer is too small exactly
+  when it's shorter than that.
+- `read` returns the cells that the view shows, row by row. `fill` sets those cells and no others.
+- `copy_between` and `copy_within` put each source cell at the same coordinates of the target, and
+  change no other cell. In `copy_within` that's the cell as it was before the call, however the views
+  overlap. The proof goes down to each cell that a kernel moves, through the plan, the cores' zones, the
+  parts and their order.
+- A view in which two coordinates share a cell isn't writable, and `fill`, both copies and `each_run`
+  refuse it as a target.
+- A copy is refused only for different sizes, a short source, a short target or a target that
+  `is_writable` rejects, and reports the first of those. A refused copy or fill changes nothing.
+- Each run from `each_run` pairs only cells that have the same coordinates, and if the call succeeds,
+  every coordinate was in a run. This assumes that `visit` doesn't itself call `each_run`.
+
+The claims about cells are proved for the cell types that this repository's programs use, which include
+`u8`, `u16`, `[u8; 3]` and `u32`. They're about the source code, and take Stet's threads and vector
+instructions to give what its loops say.
 
 ## What's only tested
-These are compared with a plain table of addresses, on random chains of steps and on chosen cases:
-- `read`, `fill`, both copies and `each_run` move the cells that the views show, and no others, even
-  when the views overlap. test/large.stet checks 64 million cells, and a mosaic of 65,536 parts.
-  test/optimized.sh runs it again with the threads and vector code of an optimized build.
-- A view is writable exactly when it shares no cell, and a refused call writes nothing.
-- `buffer_size` is exact.
-
-Which rasters are accepted, how far formulas are simplified, how long the runs are, and that nothing
-panics or loops forever are only tested too. Every index and sum that the compiler can't prove safe is
-checked at run time.
+- **That a view with no shared cell is writable.** The proof would still pass if `is_writable` rejected
+  too much. It's compared with a plain table of addresses, on random chains of steps and on every small
+  choice of strides.
+- That `each_run` lists no cell twice, and how long its runs are.
+- How much `copy_within` keeps aside. test/memory.sh measures the peak for scrolls, flips, a half turn,
+  a square's transpose and untiling.
+- The compiled threads and vector code. test/optimized.sh runs 600 generated copies with cells of 1 to 4
+  bytes, a raster of 64 million cells and a mosaic of 65,536 parts, and checks every cell.
+- Which rasters are accepted, how far formulas are simplified, and that composing a huge view is cheap.
+- That nothing panics or loops forever. Every index and sum that the compiler can't prove safe is
+  checked at run time. So is that an axis doesn't begin or end in a gap, where code relies on that.

@@ -10,8 +10,9 @@ import ../formula/steps { divides_in_turn, divides_multiples, is_on_step }
 import ./address_set { AddressSet }
 import ./areas { Area, any_meeting }
 
-// Whether two coordinates of a view share a cell. The answer is exact. It comes from the formulas
-// alone, unless the view's rasters are unevenly interleaved, or one of them overlaps itself.
+// Whether two coordinates of a view share a cell. The answer comes from the formulas alone, unless
+// the view's rasters are unevenly interleaved, or one of them overlaps itself. It's exact, though
+// only a false one is proved to be.
 pub fn has_shared_cell(pieces: [Piece]) -> Bool {
   claim result or is_unshared(pieces)
 
