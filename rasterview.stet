@@ -101,7 +101,9 @@ pub fn View.address(self, x: Int, y: Int) -> Int? {
   claim (result is not none) == (0 <= x < @width and 0 <= y < @height)
   claim every cell: Int { @shows(x, y, cell) == (result == cell) }
 
-  proof if 0 <= x < @width and 0 <= y < @height { one_piece_covers(@pieces, x, y) }
+  // The one piece that covers a coordinate gives its cell.
+  prove @shows(x, y, @cell_at(x, y)) == (0 <= x < @width and 0 <= y < @height)
+
   for piece in @pieces {
     if piece.address(x, y) is some(address) { return address }
   }

@@ -283,6 +283,12 @@ pub fn Row.add(edit self, pieces: [Piece], width: Int) {
       }
     }
 
+    // The proof is much quicker with this.
+    invariant every x: Int, y: Int, cell: Int {
+      any_shows(@pieces, x, y, cell)
+        == (any_shows(old @pieces, x, y, cell) or any_shows(pieces[..done], x - @width, y, cell))
+    }
+
     invariant every x: Int, y: Int {
       cover_count(@pieces, x, y)
         == cover_count(old @pieces, x, y) + cover_count(pieces[..done], x - @width, y)
