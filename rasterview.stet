@@ -10,13 +10,13 @@ part meanings, proofs/rasterview
 import ./copying/in_place { Move, copy_in_place }
 import ./copying/between { copy_pieces }
 import ./copying/effect { has_copied }
-import ./copying/nest { Nest, Pair, by_layers }
+import ./copying/nest { Nest, Pair }
 import ./copying/plan { Plan, are_paired }
 import ./copying/sheet { Sheet }
 import ./formula/layout { Layout }
 import ./formula/piece {
   Piece, Row, addresses_of, all_cropped, any_shows, cover_count, cover_is_kept, cover_once,
-  one_piece_covers, pieces_stay_in_their_rasters,
+  one_piece_covers,
 }
 import ./formula/text { describe }
 import ./overlap/sharing { has_shared_cell }
@@ -115,7 +115,6 @@ pub fn View.address(self, x: Int, y: Int) -> Int? {
 pub fn View.buffer_size(self) -> Size {
   claim @needs(result)
 
-  proof pieces_stay_in_their_rasters(@pieces)
   if @pieces.is_empty() { 0 } else { addresses_of(@pieces).high + 1 }
 }
 
@@ -391,29 +390,8 @@ fn report_nest<E>(nest: Nest, visit: fn(Run) fails E) fails E {
     }
   } except [visit]
 
-  proof by_layers(nest)
   for layer in 0..nest.loops[3].count {
-    invariant every done in 0..layer {
-      every pair: Pair {
-        if nest.layer_moves(done, pair) { was_reported(pair) }
-      }
-    }
-
-    for index in 0..nest.loops[2].count {
-      invariant every done in 0..layer {
-        every pair: Pair {
-          if nest.layer_moves(done, pair) { was_reported(pair) }
-        }
-      }
-
-      invariant every done in 0..index {
-        every pair: Pair {
-          if nest.sheet_moves(done, layer, pair) { was_reported(pair) }
-        }
-      }
-
-      report_sheet(Sheet.of(nest, index, layer), visit)
-    }
+    for index in 0..nest.loops[2].count { report_sheet(Sheet.of(nest, index, layer), visit) }
   }
 }
 
@@ -430,15 +408,7 @@ fn report_sheet<E>(sheet: Sheet, visit: fn(Run) fails E) fails E {
     }
   } except [visit]
 
-  for row in 0..sheet.rows.count {
-    invariant every done in 0..row {
-      every pair: Pair {
-        if sheet.row_moves(done, pair) { was_reported(pair) }
-      }
-    }
-
-    report(Run.of(sheet, row), visit)
-  }
+  for row in 0..sheet.rows.count { report(Run.of(sheet, row), visit) }
 }
 
 fn Run.of(sheet: Sheet, row: Int) -> Run {
@@ -476,8 +446,6 @@ fn View.check_writable(self) fails Problem {
 fn View.check_fits(self, buffer_size: Size) fails Problem {
   claim succeeds == @fits(buffer_size)
   claim if fails { fails :buffer_too_small(needed) and @needs(needed) }
-
-  proof pieces_stay_in_their_rasters(@pieces)
 
   // A buffer usually holds its whole raster, which is quicker to test.
   if @pieces.all(piece => piece.layout.end <= buffer_size) { return }

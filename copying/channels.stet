@@ -5,8 +5,8 @@ part proofs/channels
 
 import parallel
 import ./effect { has_copied, is_at, is_same_outside }
-import ./nest { Loop, Nest, Pair, all_go_forward, any_moves, by_layers, by_passes, without_loop }
-import ./sheet { Sheet, cell_is_filled, cells_make_sheet, line_is_row, line_is_sheet, one_more_row }
+import ./nest { Loop, Nest, Pair, all_go_forward, any_moves, by_passes }
+import ./sheet { Sheet, cell_is_filled, cells_make_sheet, line_is_row, line_is_sheet }
 
 const most_channels = 4
 
@@ -19,9 +19,6 @@ pub fn with_channels_joined(nests: [Nest]) -> List<Nest> {
   var joined = List<Nest>(), rest = nests
   while rest.first() is some(nest) {
     invariant if all_go_forward(nests) { all_go_forward(joined) and all_go_forward(rest) }
-    invariant every pair: Pair {
-      (any_moves(joined, pair) or any_moves(rest, pair)) == any_moves(nests, pair)
-    }
 
     channels = max(nest.loops[0].from.abs(), nest.loops[0].to)
     if 2 <= channels <= min(most_channels, rest.size) and as_one(rest[..channels]) is some(all) {
@@ -87,7 +84,6 @@ pub inline fn copy_picked<T: Plain>(source: [T], edit target: [T], sheet: Sheet)
     (from, to) = (sheet.from + row * rows.from, sheet.to + row * rows.to)
     pick(source[from..], run.from, edit target[to..][..run.count])
     proof line_is_row(sheet, row, source, before, target)
-    proof one_more_row(sheet, row, source, old target, before, target)
   }
 }
 
@@ -116,12 +112,8 @@ fn pick_ends<T: Plain>(source: [T], edit target: [T], sheet: Sheet, first: Size)
 
   Sheet { run, rows, .. } = sheet
   for row in 0..rows.count {
-    invariant sheet.has_begun(source, old target, target, (x, y) => x >= first and y < row)
-
-    spec before = target
     (from, to) = (sheet.from + row * rows.from, sheet.to + row * rows.to)
     pick(source[from + first * run.from..], run.from, edit target[to + first..to + run.count])
-    prove is_same_outside(before, target, to + first, run.count - first)
     prove every at in to + first..to + run.count { sheet.has_filled(at, source, target) } by {
       cell_is_filled(sheet, at - to, row, source, target)
     }
@@ -190,11 +182,6 @@ inline fn split_chunks<T: Plain>(
   claim is_picked(pixels, channels, 3, chunks * chunk, old fourth, fourth)
 
   parallel.each_index(chunks, index => {
-    invariant is_picked(pixels, channels, 0, index * chunk, old first, first)
-    invariant is_picked(pixels, channels, 1, index * chunk, old second, second)
-    invariant is_picked(pixels, channels, 2, index * chunk, old third, third)
-    invariant is_picked(pixels, channels, 3, index * chunk, old fourth, fourth)
-
     part = pixels.chunk(index, channels * chunk)
     pick(part, channels, edit first.chunk(index, chunk))
     pick(part[1..], channels, edit second.chunk(index, chunk))
@@ -249,10 +236,6 @@ simd fn merge<T: Plain, channels>(source: [T], from: Int, stride: Int, edit pixe
   third = if channels >= 3 { source[from + 2 * stride..][..size] } else { first }
   fourth = if channels >= 4 { source[from + 3 * stride..][..size] } else { first }
   for at in 0..size {
-    invariant every done in 0..channels * at {
-      is_at(pixels[done], source, from + done / channels + done % channels * stride)
-    }
-
     pixels[channels * at] = first[at]
     pixels[channels * at + 1] = second[at]
     if channels >= 3 { pixels[channels * at + 2] = third[at] }

@@ -53,7 +53,6 @@ pub fn copy_in_place<T: Plain>(edit cells: [T], move: Move, grain: Grain = Grain
   if move.size() <= grain.part or move.is_apart() { return move.run(edit cells, edit spare, grain) }
 
   parts = (if piece.runs_down() { move.transposed() } else { move }).parts(grain)
-  prove every pair: Pair { any_pairs(parts, pair) == move.pairs(pair) }
   copy_parts(edit cells, parts, edit spare, grain)
 }
 
@@ -62,7 +61,6 @@ fn copy_parts<T: Plain>(edit cells: [T], parts: [Move], edit spare: List<List<T>
   claim has_copied(old cells, old cells, cells, pair => any_pairs(parts, pair))
 
   overwriters = overwriters_of(parts.map(part => part.from[..]), parts.map(part => part.to[..]))
-  prove lists_overlaps(overwriters, parts)
   steps = safe_order(overwriters)
   var saved = List.filled_by(parts.size, _ => Saved<T> { cells: [], pieces: [] })
   for done, step in steps {
@@ -84,8 +82,6 @@ fn copy_parts<T: Plain>(edit cells: [T], parts: [Move], edit spare: List<List<T>
 
     proof one_more_is_taken(steps[..done + 1], parts, overwriters, old cells, before, cells)
   }
-
-  proof all_are_taken(steps, parts, old cells, cells)
 }
 
 // Does a whole move at once. `spare` has lists to save cells in, which are still in the cache.
@@ -94,9 +90,6 @@ fn Move.run<T: Plain>(self, edit cells: [T], edit spare: List<List<T>>, grain: G
   claim has_copied(old cells, old cells, cells, pair => @pairs(pair))
 
   (source, target) = (addresses_of(@from), addresses_of(@to))
-  prove every pair: Pair {
-    if @pairs(pair) { source.has(pair.from) and target.has(pair.to) }
-  }
 
   split = max(source.low, target.low)
   if source.meets(target) {
@@ -189,7 +182,6 @@ fn Move.parts(self, grain: Grain) -> List<Move> {
 
   var parts = List<Move>()
   for top in 0..@height by height {
-    invariant every part in parts { part.fits_like(self) }
     invariant every pair: Pair {
       any_pairs(parts, pair) == @pairs_in(0, 0, @width, min(top, @height), pair)
     }
@@ -208,11 +200,6 @@ fn Move.columns(self, width: Size) -> List<Move> {
 
   var parts = List<Move>()
   for left in 0..@width by width {
-    invariant every part in parts { part.fits_like(self) }
-    invariant every pair: Pair {
-      any_pairs(parts, pair) == @pairs_in(0, 0, min(left, @width), @height, pair)
-    }
-
     parts.push(@part(left, 0, min(width, @width - left), @height))
   }
 

@@ -3,8 +3,8 @@
 import ./channels { copy_merged, copy_picked, merges_channels, picks_a_channel }
 import ./effect { has_copied, is_at }
 import ./fetching { Unfetched }
-import ./nest { Nest, Pair, by_all_passes, by_layers }
-import ./sheet { Sheet, cells_make_sheet, copy_strip, line_is_row, line_is_sheet, one_more_row }
+import ./nest { Nest, by_all_passes, by_layers }
+import ./sheet { Sheet, cells_make_sheet, copy_strip, line_is_row, line_is_sheet }
 import ./transposing { copy_transposed }
 
 // Runs are copied in groups of this many. Going through either buffer in its own order would jump
@@ -57,8 +57,6 @@ inline fn copy_sheets<T: Plain>(
 
       kernel(source, edit target, Sheet.of(nest, index, layer))
     }
-
-    prove has_copied(source, before, target, pair => nest.layer_moves(layer, pair))
   }
 
   proof by_layers(nest)
@@ -148,7 +146,6 @@ inline fn copy_contiguous<T: Plain>(source: [T], edit target: [T], group: Sheet,
     spec before = target
     copy_cells(source[here..][..length], edit target[there..][..length], way)
     proof line_is_row(group, row, source, before, target)
-    proof one_more_row(group, row, source, old target, before, target)
     (next_from, next_to) = (here + rows.from, there + rows.to)
   }
 }
@@ -185,7 +182,6 @@ inline fn fill_rows<T: Plain>(source: [T], edit target: [T], group: Sheet) {
     spec before = target
     target[to + row * rows.to..][..run.count].fill(source[from + row * rows.from])
     proof line_is_row(group, row, source, before, target)
-    proof one_more_row(group, row, source, old target, before, target)
   }
 }
 
@@ -198,7 +194,6 @@ inline fn copy_pattern<T: Plain>(source: [T], edit target: [T], sheet: Sheet) {
   edit line = target[to..][..run.count * repeats.count]
   gather(source, from, run.from, edit line[..run.count])
   repeat_start(edit line, run.count)
-  prove every at in 0..line.size { is_at(line[at], source, from + at % run.count * run.from) }
   proof line_is_sheet(sheet, source, old target, target)
 }
 
@@ -224,9 +219,6 @@ inline fn repeat_start<T: Plain>(edit line: [T], period: Size) {
     invariant every at in 0..min(done, line.size) { identical(line[at], (old line)[at % period]) }
 
     line.copy_items(0, done, min(pattern, line.size - done))
-    prove every at in done..done + pattern + 1 { at % period == (at - done) % period } by {
-      division_is_unique(at, period, done / period + (at - done) / period, (at - done) % period)
-    }
 
     done += pattern
     if pattern < cached_cells { pattern = done }

@@ -126,6 +126,7 @@ pub fn Nest.ordered(self) -> Nest {
 
   var nest = self, used = 0
   for next in 0..4 {
+    // No step here changes which cells are paired.
     invariant used <= next and nest.is_same_copy(self)
     invariant every level in 0..next { nest.loops[level].to >= 0 }
 
@@ -138,7 +139,6 @@ pub fn Nest.ordered(self) -> Nest {
     if used < next { nest.swap_loops(used, next) }
     for level in reverse 0..used {
       invariant nest.is_same_copy(self)
-      invariant every done in 0..=next { nest.loops[done].to >= 0 }
 
       if nest.loops[level].to > nest.loops[level + 1].to { nest.swap_loops(level, level + 1) }
     }
@@ -151,11 +151,7 @@ pub fn Nest.ordered(self) -> Nest {
 
     if nest.loops[level].carries_on_from(nest.loops[level - 1]) {
       nest.merge_loop(level)
-      for outer in level..3 {
-        invariant nest.is_same_copy(self) and nest.goes_forward()
-
-        nest.swap_loops(outer, outer + 1)
-      }
+      for outer in level..3 { nest.swap_loops(outer, outer + 1) }
     }
   }
 

@@ -185,7 +185,6 @@ inline fn Patch.next_runs(edit self) -> (Runs, Runs)? {
   }
 
   loop {
-    invariant @from == old @from and @to == old @to
     invariant every across: Pair, down: Pair {
       @owes_both(across, down) == (old self).owes_both(across, down)
     }

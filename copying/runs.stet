@@ -3,7 +3,7 @@
 part proofs/runs
 
 import ../formula/axis { Axis, plus }
-import ../formula/steps { divides, divides_multiples }
+import ../formula/steps { divides }
 import ./nest { Loop, Pair, once, sheet_reaches }
 
 // Equal runs along one direction, at equal distances. `from` and `to` are the first one's offsets.
@@ -171,7 +171,6 @@ inline fn Stretch.new(take axes: Axes) -> Stretch {
   claim every offsets: Pair { result.owes(offsets) == axes.pairs(offsets) }
 
   (first, end) = (axes.first(), axes.end())
-  proof once_leads_nowhere_else(axes)
   cycle = axes.first_cycle() else return Stretch { axes, head: Leg { at: first, end } }
   tail = Leg { at: cycle.at + cycle.between.count * (cycle.end - cycle.at), end }
   Stretch { axes, head: Leg { at: first, end: cycle.at }, cycle, tail }
@@ -208,9 +207,6 @@ fn common_multiple(one: Int, other: Int) -> Int? {
   claim if result is some(both) { both > 0 and divides(one, both) and divides(other, both) }
 
   unit = one.gcd(other)
-  prove one / unit * other == other / unit * one
-  proof divides_multiples(one, one, other / unit)
-  proof divides_multiples(other, other, one / unit)
   (one / unit).checked_mul(other)
 }
 
@@ -235,7 +231,6 @@ inline fn Leg.next(edit self, axes: Axes) -> Runs? {
   claim if result is none { @at >= @end }
 
   while @at < @end {
-    invariant @end == old @end and @between == old @between
     invariant every offsets: Pair { @owes(axes, offsets) == (old self).owes(axes, offsets) }
 
     next = max(axes.from.next_covered(@at) else @end, axes.to.next_covered(@at) else @end)

@@ -48,12 +48,10 @@ pub fn safe_order(overwriters: [List<Int>]) -> List<Step> {
   var is_read = List.filled(count, false)
   var waiting = waiting_at_first(overwriters), ready = ready_at_first(waiting)
   var steps = List<Step>(), first_unread = 0
-  prove every part in 0..count { waiting[part] == waits(part, overwriters, is_read) } by {
-    none_is_read(part, overwriters, is_read)
-  }
 
   loop {
-    invariant is_read.size == count and waiting.size == count and is_safe(steps, overwriters)
+    // The steps so far are safe, and a part is ready just when it's unwritten and waits for none.
+    invariant is_safe(steps, overwriters)
     invariant 0 <= first_unread <= count and every part in 0..first_unread { is_read[part] }
     invariant every part in 0..count { is_read[part] == (stage_of(part, steps) is not :unread) }
     invariant every part in 0..count { waiting[part] == waits(part, overwriters, is_read) }
@@ -139,9 +137,7 @@ fn ready_at_first(waiting: [Int]) -> List<Int> {
 fn release(parts: [Int], edit waiting: [Int], edit ready: List<Int>) {
   claim has_released(parts, old waiting, waiting, old ready, ready)
 
-  for done, part in parts {
-    invariant has_released(parts[..done], old waiting, waiting, old ready, ready)
-
+  for part in parts {
     waiting[part] -= 1
     if waiting[part] == 0 { ready.push(part) }
   }

@@ -3,7 +3,7 @@
 part proofs/sheet
 
 import ./effect { has_copied, is_at, is_moved_to, is_same_outside }
-import ./nest { Loop, Nest, Pair, by_layers, sheet_is_reached, sheet_passes, sheet_reaches }
+import ./nest { Loop, Nest, Pair, sheet_passes, sheet_reaches }
 
 // Each pass of `rows` copies one run. `from` and `to` are the first cell's addresses.
 pub data Sheet { from: Int, to: Int, run: Loop, rows: Loop }
@@ -60,8 +60,6 @@ pub inline fn Sheet.only(nest: Nest) -> Sheet {
   proved require nest.is_one_sheet()
   claim every pair: Pair { result.moves(pair) == nest.moves(pair) }
 
-  proof by_layers(nest)
-  prove every pair: Pair { nest.layer_moves(0, pair) == nest.sheet_moves(0, 0, pair) }
   Sheet.of(nest, 0, 0)
 }
 
@@ -95,18 +93,8 @@ pub inline fn copy_strip<T: Plain>(
   Sheet { run, rows, .. } = sheet
   (left_from, left_to) = (sheet.from + left * run.from, sheet.to + left * run.to)
   for row in top..bottom {
-    invariant sheet.has_begun(
-      source,
-      old target,
-      target,
-      (x, y) => 0 <= x - left < width and top <= y < row,
-    )
-
-    spec before = target
     (from, to) = (left_from + row * rows.from, left_to + row * rows.to)
     for pass in 0..width {
-      invariant sheet.has_begun(source, before, target, (x, y) => 0 <= x - left < pass and y == row)
-
       target[to + pass * run.to] = source[from + pass * run.from]
       proof cell_is_filled(sheet, left + pass, row, source, target)
     }

@@ -1,9 +1,9 @@
 // Copies between layouts that run in different directions. Going a cell at a time would fetch a
 // whole cache line for each one, so this works in squares, and in bands that fit in the cache.
 
-import ./effect { is_at, is_same_outside }
+import ./effect { is_at }
 import ./fetching { Unfetched }
-import ./nest { Nest, Stride }
+import ./nest { Stride }
 import ./sheet { Sheet, cell_is_filled, cells_make_sheet, copy_strip }
 
 // The side of a square that's transposed in vector registers.
@@ -36,8 +36,6 @@ fn copy_by_cells<T: Plain>(source: [T], edit target: [T], sheet: Sheet) {
 
   (width, height) = (sheet.run.count, sheet.rows.count)
   for top in 0..height by band_rows {
-    invariant sheet.has_begun(source, old target, target, (_, y) => y < top)
-
     bottom = min(top + band_rows, height)
     for left in 0..width by square {
       invariant sheet.has_begun(
@@ -153,13 +151,9 @@ inline fn transpose_square<T: Plain>(
   }
 
   for index in 0..square {
-    invariant corner.has_rows(index, source, old target, target)
-
     start = to + index * to_stride
-    spec before = target
     edit line = target[start..][..square]
     for lane in 0..square { line[lane] = lines[lane][index] }
-    prove is_same_outside(before, target, start, square)
     prove every at in start..start + square { sheet.has_filled(at, source, target) } by {
       cell_is_filled(sheet, column + at - start, row + index, source, target)
     }

@@ -50,15 +50,8 @@ pub fn copy_by_zones<T: Plain>(
   claim has_copied(source, old target, target, pair => any_moves(nests, pair.less(0, -start)))
 
   target.parallel_chunks(size, (offset, edit zone) => {
-    invariant every at in offset..target.size { identical(target[at], (old target)[at]) }
-    invariant every at in 0..min(offset, target.size) {
-      is_settled(target[at], (old target)[at], start + at, source, nests)
-    }
-
     copy_zone(source, edit zone, start + offset, nests, targets)
   })
-
-  proof settled_is_copied(source, old target, target, start, nests)
 }
 
 fn copy_zone<T: Plain>(source: [T], edit zone: [T], start: Int, nests: [Nest], targets: [Span]) {
@@ -67,17 +60,8 @@ fn copy_zone<T: Plain>(source: [T], edit zone: [T], start: Int, nests: [Nest], t
 
   span = Span { low: start, high: start + zone.size - 1 }
   for index, nest in nests {
-    invariant has_copied(
-      source,
-      old zone,
-      zone,
-      pair => any_moves(nests[..index], pair.less(0, -start)),
-    )
-
     if span.meets(targets[index]) { copy_clipped(source, edit zone, nest.moved(0, -start)) }
   }
-
-  proof settled_is_copied(source, old zone, zone, start, nests)
 }
 
 // Runs just the part of an ordered nest whose targets are inside the zone.

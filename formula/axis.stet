@@ -151,7 +151,6 @@ pub fn Axis.cropped(self, low: Int, high: Int) -> Axis? {
     end = (try @previous_covered(end - 1)) + 1
   }
 
-  prove every at in low..high { first <= at < end or @meaning(at) is none }
   if first >= end { return none }
   blocks = @blocks else return Axis { ..self, first, end, base: @base + (first - @first) * @stride }
 

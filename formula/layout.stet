@@ -5,7 +5,7 @@ part proofs/layout
 
 import ../problem { Problem, checked_size }
 import ./axis { Axis, Period }
-import ./steps { divides, divides_multiples, fewest_steps_that_meet, magnitude }
+import ./steps { divides, fewest_steps_that_meet, magnitude }
 
 pub type Layout {
   pub readonly start: Size,
@@ -65,8 +65,6 @@ pub fn Layout.strided(width: Size, height: Size, x_stride: Int, y_stride: Int, s
     end = checked_size(max(across, 0) + max(down, 0) + start + 1)
   }
 
-  proof strides_are_bounded(width, x_stride)
-  proof strides_are_bounded(height, y_stride)
   Layout { start: checked_size(start), end, width, height, order: :strided(x_stride, y_stride) }
 }
 

@@ -12,9 +12,7 @@ pub spec fn is_on_step(at: Int, start: Int, step: Int) -> Bool {
 pub proof fn next_step(at: Int, start: Int, step: Int) {
   require step >= 1, start <= at, is_on_step(at, start, step)
   claim is_on_step(at + step, start, step)
-  claim every skipped in at + 1..at + step { not is_on_step(skipped, start, step) } by {
-    division_is_unique(skipped - start, step, (at - start) / step, skipped - at)
-  }
+  claim every skipped in at + 1..at + step { not is_on_step(skipped, start, step) }
 }
 
 // The steps from `at` on are the same if they're counted from there, even with another origin.
@@ -24,13 +22,6 @@ pub proof fn steps_carry_on(start: Int, at: Int, origin: Int, step: Int) {
     if later >= at {
       is_on_step(later, start, step) == is_on_step(later - origin, at - origin, step)
     }
-  } by {
-    division_is_unique(
-      later - start,
-      step,
-      (at - start) / step + (later - at) / step,
-      (later - at) % step,
-    )
   }
 }
 
@@ -41,22 +32,10 @@ pub spec fn divides(divisor: Int, number: Int) -> Bool {
   if divisor > 0 { number % divisor == 0 } else { number == 0 }
 }
 
-pub proof fn divides_multiples(divisor: Int, number: Int, times: Int) {
-  require divides(divisor, number)
-  claim divides(divisor, times * number)
-
-  if divisor > 0 {
-    prove times * number == times * (number / divisor) * divisor
-    division_is_unique(magnitude(times * number), divisor, magnitude(times * (number / divisor)), 0)
-  }
-}
-
 pub proof fn divides_in_turn(divisor: Int, middle: Int) {
   require divides(divisor, middle)
   claim every number: Int {
     if divides(middle, number) { divides(divisor, number) }
-  } by {
-    if middle > 0 { divides_multiples(divisor, middle, number / middle) }
   }
 }
 
@@ -71,11 +50,9 @@ pub proof fn fewest_steps_that_meet(stride: Int, steps: Int, other: Int, other_s
     and magnitude(other_steps) >= magnitude(stride) / unit
 
   (a, m, b, n) = (magnitude(stride), magnitude(steps), magnitude(other), magnitude(other_steps))
-  prove m * a == n * b and n > 0
   common = common_unit(a, m, b, n)
   prove unit % common == 0
   prove common <= unit
-  prove b <= m * unit and a <= n * unit
 }
 
 // Euclid's algorithm, by subtraction.

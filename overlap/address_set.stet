@@ -44,14 +44,10 @@ pub fn AddressSet.add_new(edit self, low: Size, high: Size, step: Int) -> Bool {
   var at: Int = low
   while at <= high {
     invariant at >= low and is_on_step(at, low, step) and @grew_from(old self)
-    invariant every address in low..at {
-      if is_on_step(address, low, step) { @gained(address, old self) }
-    }
 
     spec before = self
     start = at - at % page_size
     edit words = @pages.get_or_insert(at / page_size, [0; page_words])
-    prove every bit in 0..page_size { has_bit(words, bit) == before.has(start + bit) }
     next =
       set_new_bits(edit words, at - start, min(high + 1 - start, page_size), step) else return false
     proof steps_carry_on(low, at, start, step)
@@ -78,7 +74,6 @@ inline fn set_new_bits(edit words: [u64; page_words], first: Int, end: Int, step
 
   var at = first
   while at < end {
-    invariant at >= first and is_on_step(at, first, step)
     invariant every bit in 0..page_size {
       if has_bit(old words, bit) { has_bit(words, bit) }
     }

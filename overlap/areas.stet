@@ -16,7 +16,6 @@ pub fn any_meeting(areas: [Area]) -> Bool {
 
   var sweep = Sweep(areas, areas)
   while sweep.next() is some((one, other)) {
-    invariant sweep.ours == areas and sweep.theirs == areas
     invariant every our in 0..areas.size {
       every their in 0..areas.size {
         if our != their and areas[our].meets(areas[their]) { sweep.owes(our, their) }
@@ -87,7 +86,6 @@ pub fn Sweep.next(edit self) -> (Int, Int)? {
   }
 
   while @found.is_empty() and @step < @ours.size + @theirs.size {
-    invariant @ours == old @ours and @theirs == old @theirs
     invariant every our: Int, their: Int { @owes(our, their) == (old self).owes(our, their) }
 
     @take_step()
@@ -134,17 +132,12 @@ fn beginning_in(
     }
   }
 
-  proof unfold is_order_of(order, others, is_across)
   (low, high) = (area.span(is_across).low + inset, area.span(is_across).high)
   start = order.partition_point(at => others[at].span(is_across).low < low)
   end = order.partition_point(at => others[at].span(is_across).low <= high)
 
   var found = List<Int>()
   for place in reverse start..end {
-    invariant every done in max(place, start)..end {
-      if area.meets(others[order[done]]) { found.has(order[done]) }
-    }
-
     if area.meets(others[order[place]]) { found.push(order[place]) }
   }
 

@@ -31,7 +31,6 @@ pub fn overwriters_of(sources: [[Piece]], targets: [[Piece]]) -> List<List<Int>>
   var overwriters = List.filled(sources.size, List<Int>())
   var sweep = Sweep(these.map(extent_of), those.map(extent_of))
   while sweep.next() is some((this, that)) {
-    invariant overwriters.size == sources.size
     invariant every one, source in these {
       every other, target in those {
         if source.owner != target.owner and source.meets(target) {
@@ -60,16 +59,7 @@ fn footprints_of(views: [[Piece]]) -> List<Footprint> {
 
   var all = List<Footprint>()
   for owner, pieces in views {
-    invariant every done in 0..owner {
-      every cell: Int {
-        if has_cell(views[done], cell) { is_held(cell, done, all) }
-      }
-    }
-
     each_piece = pieces.map(piece => Footprint.of(piece, owner))
-    prove every cell: Int {
-      if has_cell(pieces, cell) { is_held(cell, owner, each_piece) }
-    }
 
     add_merged(edit all, each_piece.sorted_by(footprint => footprint.addresses.low))
   }
@@ -89,9 +79,7 @@ fn Footprint.of(piece: Piece, owner: Int) -> Footprint {
 fn add_merged(edit all: List<Footprint>, footprints: [Footprint]) {
   claim holds_both(all, old all, footprints)
 
-  for done, next in footprints {
-    invariant holds_both(all, old all, footprints[..done])
-
+  for next in footprints {
     if edit all.last() is some(last)
         and last.owner == next.owner
         and last.addresses.meets(next.addresses) {

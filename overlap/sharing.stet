@@ -3,10 +3,10 @@
 part proofs/sharing
 
 import ../formula/axis { Axis, offsets_go_one_way }
-import ../formula/layout { Layout, cells_are_spaced }
+import ../formula/layout { Layout }
 import ../formula/piece { Piece, addresses_of, any_shows, is_unshared, same_cell_same_place }
 import ../formula/span { Span }
-import ../formula/steps { divides_in_turn, divides_multiples, is_on_step }
+import ../formula/steps { divides_in_turn, is_on_step }
 import ./address_set { AddressSet }
 import ./areas { Area, any_meeting }
 
@@ -28,7 +28,6 @@ pub fn has_shared_cell(pieces: [Piece]) -> Bool {
     invariant is_tangled or every at in 0..done { is_unshared(rasters[at].value) }
 
     (layout, parts) = (raster.key, raster.value)
-    prove every part in parts { part.layout == layout and pieces.has(part) }
     if shows_a_place_twice(parts) { return true }
     if not layout.has_independent_axes() { is_tangled = true }
     proof if not is_tangled { places_decide_sharing(parts, layout) }
@@ -38,9 +37,6 @@ pub fn has_shared_cell(pieces: [Piece]) -> Bool {
   if is_tangled or any_meeting(extents) { return visits_an_address_twice(pieces) }
 
   spec groups = rasters.map(raster => raster.value)
-  prove every piece in pieces {
-    any raster in rasters { raster.key == piece.layout and raster.value.has(piece) }
-  }
 
   proof rasters_are_apart(pieces, groups, extents, spacing)
   false
@@ -119,12 +115,7 @@ fn add_areas(edit areas: List<Area>, columns: [Span], rows: [Span]) {
       == times_covered(old areas, x, y) + times_in(columns, x) * times_in(rows, y)
   }
 
-  for across, column in columns {
-    invariant every x: Int, y: Int {
-      times_covered(areas, x, y)
-        == times_covered(old areas, x, y) + times_in(columns[..across], x) * times_in(rows, y)
-    }
-
+  for column in columns {
     spec before = areas
     for down, row in rows {
       invariant every x: Int, y: Int {
@@ -231,8 +222,6 @@ fn visit_run(start: Int, first: Int, end: Int, step: Int, edit visited: AddressS
   prove every at in first..end {
     run.has(run_address(start, first, at, step))
       and is_on_step(run_address(start, first, at, step), run.low, spacing)
-  } by {
-    divides_multiples(spacing, spacing, if step > 0 { at - first } else { end - 1 - at })
   }
 
   visited.add_new(run.low, run.high, spacing)

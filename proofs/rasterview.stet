@@ -39,12 +39,6 @@ proof fn rows_share_no_cell(rows: View) {
   }
 
   claim not rows.shares_a_cell() and rows.fits(rows.width * rows.height)
-
-  prove every x: Int, y: Int, cell: Int {
-    if rows.shows(x, y, cell) { x == cell % rows.width and y == cell / rows.width }
-  } by {
-    index_splits(y, x, rows.width)
-  }
 }
 
 // If the target shares no cell, only one move leads to each of its cells, so their order is moot.

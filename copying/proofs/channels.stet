@@ -15,12 +15,10 @@ proof fn nests_are_passes(all: Nest, nests: [Nest], pair: Pair) {
 
   claim all.moves(pair) == any_moves(nests, pair)
 
-  by_passes(all, 3, pair)
   prove every index in 0..nests.size {
     nests[index].moves(pair) == all.moves_at(3, index, pair)
   } by {
     by_passes(nests[index], 3, pair)
-    prove without_loop(nests[index].loops, 3) == without_loop(all.loops, 3)
     prove nests[index].moves_at(3, 0, pair) == all.moves_at(3, index, pair)
   }
 }
@@ -87,8 +85,6 @@ proof fn planes_are_rows<T: Exact>(sheet: Sheet, count: Int, source: [T], before
   } by {
     row = plane_of(at - sheet.to, channels, sheet.rows.to)
     column = at - sheet.to - row * sheet.rows.to
-    prove identical(after[sheet.to..][at - sheet.to], before[sheet.to..][at - sheet.to])
-      or 0 <= column < count
     prove if 0 <= column < count { sheet.has_done(column, row, source, after) }
   }
 }

@@ -42,10 +42,6 @@ proof fn part_is_cropped(whole: Move, part: Move, left: Size, top: Size) {
     part.pairs(pair) == whole.pairs_in(left, top, part.width, part.height, pair)
   }
 
-  prove every x: Int, y: Int {
-    if part.has(x, y) { whole.has(left + x, top + y) }
-  }
-
   prove every x: Int, y: Int, pair: Pair {
     if whole.pairs_at(x, y, pair) and part.has(x - left, y - top) {
       part.pairs_at(x - left, y - top, pair)
@@ -82,14 +78,6 @@ proof fn copied_across<T: Exact>(
   )
 
   claim has_copied(before, before, after, pair => move.pairs(pair))
-
-  prove every to in starts.target..starts.target + targets {
-    identical(now[to - starts.target], after[to]) and identical(was[to - starts.target], before[to])
-  }
-
-  prove every from in starts.source..starts.source + sources {
-    identical(source[from - starts.source], before[from])
-  }
 
   prove every pair: Pair {
     starts.added_to(pair.less(starts.source, starts.target)) == pair
@@ -148,8 +136,6 @@ proof fn copied_back<T: Plain>(move: Move, source: [T], saved: Saved<T>, before:
     if slot < saved.cells.size and are_paired(saved.pieces, move.to, Pair { from: slot, to }) {
       is_moved_to(saved.cells[slot], source, to, pair => move.pairs(pair))
     }
-  } by {
-    unfold saved.holds(move, source)
   }
 
   prove every from: Int, to: Int {
@@ -210,26 +196,11 @@ spec fn has_taken<T: Exact>(steps: [Step], parts: [Move], first: [T], cells: [T]
 proof fn saved_while_intact<T: Plain>(saved: Saved<T>, part: Move, first: [T], cells: [T]) {
   require saved.holds(part, cells), part.is_intact(first, cells)
   claim saved.holds(part, first)
-
-  unfold saved.holds(part, cells)
-  unfold saved.holds(part, first)
 }
 
 proof fn run_while_intact<T: Exact>(part: Move, first: [T], before: [T], after: [T]) {
   require part.is_intact(first, before), has_copied(before, before, after, pair => part.pairs(pair))
   claim has_copied(first, before, after, pair => part.pairs(pair))
-}
-
-proof fn others_stay_intact<T: Exact>(
-  writer: Move,
-  reader: Move,
-  first: [T],
-  before: [T],
-  after: [T],
-) {
-  require reader.is_intact(first, before), not overlap(reader.from, writer.to)
-  require has_copied(first, before, after, pair => writer.pairs(pair))
-  claim reader.is_intact(first, after)
 }
 
 proof fn one_more_is_taken<T: Exact>(
@@ -255,11 +226,7 @@ proof fn one_more_is_taken<T: Exact>(
 
   claim has_taken(steps, parts, first, after)
 
-  unfold has_taken(earlier, parts, first, before)
   writer = parts[step.part()]
-  prove every index in 0..parts.size {
-    index == step.part() or stage_of(index, steps) == stage_of(index, earlier)
-  }
 
   prove every pair: Pair {
     is_written(pair, steps, parts)
@@ -270,18 +237,6 @@ proof fn one_more_is_taken<T: Exact>(
   if step is not :save(_) {
     prove every index, part in parts {
       if stage_of(index, steps) is :unread { part.is_intact(first, after) }
-    } by {
-      others_stay_intact(writer, part, first, before, after)
     }
   }
-
-  unfold has_taken(steps, parts, first, after)
-}
-
-proof fn all_are_taken<T: Exact>(steps: [Step], parts: [Move], first: [T], cells: [T]) {
-  require has_taken(steps, parts, first, cells),
-    every index in 0..parts.size { stage_of(index, steps) is :written }
-  claim has_copied(first, first, cells, pair => any_pairs(parts, pair))
-
-  unfold has_taken(steps, parts, first, cells)
 }

@@ -30,10 +30,6 @@ pub proof fn sheet_is_reached(inner: Loop, outer: Loop, first: Int, second: Int,
   claim if sheet_lands(inner, outer, first, second, offsets) {
     sheet_reaches(inner, outer, offsets)
   }
-
-  if sheet_lands(inner, outer, first, second, offsets) {
-    prove inner.reaches(offsets.back(outer, second))
-  }
 }
 
 // Whether these passes of the four loops move the pair.
@@ -60,8 +56,6 @@ pub spec fn Nest.layer_moves(self, fourth: Int, pair: Pair) -> Bool {
 pub proof fn by_layers(nest: Nest) {
   claim every pair: Pair {
     nest.moves(pair) == any fourth in 0..nest.loops[3].count { nest.layer_moves(fourth, pair) }
-  } by {
-    unfold loops_reach(nest.loops, pair.less(nest.from, nest.to))
   }
 }
 
@@ -81,10 +75,6 @@ pub spec fn Nest.passes_to(self, pair: Pair) -> [Int] {
 pub proof fn is_moved(nest: Nest, at: [Int], pair: Pair) {
   require nest.lands(at, pair)
   claim nest.moves(pair)
-
-  sheet_is_reached(nest.loops[0], nest.loops[1], at[0], at[1], nest.in_sheet(at[2], at[3], pair))
-  prove nest.sheet_moves(at[2], at[3], pair) and nest.layer_moves(at[3], pair)
-  by_layers(nest)
 }
 
 pub spec fn without_loop(loops: [Loop; 4], level: Level) -> [Loop; 4] {
@@ -100,9 +90,6 @@ pub proof fn by_passes(nest: Nest, level: Level, pair: Pair) {
   rest = Nest { ..nest, loops: without_loop(nest.loops, level) }
   if nest.moves(pair) {
     at = nest.passes_to(pair)
-    prove rest.lands(at.with_item_at(level, 0), pair.back(nest.loops[level], at[level])) by {
-      cases level
-    }
 
     is_moved(rest, at.with_item_at(level, 0), pair.back(nest.loops[level], at[level]))
     prove nest.moves_at(level, at[level], pair)
@@ -112,8 +99,7 @@ pub proof fn by_passes(nest: Nest, level: Level, pair: Pair) {
     if nest.moves_at(level, pass, pair) { nest.moves(pair) }
   } by {
     at = rest.passes_to(pair.back(nest.loops[level], pass)).with_item_at(level, pass)
-    prove nest.lands(at, pair) by { cases level }
-    is_moved(nest, at, pair)
+    prove nest.lands(at, pair)
   }
 }
 
@@ -136,13 +122,8 @@ proof fn some_passes(nest: Nest, part: Nest, level: Level, first: Int, pair: Pai
   claim part.moves(pair) == nest.moves_in(level, first, first + count, pair)
 
   by_passes(part, level, pair)
-  prove without_loop(part.loops, level) == without_loop(nest.loops, level)
   prove every pass in 0..count {
     part.moves_at(level, pass, pair) == nest.moves_at(level, first + pass, pair)
-  }
-
-  prove every pass in first..first + count {
-    nest.moves_at(level, pass, pair) == part.moves_at(level, pass - first, pair)
   }
 }
 
@@ -159,7 +140,6 @@ proof fn reversal_keeps(nest: Nest, new: Nest, level: Level, pair: Pair) {
   if nest.moves(pair) {
     at = nest.passes_to(pair)
     reversed = at.with_item_at(level, each.count - 1 - at[level])
-    prove new.lands(reversed, pair) by { cases level }
     is_moved(new, reversed, pair)
   }
 }
@@ -176,7 +156,6 @@ proof fn swap_keeps(nest: Nest, new: Nest, one: Level, other: Level, pair: Pair)
   if nest.moves(pair) {
     at = nest.passes_to(pair)
     swapped = at.with_item_at(one, at[other]).with_item_at(other, at[one])
-    prove new.lands(swapped, pair) by { cases one, other }
     is_moved(new, swapped, pair)
   }
 }

@@ -6,8 +6,6 @@ proof fn once_leads_nowhere_else(axes: Axes) {
   claim every at: Int, offsets: Pair {
     axes.leads_to(at, once, offsets) == axes.pairs_at(at, offsets)
   }
-
-  prove every offsets: Pair { once.reaches(offsets) == once.lands(0, offsets) }
 }
 
 proof fn runs_stand_for_coordinates(runs: Runs, axes: Axes, first: Int, end: Int) {
@@ -25,32 +23,6 @@ proof fn runs_stand_for_coordinates(runs: Runs, axes: Axes, first: Int, end: Int
       axes.leads_to(at, runs.between, offsets)
         == runs.between.reaches(inside.back(runs.within, at - first))
     }
-
-    prove every pass in 0..end - first {
-      axes.leads_to(first + pass, runs.between, offsets)
-        == runs.between.reaches(inside.back(runs.within, pass))
-    }
-
-    unfold sheet_reaches(runs.between, runs.within, inside)
-  }
-}
-
-// A whole number of blocks later, an offset has grown by that many strides.
-proof fn blocks_later(axis: Axis, at: Int, count: Int) {
-  spec later = at + count * axis.period()
-
-  require count >= 0, axis.first <= at, later < axis.end
-
-  claim axis.meaning(later) == plus(count * axis.stride, axis.meaning(at))
-
-  if axis.blocks is some(blocks) {
-    position = at - axis.first + blocks.phase
-    division_is_unique(
-      position + count * blocks.period,
-      blocks.period,
-      position / blocks.period + count,
-      position % blocks.period,
-    )
   }
 }
 
@@ -68,10 +40,6 @@ proof fn cycles_later(axis: Axis, at: Int, length: Int, stride: Int, pass: Int) 
   require length > 0, divides(axis.period(), length), stride == length / axis.period() * axis.stride
   require pass >= 0, axis.first <= at, at + pass * length < axis.end
   claim axis.meaning(at + pass * length) == plus(pass * stride, axis.meaning(at))
-
-  prove pass * (length / axis.period()) * axis.period() == pass * length
-
-  blocks_later(axis, at, pass * (length / axis.period()))
 }
 
 proof fn in_a_later_cycle(
@@ -92,7 +60,6 @@ proof fn in_a_later_cycle(
       and axes.to.meaning(at) is some(to)
       and between.lands(pass, offsets.less(from, to)))
 
-  mul_monotonic(pass + 1, between.count, length)
   cycles_later(axes.from, at, length, between.from, pass)
   cycles_later(axes.to, at, length, between.to, pass)
 }
@@ -110,7 +77,6 @@ proof fn first_cycle_stands_for_all(axes: Axes, start: Int, length: Int, between
         axes.leads_to(start + (at - start) % length, between, offsets)
       }
     } by {
-      quotient_bound(at - start, length, between.count)
       in_a_later_cycle(
         axes,
         start,

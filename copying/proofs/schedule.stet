@@ -14,15 +14,6 @@ spec fn waits(part: Int, overwriters: [List<Int>], is_read: [Bool]) -> Int {
   waits(part, overwriters[..last], is_read) + if is_read[last] { 0 } else { others.count_of(part) }
 }
 
-proof fn none_is_read(part: Int, overwriters: [List<Int>], is_read: [Bool]) {
-  require overwriters.size <= is_read.size, every flag in is_read { not flag }
-  claim waits(part, overwriters, is_read) == overwriters.sum(others => others.count_of(part))
-
-  if overwriters.size > 0 {
-    none_is_read(part, overwriters[..overwriters.size - 1], is_read)
-  }
-}
-
 proof fn one_more_is_read(
   part: Int,
   overwriters: [List<Int>],
@@ -46,8 +37,6 @@ proof fn one_more_step(steps: [Step], step: Step, overwriters: [List<Int>]) {
   claim every part: Int {
     part == step.part() or stage_of(part, steps + [step]) == stage_of(part, steps)
   }
-
-  prove every at in 0..=steps.size { (steps + [step])[..at] == steps[..at] }
 }
 
 spec fn has_released(

@@ -2,23 +2,6 @@
 
 part of sheet
 
-pub proof fn one_more_row<T: Exact>(
-  sheet: Sheet,
-  row: Int,
-  source: [T],
-  first: [T],
-  before: [T],
-  after: [T],
-) {
-  require row >= 0, sheet.is_copied_to(row, source, first, before)
-  require sheet.is_row_copied(row, source, before, after)
-  claim sheet.is_copied_to(row + 1, source, first, after)
-
-  unfold sheet.is_copied_to(row, source, first, before)
-  unfold sheet.is_row_copied(row, source, before, after)
-  unfold sheet.is_copied_to(row + 1, source, first, after)
-}
-
 // For a row that's contiguous in the target.
 pub proof fn line_is_row<T: Exact>(sheet: Sheet, row: Int, source: [T], before: [T], after: [T]) {
   spec start = sheet.target_at(0, row)
@@ -34,14 +17,6 @@ pub proof fn line_is_row<T: Exact>(sheet: Sheet, row: Int, source: [T], before: 
     sheet.row_moves(row, pair)
       == sheet.run.lands(pair.to - start, pair.less(sheet.from, sheet.to).back(sheet.rows, row))
   }
-
-  prove every to in start..start + sheet.run.count {
-    is_moved_to(after[to], source, to, pair => sheet.row_moves(row, pair))
-  } by {
-    prove sheet.row_moves(row, Pair { from: sheet.source_at(to - start, row), to })
-  }
-
-  unfold sheet.is_row_copied(row, source, before, after)
 }
 
 // For rows that lie end to end in the target.
@@ -58,13 +33,8 @@ pub proof fn line_is_sheet<T: Exact>(sheet: Sheet, source: [T], before: [T], aft
 
   prove every to in sheet.to..sheet.to + size { sheet.has_filled(to, source, after) } by {
     at = to - sheet.to
-    quotient_bound(at, width, sheet.rows.count)
-    prove is_at(after[sheet.to + at], source, sheet.source_at(at % width, at / width))
     cell_is_filled(sheet, at % width, at / width, source, after)
   }
-
-  prove every row in 0..sheet.rows.count { 0 <= row * width <= size - width }
-  cells_make_sheet(sheet, source, before, after)
 }
 
 // Whether the target's cell has a value that the sheet moves there.
@@ -123,9 +93,6 @@ pub proof fn cell_is_filled<T: Exact>(
   require 0 <= pair.to < target.size, is_at(target[pair.to], source, pair.from)
 
   claim sheet.has_done(column, row, source, target)
-
-  sheet_is_reached(sheet.run, sheet.rows, column, row, pair.less(sheet.from, sheet.to))
-  prove sheet.moves(pair)
 }
 
 pub proof fn cells_make_sheet<T: Exact>(sheet: Sheet, source: [T], before: [T], after: [T]) {

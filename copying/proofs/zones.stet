@@ -18,18 +18,6 @@ spec fn is_settled<T: Exact>(cell: T, before: T, to: Int, source: [T], nests: [N
       and every from in 0..source.size { not any_moves(nests, Pair { from, to }) })
 }
 
-proof fn settled_is_copied<T: Exact>(
-  source: [T],
-  before: [T],
-  after: [T],
-  start: Int,
-  nests: [Nest],
-) {
-  require after.size == before.size
-  claim has_copied(source, before, after, pair => any_moves(nests, pair.less(0, -start)))
-    == every at, cell in after { is_settled(cell, before[at], start + at, source, nests) }
-}
-
 // Each pass writes a stride further on than the last.
 proof fn passes_move_on(nest: Nest, level: Level, first_high: Int) {
   spec each = nest.loops[level]

@@ -2,20 +2,12 @@
 
 part of layout
 
-proof fn strides_are_bounded(count: Int, stride: Int) {
-  claim every at in 0..count {
-    min((count - 1) * stride, 0) <= at * stride <= max((count - 1) * stride, 0)
-  }
-}
-
 proof fn last_tiled_cell_is_highest(size: Size, tile: Period, step: Int, stride: Int) {
   require step >= 1, stride >= tile * step
   claim every at in 0..size {
     0
       <= at / tile * stride + at % tile * step
       <= (size - 1) / tile * stride + (size - 1) % tile * step
-  } by {
-    cases at / tile == (size - 1) / tile
   }
 
   claim if size > 0 { (size - 1) / tile == size.ceil_div(tile) - 1 }
@@ -28,9 +20,6 @@ pub proof fn cell_is_inside(layout: Layout, column: Int, row: Int) {
   require layout.has_column(column), layout.has_row(row)
 
   claim 0 <= layout.start + column + row < layout.end
-
-  unfold layout.has_column(column)
-  unfold layout.has_row(row)
 }
 
 spec fn Layout.passes_independence_test(self) -> Bool {
@@ -57,8 +46,6 @@ proof fn untangled_layouts(layout: Layout) {
     } by {
       same_cell_same_column(layout, x, y, other_x, other_y)
     }
-
-    unfold layout.is_untangled()
   }
 }
 
@@ -74,7 +61,6 @@ proof fn same_cell_same_column(layout: Layout, x: Size, y: Size, other_x: Size, 
       and x_stride != 0
       and y_stride != 0
       and x != other_x {
-    prove (x - other_x) * x_stride == (other_y - y) * y_stride
     fewest_steps_that_meet(x_stride, x - other_x, y_stride, other_y - y)
   }
 
@@ -95,35 +81,5 @@ proof fn column_of_tiled_cell(x: Int, y: Int, width: Int, height: Int, tiles: In
     + y % height * width
   claim offset % width == x % width and offset / width / height % tiles == x / width
 
-  tile = y / height * tiles + x / width
   index_splits(y / height, x / width, tiles)
-  index_splits(tile, y % height, height)
-  division_is_unique(offset, width, tile * height + y % height, x % width)
-}
-
-pub proof fn cells_are_spaced(layout: Layout, spacing: Int, column: Int, row: Int) {
-  require spacing > 0, layout.is_spaced_by(spacing), layout.has_column(column), layout.has_row(row)
-  claim (layout.start + column + row) % spacing == layout.start % spacing
-
-  if layout.order is :strided(x_stride, y_stride) {
-    unfold layout.has_column(column)
-    unfold layout.has_row(row)
-    prove every at in 0..layout.width { divides(spacing, layout.order.column_offset(at)) } by {
-      divides_multiples(spacing, x_stride, at)
-    }
-
-    prove every at in 0..layout.height {
-      divides(spacing, layout.order.row_offset(at, layout.width))
-    } by {
-      divides_multiples(spacing, y_stride, at)
-    }
-
-    prove divides(spacing, column) and divides(spacing, row)
-    division_is_unique(
-      layout.start + column + row,
-      spacing,
-      layout.start / spacing + column / spacing + row / spacing,
-      layout.start % spacing,
-    )
-  }
 }

@@ -40,14 +40,6 @@ pub proof fn one_piece_covers(pieces: [Piece], x: Int, y: Int) {
   if pieces.size > 0 { one_piece_covers(pieces[..pieces.size - 1], x, y) }
 }
 
-pub proof fn pieces_stay_in_their_rasters(pieces: [Piece]) {
-  claim every piece in pieces {
-    every x: Int, y: Int, cell: Int {
-      if piece.shows(x, y, cell) { 0 <= cell < piece.layout.end }
-    }
-  }
-}
-
 // In an untangled raster, a cell has only one place.
 pub proof fn same_cell_same_place(
   piece: Piece,
@@ -65,6 +57,4 @@ pub proof fn same_cell_same_place(
   spec row = piece.row_at(x, y)
   claim is_small(column) and is_small(row)
   claim piece.picks(x, y, column, row) and other.picks(other_x, other_y, column, row)
-
-  unfold piece.layout.is_untangled()
 }

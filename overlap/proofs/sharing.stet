@@ -79,7 +79,6 @@ proof fn places_decide_sharing(parts: [Piece], layout: Layout) {
   } by {
     same_cell_same_place(parts[one], x, y, parts[other], other_x, other_y, cell)
     (column, row) = (parts[one].column_at(x, y), parts[one].row_at(x, y))
-    prove any_picks(parts, x, y, column, row) and any_picks(parts, other_x, other_y, column, row)
     prove not picks_twice(parts, column, row)
   }
 }
@@ -92,7 +91,6 @@ pub proof fn unrepeated_piece_is_unshared(piece: Piece) {
   if piece.x.stride != 0 and piece.y.stride != 0 and piece.layout.is_untangled() {
     offsets_differ(piece.x)
     offsets_differ(piece.y)
-    places_decide_sharing([piece], piece.layout)
   }
 }
 
@@ -116,12 +114,6 @@ spec fn leaves_remainder(piece: Piece, spacing: Int, remainder: Int) -> Bool {
 proof fn cells_leave_one_remainder(piece: Piece, spacing: Int) {
   require spacing >= 1, piece.layout.is_spaced_by(spacing)
   claim leaves_remainder(piece, spacing, piece.layout.start % spacing)
-
-  prove every x: Int, y: Int, cell: Int {
-    if piece.shows(x, y, cell) { cell % spacing == piece.layout.start % spacing }
-  } by {
-    cells_are_spaced(piece.layout, spacing, piece.column_at(x, y), piece.row_at(x, y))
-  }
 }
 
 spec fn is_extent_of(extent: Area, parts: [Piece], spacing: Int) -> Bool {
