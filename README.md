@@ -59,7 +59,7 @@ A copy of more than 32,768 cells uses the cores that are idle, and its result do
 many there are. Set `STET_CORES=1` to keep a program on one.
 
 bench/desk.stet times a graphics desk's work with a tiled world of 21,600 by 10,800 cells. On a shared
-machine with four cores it takes about 11 s, or 21 s on one of them:
+machine with four cores it takes about 12 s, or about twice that on one of them:
 `stet build bench/desk.stet -o tmp/desk && tmp/desk`.
 
 | Job | 1-byte cells | 3-byte cells | 4-byte cells |
@@ -72,6 +72,9 @@ machine with four cores it takes about 11 s, or 21 s on one of them:
 | Copy it to rows with a quarter turn | 24 ms | 96 ms | 54 ms |
 | Give it a half turn in place | 39 ms | 83 ms | 89 ms |
 | Merge four plates of 7,200 by 10,800 into a page | 14 ms | | |
+
+Those times are from before the copies were proved. Swatches now take about 15% longer, and the other
+jobs about the same.
 
 bench/main.stet copies a raster of 1 GiB. These are multiples of a plain memory copy on one core, which
 took about 190 ms. The first figure is for four cores, and the second for one.
