@@ -80,28 +80,17 @@ pub fn Layout.tiled(
 
   tile = checked_size(i128(tile_width) * tile_height)
   row_of_tiles = checked_size(i128(tile) * width.ceil_div(tile_width))
-  padded_end = checked_size(i128(row_of_tiles) * height.ceil_div(tile_height) + start)
-  padding = (-height).floor_mod(tile_height) * tile_width + (-width).floor_mod(tile_width)
-  end = if width > 0 and height > 0 { padded_end - padding } else { 0 }
-  proof last_tiled_cell_is_highest(width, tile_width, 1, tile)
-  proof if width > 0 {
-    last_tiled_cell_is_highest(height, tile_height, tile_width, row_of_tiles)
-  }
+  _ = checked_size(i128(row_of_tiles) * height.ceil_div(tile_height) + start)
 
   order = Order.tiled(tile_width, tile_height)
-  prove if width > 0 and height > 0 {
-    end == start + order.column_offset(width - 1) + order.row_offset(height - 1, width) + 1
-  }
+  if width == 0 or height == 0 { return Layout { start, end: 0, width, height, order } }
 
-  prove every at in 0..width {
-    0 <= order.column_offset(at) <= order.column_offset(width - 1)
-  }
-
-  prove every at in 0..height {
-    width == 0 or 0 <= order.row_offset(at, width) <= order.row_offset(height - 1, width)
-  }
-
-  Layout { start, end, width, height, order }
+  // The last cell has the highest address.
+  (x, y) = (width - 1, height - 1)
+  across = x / tile_width * tile + x % tile_width
+  down = y / tile_height * row_of_tiles + y % tile_height * tile_width
+  proof last_tiled_column_and_row_are_highest(width, height, tile_width, tile_height)
+  Layout { start, end: start + across + down + 1, width, height, order }
 }
 
 // The offset of each column from the start.

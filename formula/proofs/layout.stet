@@ -9,9 +9,27 @@ proof fn last_tiled_cell_is_highest(size: Size, tile: Period, step: Int, stride:
       <= at / tile * stride + at % tile * step
       <= (size - 1) / tile * stride + (size - 1) % tile * step
   }
+}
 
-  claim if size > 0 { (size - 1) / tile == size.ceil_div(tile) - 1 }
-  claim if size > 0 { (size - 1) % tile == tile - 1 - (-size).floor_mod(tile) }
+proof fn last_tiled_column_and_row_are_highest(
+  width: Size,
+  height: Size,
+  across: Period,
+  down: Period,
+) {
+  require width > 0
+
+  spec order = Order.tiled(across, down)
+  claim every at in 0..width {
+    0 <= order.column_offset(at) <= order.column_offset(width - 1)
+  }
+
+  claim every at in 0..height {
+    0 <= order.row_offset(at, width) <= order.row_offset(height - 1, width)
+  }
+
+  last_tiled_cell_is_highest(width, across, 1, across * down)
+  last_tiled_cell_is_highest(height, down, across, width.ceil_div(across) * across * down)
 }
 
 pub proof fn cell_is_inside(layout: Layout, column: Int, row: Int) {
