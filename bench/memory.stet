@@ -19,6 +19,7 @@ fn moves_in(raster: View) -> List<(Text, View, View)> {
     ("a scroll down", upper, lower),
     ("a scroll up", lower, upper),
     ("a scroll that wraps around", raster.repeat(2, 1).crop(3000, 0, side, side), raster),
+    ("a scroll that wraps by one row", raster.repeat(1, 2).crop(0, 1, side, side), raster),
     ("flip_x", raster.flip_x(), raster),
     ("flip_y", raster.flip_y(), raster),
     ("a half turn", raster.flip_x().flip_y(), raster),
