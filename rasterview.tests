@@ -3,6 +3,8 @@
 
 import random
 import ./copying/grain { Grain }
+import ./copying/schedule { safe_order }
+import ./overlap/footprints { overwriters_of }
 import ./tests/samples { Sample, any_channels, any_map, any_pair, any_part, any_raster, numbered }
 
 fn expect_source_read_first(from: Sample, to: Sample, grain: Grain) {
@@ -85,4 +87,44 @@ test "so does one between larger maps that lie over each other" (seed: u64) {
     any_map(edit rng, width, height),
     grain,
   )
+}
+
+// The most cells that a copy in place has aside at once, if its parts have 64 cells.
+fn most_cells_aside(from: View, to: View) -> Int {
+  parts = move_between(from, to).parts(Grain { part: 64 })
+  overwriters = overwriters_of(parts.map(part => part.from[..]), parts.map(part => part.to[..]))
+  var aside = 0, most = 0
+  for step in safe_order(overwriters) {
+    if step is :save(index) { aside += parts[index].width * parts[index].height }
+    if step is :restore(index) { aside -= parts[index].width * parts[index].height }
+    most = max(most, aside)
+  }
+
+  most
+}
+
+fn any_wrap(edit rng: random.Rng, view: View) -> View {
+  left = rng.below(view.width)
+  view.repeat(2, 2).crop(left, rng.below(view.height), view.width, view.height)
+}
+
+// It's stored in rows, in tiles or as channels, and is cut into about 300 parts.
+fn any_tall_raster(edit rng: random.Rng) -> View {
+  height = 2400 + rng.below(50)
+  match rng.below(3) {
+    0 => View.plain(8, height)
+    1 => View.tiled(8, height, 4, 1 + rng.below(16))
+    else => View.stacked(List.filled_by(3, ink => View.strided(8, height / 3, 3, 24, ink)))
+  }
+}
+
+// When a scroll wraps, each of its n parts waits for two others, all the way round. That can leave
+// about 2 * sqrt(2 * n) of them aside, which is a sixth of these.
+test "no scroll, flip or half turn keeps much of a raster aside, wherever it wraps" (seed: u64) {
+  var rng = random.new(seed)
+  raster = any_tall_raster(edit rng)
+  to = if rng.below(2) == 0 { raster } else { any_wrap(edit rng, raster) }
+  for from in [any_wrap(edit rng, to), to.flip_x(), to.flip_y(), to.flip_x().flip_y()] {
+    expect most_cells_aside(from, to) <= to.width * to.height / 6
+  }
 }

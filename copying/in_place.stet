@@ -170,7 +170,7 @@ fn Move.size(self) -> Size { @width * @height }
 fn Move.is_apart(self) -> Bool { not addresses_of(@from).meets(addresses_of(@to)) }
 
 // Strips of whole rows, or squares if the source runs the other way.
-fn Move.parts(self, grain: Grain) -> List<Move> {
+pub fn Move.parts(self, grain: Grain) -> List<Move> {
   proved require @is_bounded()
   claim every part in result { part.fits_like(self) }
   claim every pair: Pair { any_pairs(result, pair) == @pairs(pair) }
