@@ -94,9 +94,11 @@ took about 190 ms. The first figure is for four cores, and the second for one.
 
 - `read` has to fill its new list before it copies to it. For many maps, it's quicker to keep one page
   and use `copy_between`.
-- `copy_within` works in parts of up to about a million cells. It keeps only a few of them aside for a
-  scroll, a flip, a half turn or a square's transpose, and a row of tiles for untiling. Where most parts
-  need each other's places, as in an oblong's transpose, it can keep up to the whole view.
+- `copy_within` works in parts of about a million cells. Between views that are cut from one raster, it
+  keeps only a few of them aside for a scroll, a flip, a half turn or a square's transpose. Untiling keeps
+  a row of tiles. In a world of 230 million cells, a scroll that wraps from top to bottom or a square's
+  quarter turn keeps about 7%, and an oblong's transpose a third. A mosaic whose parts are shuffled, or
+  turned different ways, can need up to the whole view.
 - Each write first checks for shared cells, which normally takes only the formulas, even for a pixel's
   channels. If a mosaic's rasters are interleaved unevenly, as RGB channels are in rows whose padding
   isn't whole pixels, or a raster's strides make it overlap itself, the check marks every cell in a

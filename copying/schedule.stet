@@ -47,12 +47,11 @@ pub fn safe_order(overwriters: [List<Int>]) -> List<Step> {
   count = overwriters.size
   var is_read = List.filled(count, false)
   var waiting = waiting_at_first(overwriters), ready = ready_at_first(waiting)
-  var steps = List<Step>(), first_unread = 0
+  var steps = List<Step>(), aside = List<Int>()
 
   loop {
     // The steps so far are safe, and a part is ready just when it's unwritten and waits for none.
     invariant is_safe(steps, overwriters)
-    invariant 0 <= first_unread <= count and every part in 0..first_unread { is_read[part] }
     invariant every part in 0..count { is_read[part] == (stage_of(part, steps) is not :unread) }
     invariant every part in 0..count { waiting[part] == waits(part, overwriters, is_read) }
     invariant every part in 0..count {
@@ -64,14 +63,13 @@ pub fn safe_order(overwriters: [List<Int>]) -> List<Step> {
         == Int(0 <= part < count and waiting[part] == 0 and stage_of(part, steps) is not :written)
     }
 
-    while first_unread < count and is_read[first_unread] { first_unread += 1 }
     next = ready.pop()
-    part = next else first_unread
-    if part == count { return steps }
+    part = next else part_to_save(overwriters, is_read, waiting, aside) else return steps
 
     if is_read[part] {
       proof one_more_step(steps, :restore(part), overwriters)
       steps.push(:restore(part))
+      aside.retain(other => other != part)
       continue
     }
 
@@ -79,6 +77,7 @@ pub fn safe_order(overwriters: [List<Int>]) -> List<Step> {
     step: Step = if next is none { :save(part) } else { :direct(part) }
     proof one_more_step(steps, step, overwriters)
     steps.push(step)
+    if next is none { aside.push(part) }
     spec was_read = is_read
     is_read[part] = true
     prove every other in 0..count {
@@ -89,6 +88,24 @@ pub fn safe_order(overwriters: [List<Int>]) -> List<Step> {
 
     release(overwriters[part], edit waiting, edit ready)
   }
+}
+
+// An unread part, if any is left. To keep few aside, it's one that holds up whichever of those is
+// closest to being restored.
+fn part_to_save(overwriters: [List<Int>], is_read: [Bool], waiting: [Int], aside: [Int]) -> Int? {
+  claim if result is some(part) {
+    0 <= part < is_read.size and not is_read[part]
+  } else {
+    every was_read in is_read { was_read }
+  }
+
+  if aside.min_by(part => waiting[part]) is some(closest) {
+    for reader, was_read in is_read {
+      if not was_read and overwriters[reader].has(closest) { return reader }
+    }
+  }
+
+  is_read.find(false)
 }
 
 // How many times each part is listed as an overwriter.
