@@ -52,4 +52,12 @@ test "panning around the world doesn't make the formula grow" {
   expect "{view}" == "{world}"
 }
 
+test "nor does panning a repeated mosaic" {
+  motif = View.plain(5, 4)
+  frieze = View.side_by_side([motif, motif.flip_x()]).repeat(8, 1)
+  var view = frieze
+  for _ in 0..80 { view = view.repeat(2, 1).crop(7, 0, 80, 4) }
+  expect "{view}" == "{frieze}"
+}
+
 expect "{View.plain(0, 3)}" == "0 by 3: no cells"
