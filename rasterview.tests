@@ -4,8 +4,12 @@
 import random
 import ./copying/grain { Grain }
 import ./copying/schedule { safe_order }
+import ./formula/axis { Axis }
 import ./overlap/footprints { overwriters_of }
-import ./tests/samples { Sample, any_channels, any_map, any_pair, any_part, any_raster, numbered }
+import ./tests/samples {
+  Sample, any_channels, any_map, any_pair, any_part, any_raster, any_small_raster, any_step,
+  numbered,
+}
 
 fn expect_source_read_first(from: Sample, to: Sample, grain: Grain) {
   var cells = numbered(max(from.grid.buffer_size(), to.grid.buffer_size()))
@@ -126,5 +130,28 @@ test "no scroll, flip or half turn keeps much of a raster aside, wherever it wra
   to = if rng.below(2) == 0 { raster } else { any_wrap(edit rng, raster) }
   for from in [any_wrap(edit rng, to), to.flip_x(), to.flip_y(), to.flip_x().flip_y()] {
     expect most_cells_aside(from, to) <= to.width * to.height / 6
+  }
+}
+
+fn depth_of(axis: Axis) -> Int {
+  if axis.blocks is some(blocks) { 1 + depth_of(blocks.inner.value) } else { 0 }
+}
+
+test "however often any view is panned and flipped, it gets at most one level deeper" (seed: u64) {
+  var rng = random.new(seed)
+  raster = any_small_raster(edit rng)
+  var sample = raster
+  for _ in 0..12 {
+    sample = any_step(edit rng, sample, raster)
+    var view = copy sample.view
+    for _ in 0..12 {
+      if rng.below(4) == 0 { view = view.flip_x() }
+      view = any_wrap(edit rng, view)
+    }
+
+    for at, piece in sample.view.pieces {
+      expect depth_of(view.pieces[at].x) <= depth_of(piece.x) + 1
+      expect depth_of(view.pieces[at].y) <= depth_of(piece.y) + 1
+    }
   }
 }
