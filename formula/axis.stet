@@ -238,7 +238,13 @@ pub fn Axis.repeated(self, extent: Period, times: Int) -> Axis {
   }
 
   end = @end + (times - 1) * extent
-  if times == 1 or @is_whole_repeats(extent) { return Axis { ..self, end } }
+  if times == 1 { return self }
+  if @is_whole_repeats(extent) {
+    longer = Axis { ..self, end }
+    proof carries_on_as_copies(self, longer, extent, times)
+    return longer
+  }
+
   if extent == 1 and @blocks is none { return Axis { ..self, end, stride: 0 } }
 
   blocks = Blocks { period: extent, phase: @first, inner: Frozen.of(self) }
@@ -248,7 +254,13 @@ pub fn Axis.repeated(self, extent: Period, times: Int) -> Axis {
 // Whether the formula would start over by itself after `extent` coordinates. Without this test, a
 // map that's panned by repeating and cropping would get one level deeper each time.
 fn Axis.is_whole_repeats(self, extent: Int) -> Bool {
-  @first == 0 and @end == extent and @stride == 0 and extent % @period() == 0
+  proved require @first < @end
+  claim if result { @starts_over_after(extent) }
+
+  if @stride != 0 or extent % @period() != 0 { return false }
+
+  // Whatever lies between this copy's end and the next one's start has to be one of its gaps.
+  Axis { ..self, end: @first + extent }.next_covered(@end) is none
 }
 
 // How many coordinates go by for each `stride`.

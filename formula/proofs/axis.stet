@@ -39,3 +39,36 @@ proof fn in_one_block(axis: Axis, first: Int, end: Int) {
     }
   }
 }
+
+// The offset that an axis of repeats would give if it had no end.
+spec fn Axis.pattern(self, at: Int) -> Int? {
+  blocks = @blocks else return @base
+  blocks.inner.meaning((at - @first + blocks.phase) % blocks.period)
+}
+
+spec fn Axis.starts_over_after(self, extent: Int) -> Bool {
+  @stride == 0
+    and extent % @period() == 0
+    and every gap in @end..@first + extent { @pattern(gap) is none }
+}
+
+proof fn carries_on_as_copies(axis: Axis, longer: Axis, extent: Int, times: Int) {
+  require times >= 1, 0 <= axis.first < axis.end <= extent, axis.starts_over_after(extent)
+  require longer == Axis { ..axis, end: longer.end }, longer.end == axis.end + (times - 1) * extent
+  claim every at: Int {
+    longer.meaning(at) == if 0 <= at < times * extent { axis.meaning(at % extent) } else { none }
+  } by {
+    if at >= axis.first { pattern_comes_round(axis, extent, at) }
+    prove if 0 <= at < times * extent and at % extent < axis.end { at < longer.end }
+  }
+}
+
+proof fn pattern_comes_round(axis: Axis, extent: Int, at: Int) {
+  require 0 <= axis.first < axis.end <= extent, axis.starts_over_after(extent), at >= axis.first
+  claim axis.pattern(at) == axis.meaning(at % extent)
+
+  copies = at / extent - Int(at % extent < axis.first)
+  earlier = at - copies * extent
+  prove copies >= 0 and axis.first <= earlier < axis.first + extent
+  prove axis.pattern(at) == axis.pattern(earlier)
+}
