@@ -54,6 +54,12 @@ test "runs end only at the edges of tiles" {
   expect lengths(tiled.crop(8, 8, 24, 16), View.tiled(24, 16, 8, 8)) == [192, 192]
 }
 
+test "a tiled map that's recentered by whole tiles has two runs for each row of them" {
+  world = View.tiled(96, 32, 16, 16)
+  recentered = world.repeat(2, 1).crop(32, 0, 96, 32)
+  expect lengths(recentered, world).sorted() == [512, 512, 1024, 1024]
+}
+
 test "periods with a huge common multiple are handled" {
   size = 1 << 40
   from = View.plain(size + 1, 1).repeat(2, 1).crop(0, 0, 2 * size, 1)
