@@ -60,6 +60,33 @@ test "a tiled map that's recentered by whole tiles has two runs for each row of 
   expect lengths(recentered, world).sorted() == [512, 512, 1024, 1024]
 }
 
+// The stretches of 0..size between the seams of two views that are panned by these distances.
+fn between_seams(size: Int, pan: Int, other_pan: Int) -> [(Int, Int); 3] {
+  (first, second) = (size - max(pan, other_pan), size - min(pan, other_pan))
+  [(0, first), (first, second - first), (second, size - second)]
+}
+
+test "views that wrap take no more runs than if they were cut at their seams" (seed: u64) {
+  var rng = random.new(seed)
+  for _ in 0..10 {
+    (width, height, tile) = (8 + rng.below(40), 8 + rng.below(20), 2 + rng.below(3))
+    world = View.tiled(width, height, tile, tile).repeat(2, 2)
+    pans = List.filled_by(4, _ => rng.below(3) * if rng.below(4) == 0 { 1 } else { tile })
+    from = world.crop(pans[0], pans[1], width, height)
+    to = world.crop(pans[2], pans[3], width, height)
+
+    var when_cut = 0
+    for (left, across) in between_seams(width, pans[0], pans[2]) {
+      for (top, down) in between_seams(height, pans[1], pans[3]) {
+        when_cut += runs(from.crop(left, top, across, down), to.crop(left, top, across, down)).size
+      }
+    }
+
+    expect runs(from, to).size <= when_cut
+    expect runs(from.transpose().flip_y(), to.transpose().flip_y()).size <= when_cut
+  }
+}
+
 test "periods with a huge common multiple are handled" {
   size = 1 << 40
   from = View.plain(size + 1, 1).repeat(2, 1).crop(0, 0, 2 * size, 1)
