@@ -2,7 +2,7 @@
 
 part proofs/runs
 
-import ../formula/axis { Axis, plus }
+import ../formula/axis { Axis, Blocks, plus }
 import ../formula/steps { divides }
 import ./nest { Loop, Pair, once, sheet_reaches }
 
@@ -104,7 +104,7 @@ inline fn begin(take axes: Axes, large: Int, edit rests: List<Rest>) -> Stretch 
       == (axes.pairs(offsets) or any rest in old rests { rest.owes(offsets) })
   }
 
-  if not axes.is_subdivided(large) { return Stretch(axes) }
+  if not axes.wraps_tiles() and not axes.is_subdivided(large) { return Stretch(axes) }
 
   rests.push(Rest { axes, at: axes.first() })
   Stretch { axes }
@@ -136,8 +136,16 @@ fn Axes.coarse(self) -> read Axis {
   if @from.period() > @to.period() { @from } else { @to }
 }
 
+// Whether the coarser axis is a tiled one that wraps around. Neighboring tiles only merge into one
+// run if each side of the seam is planned by itself.
+fn Axes.wraps_tiles(self) -> Bool {
+  Blocks { period, inner, .. } = @coarse().blocks else return false
+  size = @end() - @first()
+  size < 2 * period and inner.stride != 0 and 1 < inner.period() <= size / 2
+}
+
 // Whether the coarser axis has large blocks, which each hold cycles of smaller ones. Those may be
-// the other axis's. They may also be its own, as when a tiled map wraps around.
+// the other axis's. They may also be its own, as when wallpaper wraps around.
 fn Axes.is_subdivided(self, large: Int) -> Bool {
   blocks = @coarse().blocks else return false
   size = @end() - @first()
