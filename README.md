@@ -108,7 +108,8 @@ took about 190 ms. The first figure is for four cores, and the second for one.
 ## What's proved
 These hold for every call that returns or is refused. The claims are in rasterview.stet, their terms in
 meanings.stet, and the lemmas in the folders named proofs/.
-- A plain, strided or tiled raster shows the cell that its layout gives at each coordinate.
+- A plain, strided or tiled raster shows the cell that its layout gives at each coordinate. A plain or
+  strided one is refused only for a negative size or address, or for a number beyond 2^56.
 - A crop, flip, transpose, repeat or mosaic has the right size, and shows exactly the cells that it
   should of the views that it was made from. So any chain of them shows what its steps would one at
   a time. Those steps are refused only for a crop outside the view, a negative number, a ragged mosaic
@@ -126,7 +127,8 @@ meanings.stet, and the lemmas in the folders named proofs/.
 - A copy is refused only for different sizes, a short source, a short target or a target that
   `is_writable` rejects, and reports the first of those. A refused copy or fill changes nothing.
 - Each run from `each_run` pairs only cells that have the same coordinates, and if the call succeeds,
-  every coordinate was in a run. This assumes that `visit` doesn't itself call `each_run`.
+  every coordinate was in a run. It fails only for different sizes, for a target that `is_writable`
+  rejects, or because `visit` failed. This assumes that `visit` doesn't itself call `each_run`.
 
 The claims about cells are proved for the cell types that this repository's programs use, which include
 `u8`, `u16`, `[u8; 3]` and `u32`. They're about the source code, and take Stet's threads and vector
@@ -136,11 +138,12 @@ instructions to give what its loops say.
 - **That a view with no shared cell is writable.** The proof would still pass if `is_writable` rejected
   too much. It's compared with a plain table of addresses, on random chains of steps and on every small
   choice of strides.
-- That `each_run` lists no cell twice, and how long its runs are.
+- That `each_run` lists no cell twice, how long its runs are, and the one line that hands each to `visit`.
 - How much `copy_within` keeps aside. test/memory.sh measures the peak for scrolls, flips, a half turn,
   a square's transpose and untiling.
 - The compiled threads and vector code. test/optimized.sh runs 600 generated copies with cells of 1 to 4
   bytes, a raster of 64 million cells and a mosaic of 65,536 parts, and checks every cell.
-- Which rasters are accepted, how far formulas are simplified, and that composing a huge view is cheap.
+- Which tiled rasters are accepted, how far formulas are simplified, and that composing a huge view is
+  cheap.
 - That nothing panics or loops forever. Every index and sum that the compiler can't prove safe is
   checked at run time. So is that an axis doesn't begin or end in a gap, where code relies on that.

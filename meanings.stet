@@ -2,6 +2,14 @@
 
 part of rasterview
 
+spec fn are_sizes(width: Int, height: Int, start: Int) -> Bool {
+  every number in [width, height, start] { 0 <= number <= 1 << 56 }
+}
+
+spec fn corners_are_addresses(start: Int, across: Int, down: Int) -> Bool {
+  every offset in [0, across, down, across + down] { 0 <= start + offset < 1 << 56 }
+}
+
 // Counts the cells in earlier tiles, in earlier rows of this tile, and earlier in this row.
 spec fn tiled_offset(x: Int, y: Int, width: Int, tile_width: Int, tile_height: Int) -> Int {
   require tile_width > 0, tile_height > 0, width >= 0

@@ -13,7 +13,7 @@ import ./copying/effect { has_copied }
 import ./copying/nest { Nest, Pair }
 import ./copying/plan { Plan, are_paired }
 import ./copying/sheet { Sheet }
-import ./formula/layout { Layout }
+import ./formula/layout { Layout, is_small }
 import ./formula/piece {
   Piece, Row, addresses_of, all_cropped, any_shows, cover_count, cover_is_kept, cover_once,
   one_piece_covers,
@@ -41,6 +41,7 @@ pub View is Shown {
 
 // A raster that's stored row by row, beginning at the address `start`.
 pub fn View.plain(width: Int, height: Int, start: Int = 0) -> View fails Problem {
+  claim succeeds == (are_sizes(width, height, start) and start + width * height <= 1 << 56)
   claim if succeeds { result.width == width and result.height == height }
   claim if succeeds {
     every x: Int, y: Int, cell: Int {
@@ -56,6 +57,13 @@ pub fn View.plain(width: Int, height: Int, start: Int = 0) -> View fails Problem
 // rows stored bottom up, storage by columns, and one channel of interleaved pixels.
 pub fn View.strided(width: Int, height: Int, x_stride: Int, y_stride: Int, start: Int = 0) -> View
     fails Problem {
+  claim succeeds
+    == (are_sizes(width, height, start)
+      and is_small(x_stride)
+      and is_small(y_stride)
+      and (width == 0
+        or height == 0
+        or corners_are_addresses(start, (width - 1) * x_stride, (height - 1) * y_stride)))
   claim if succeeds { result.width == width and result.height == height }
   claim if succeeds {
     every x: Int, y: Int, cell: Int {
@@ -359,7 +367,10 @@ pub fn each_run<E>(from: View, to: View, visit: fn(Run) fails E) fails Problem |
     }
   } except [visit]
 
-  claim if to.shares_a_cell() { fails }
+  claim if to.shares_a_cell() or not are_same_size(from, to) { fails }
+
+  // A copy that could be made only stops if `visit` fails.
+  claim if fails and are_same_size(from, to) and to.is_writable() { report failed _ } except [visit]
 
   check_same_size(from, to)
   to.check_writable()
