@@ -6,6 +6,13 @@
 - **May a mosaic draw on several buffers?** SPEC.md puts each view over "a plain or tiled buffer",
   so here it may not. Its parts can be any number of rasters that lie in one buffer. To combine
   separate buffers, copy each into a crop of the target.
+- **Do "the longest runs available" cross seams?** Here a run ends where a view wraps around, and
+  between parts of a mosaic that have different formulas, even if its cells carry on in both buffers.
+  Joining those would mean keeping runs and sorting them, where `each_run` now gives each at once.
+- **Does every mosaic have to copy at about the speed of memory?** Here three kinds don't, and README.md
+  gives their costs: a repeated mosaic of thousands of parts that's copied to another, a target whose
+  rasters interleave unevenly, and a copy in place whose parts are shuffled or turned different ways.
+  Each would need a finer way to find which parts meet, and a new proof of it.
 
 ## Rules that must always hold
 1. A composed view shows exactly the cells that I'd get by applying its steps one at a time.

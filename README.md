@@ -93,17 +93,20 @@ took about 190 ms. The first figure is for four cores, and the second for one.
 | A transpose in place | 1.6, 4.2 | 0.7, 2.1 |
 
 - `read` has to fill its new list before it copies to it. For many maps, it's quicker to keep one page
-  and use `copy_between`.
+  and use `copy_between`. Reading a view that doesn't fit in memory stops the program.
 - `copy_within` works in parts of about a million cells. Between views that are cut from one raster, it
   keeps only a few of them aside for a scroll, a flip, a half turn or a square's transpose. Untiling keeps
   a row of tiles. In a world of 230 million cells, a scroll that wraps from top to bottom or a square's
   quarter turn keeps about 7%, and an oblong's transpose a third. A mosaic whose parts are shuffled, or
   turned different ways, can need up to the whole view.
 - Each write first checks for shared cells, which normally takes only the formulas, even for a pixel's
-  channels. If a mosaic's rasters are interleaved unevenly, as RGB channels are in rows whose padding
-  isn't whole pixels, or a raster's strides make it overlap itself, the check marks every cell in a
-  bitmap, at about 2 ns each.
+  channels. If a mosaic's rasters are interleaved in any other way, or a raster's strides make it overlap
+  itself, the check marks every cell in a bitmap, at up to about 2 ns each. That happens to RGB channels
+  in rows whose padding isn't whole pixels, and to channels in a mosaic with a plain raster.
 - `address` searches a mosaic's parts in turn, so use `read` for more than a few cells.
+- Give a mosaic all of its parts in one call. Adding 10,000 of them one at a time takes 4 s.
+- A copy from a repeated mosaic to another mosaic compares most parts of one with most of the other, which
+  takes 17 s for 16,384 parts and 65,536. With that many, `read` the source first.
 
 ## What's proved
 These hold for every call that returns or is refused. The claims are in rasterview.stet, their terms in
@@ -130,9 +133,9 @@ meanings.stet, and the lemmas in the folders named proofs/.
   every coordinate was in a run. It fails only for different sizes, for a target that `is_writable`
   rejects, or because `visit` failed. This assumes that `visit` doesn't itself call `each_run`.
 
-The claims about cells are proved for the cell types that this repository's programs use, which include
-`u8`, `u16`, `[u8; 3]` and `u32`. They're about the source code, and take Stet's threads and vector
-instructions to give what its loops say.
+The claims about cells are proved for one cell type at a time, so your program's `stet release` proves the
+copying code again for yours, in about 10 s. They're about the source code, and take Stet's threads and
+vector instructions to give what its loops say.
 
 ## What's only tested
 - **That a view with no shared cell is writable.** The proof would still pass if `is_writable` rejected
@@ -140,7 +143,9 @@ instructions to give what its loops say.
   choice of strides.
 - That `each_run` lists no cell twice, how long its runs are, and the one line that hands each to `visit`.
 - How much `copy_within` keeps aside. test/memory.sh measures the peak for scrolls, flips, a half turn,
-  a square's transpose and untiling.
+  a square's transpose and untiling, and a generated test counts the parts for scrolls that wrap.
+- That a program can import the package and be released. test/importer.sh does that with the example
+  above, and with `F32` cells.
 - The compiled threads and vector code. test/optimized.sh runs 600 generated copies with cells of 1 to 4
   bytes, a raster of 64 million cells and a mosaic of 65,536 parts, and checks every cell.
 - Which tiled rasters are accepted, how far formulas are simplified, and that composing a huge view is
