@@ -18,6 +18,7 @@ pub fn with_channels_joined(nests: [Nest]) -> List<Nest> {
 
   var joined = List<Nest>(), rest = nests
   while rest.first() is some(nest) {
+    // Joining nests keeps them going forward.
     invariant if all_go_forward(nests) { all_go_forward(joined) and all_go_forward(rest) }
 
     channels = max(nest.loops[0].from.abs(), nest.loops[0].to)

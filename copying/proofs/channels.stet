@@ -15,6 +15,7 @@ proof fn nests_are_passes(all: Nest, nests: [Nest], pair: Pair) {
 
   claim all.moves(pair) == any_moves(nests, pair)
 
+  // Each nest is one pass of the outer loop.
   prove every index in 0..nests.size {
     nests[index].moves(pair) == all.moves_at(3, index, pair)
   } by {

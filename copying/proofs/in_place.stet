@@ -233,8 +233,10 @@ proof fn one_more_is_taken<T: Exact>(
       == (is_written(pair, earlier, parts) or (step is not :save(_) and writer.pairs(pair)))
   }
 
+  // A direct copy reads cells that nothing has overwritten yet.
   if step is :direct(_) { run_while_intact(writer, first, before, after) }
   if step is not :save(_) {
+    // A write leaves every unread part's source alone.
     prove every index, part in parts {
       if stage_of(index, steps) is :unread { part.is_intact(first, after) }
     }

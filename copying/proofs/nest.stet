@@ -92,6 +92,8 @@ pub proof fn by_passes(nest: Nest, level: Level, pair: Pair) {
     at = nest.passes_to(pair)
 
     is_moved(rest, at.with_item_at(level, 0), pair.back(nest.loops[level], at[level]))
+
+    // This is the pass that moves the pair.
     prove nest.moves_at(level, at[level], pair)
   }
 

@@ -59,7 +59,6 @@ proof fn carries_on_as_copies(axis: Axis, longer: Axis, extent: Int, times: Int)
     longer.meaning(at) == if 0 <= at < times * extent { axis.meaning(at % extent) } else { none }
   } by {
     if at >= axis.first { pattern_comes_round(axis, extent, at) }
-    prove if 0 <= at < times * extent and at % extent < axis.end { at < longer.end }
   }
 }
 
@@ -69,6 +68,5 @@ proof fn pattern_comes_round(axis: Axis, extent: Int, at: Int) {
 
   copies = at / extent - Int(at % extent < axis.first)
   earlier = at - copies * extent
-  prove copies >= 0 and axis.first <= earlier < axis.first + extent
   prove axis.pattern(at) == axis.pattern(earlier)
 }

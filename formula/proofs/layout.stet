@@ -28,7 +28,10 @@ proof fn last_tiled_column_and_row_are_highest(
     0 <= order.row_offset(at, width) <= order.row_offset(height - 1, width)
   }
 
+  // Columns step by a cell, and then by a tile.
   last_tiled_cell_is_highest(width, across, 1, across * down)
+
+  // Rows step by a tile's width, and then by a row of tiles.
   last_tiled_cell_is_highest(height, down, across, width.ceil_div(across) * across * down)
 }
 
