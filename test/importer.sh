@@ -23,6 +23,6 @@ expect_release() {
 sed -n '/^```stet$/,/^```$/p' "$package/README.md" | grep -v '^```' | expect_release "255
 8 by 4: 65587 - x + y*256"
 
-sed 's|^import rasterview|import desk/rasterview|' "$package/test/importer/every_call.stet" |
+sed 's|^import rasterview|import desk/rasterview|' "$package/test/every_call.stet" |
   expect_release "[1, 1, -1, -1, 3, 3] true
 6 false true"
