@@ -134,8 +134,8 @@ meanings.stet, and the lemmas in the folders named proofs/.
   rejects, or because `visit` failed. This assumes that `visit` doesn't itself call `each_run`.
 
 The claims about cells are proved for one cell type at a time, so your program's `stet release` proves the
-copying code again for yours, in about 10 s. They're about the source code, and take Stet's threads and
-vector instructions to give what its loops say.
+copying code again for yours, which can take a minute. They're about the source code, and take Stet's
+threads and vector instructions to give what its loops say.
 
 ## What's only tested
 - **That a view with no shared cell is writable.** The proof would still pass if `is_writable` rejected

@@ -13,16 +13,22 @@ stet new maps tool empty
 cd maps
 stet add "$package" desk/rasterview
 
-# Releases the program on standard input, and checks what it prints.
-expect_release() {
-  cat > src/main.stet
-  stet release
-  test "$(out/main)" = "$1"
+# One release of both programs takes less time than one of each.
+sed -n '/^```stet$/,/^```$/p' "$package/README.md" | sed '/^```/d; s/^fn main/pub fn run/' > src/example.stet
+sed 's|^import rasterview|import desk/rasterview|; s/^fn main/pub fn run/' \
+  "$package/test/every_call.stet" > src/every_call.stet
+cat > src/main.stet <<END
+import ./every_call
+import ./example
+
+fn main() {
+  example.run()
+  every_call.run()
 }
+END
 
-sed -n '/^```stet$/,/^```$/p' "$package/README.md" | grep -v '^```' | expect_release "255
-8 by 4: 65587 - x + y*256"
-
-sed 's|^import rasterview|import desk/rasterview|' "$package/test/every_call.stet" |
-  expect_release "[1, 1, -1, -1, 3, 3] true
+stet release
+test "$(out/main)" = "255
+8 by 4: 65587 - x + y*256
+[1, 1, -1, -1, 3, 3] true
 6 false true"
