@@ -1,18 +1,7 @@
 # Notes
 
 ## Open questions
-- **Does "tile" mean repeating a view, or storing a raster in tiles?** The package does both:
-  `repeat` and `View.tiled`.
-- **May a mosaic draw on several buffers?** SPEC.md puts each view over "a plain or tiled buffer",
-  so here it may not. Its parts can be any number of rasters that lie in one buffer. To combine
-  separate buffers, copy each into a crop of the target.
-- **Do "the longest runs available" cross seams?** Here a run ends where a view wraps around, and
-  between parts of a mosaic that have different formulas, even if its cells carry on in both buffers.
-  Joining those would mean keeping runs and sorting them, where `each_run` now gives each at once.
-- **Does every mosaic have to copy at about the speed of memory?** Here three kinds don't, and README.md
-  gives their costs: a repeated mosaic of thousands of parts that's copied to another, a target whose
-  rasters interleave unevenly, and a copy in place whose parts are shuffled or turned different ways.
-  Each would need a finer way to find which parts meet, and a new proof of it.
+None.
 
 ## Rules that must always hold
 1. A composed view shows exactly the cells that I'd get by applying its steps one at a time.
@@ -21,6 +10,10 @@
 4. Copying between overlapping views gives what I'd get if the source had been read first.
 5. A view never reaches outside its buffer, and a call that's refused changes nothing.
 6. Composing views touches no pixels, and costs no more for a huge raster than for a small one.
+7. A scaled view shows exactly the cell that its rule picks, wherever it comes in a chain of steps. Two
+   resizes round twice.
+8. I can write to a scaled view exactly when it shares no cell, and the cells that it skips never change.
+9. Scaling a map in place gives what I'd get if the source had been read first.
 
 ## Other rules
 - A view may have a width or a height of 0. It needs no buffer, and copying it does nothing. A mosaic
@@ -30,3 +23,16 @@
 - A buffer only has to reach the view's highest address, so it may lack the last tile's padding.
 - If a copy has several problems, a difference in size is reported first, then a short source, then a
   short target, and then a shared cell.
+- "Tile" means both repeating a view and storing a raster in tiles.
+- A mosaic has one buffer. To combine separate buffers, copy each into a crop of the target.
+- A run needn't cross a seam, where a view wraps around or a mosaic's parts meet.
+- Resizing W by H to w by h shows, at (x, y), the old column `floor((2x+1)*W / (2w))` and the old row
+  `floor((2y+1)*H / (2h))`. It's refused for the first of a negative size, a size over 2^56, and asking
+  an empty view for cells, which is `:outside_view`.
+- Thinning by a and d shows the old `(x*a, y*d)`, and rounds its size up. A negative step is a negative
+  size. Otherwise a step of 0 is `:zero_step`, even for an empty view.
+- Resizing to the same size, or thinning by 1, leaves the formula as it was. A thinned plain or strided
+  raster prints as the strided raster with the same cells.
+- A scaled view's buffer size counts only the cells that it shows. For a scaled crop, turn or wrap of one
+  plain or tiled raster, that size and whether it's writable cost at most width plus height.
+- Copying a scaled map takes time by the cells of the result.
