@@ -134,7 +134,7 @@ test "no scroll, flip or half turn keeps much of a raster aside, wherever it wra
 }
 
 fn depth_of(axis: Axis) -> Int {
-  if axis.blocks is some(blocks) { 1 + depth_of(blocks.inner.value) } else { 0 }
+  if axis.form is :blocks(blocks) { 1 + depth_of(blocks.inner.value) } else { 0 }
 }
 
 test "however often any view is panned and flipped, it gets at most one level deeper" (seed: u64) {

@@ -32,14 +32,14 @@ pub spec fn Axes.pairs(self, offsets: Pair) -> Bool {
   @pairs_in(max(@from.first, @to.first), min(@from.end, @to.end), offsets)
 }
 
-// The one run of two axes that have no blocks, if they meet.
+// The one run of two even axes, if they meet.
 pub inline fn only_run(from: Axis, to: Axis) -> Runs? {
   claim every offsets: Pair {
     if result is some(run) { run.moves(offsets) == Axes { from, to }.pairs(offsets) }
   }
 
   (first, end) = (max(from.first, to.first), min(from.end, to.end))
-  if from.blocks is not none or to.blocks is not none or first >= end { return none }
+  if from.form is not :even or to.form is not :even or first >= end { return none }
 
   run = Runs {
     from: from.base + (first - from.first) * from.stride,
@@ -139,7 +139,7 @@ fn Axes.coarse(self) -> read Axis {
 // Whether the coarser axis is a tiled one that wraps around. Neighboring tiles only merge into one
 // run if each side of the seam is planned by itself.
 fn Axes.wraps_tiles(self) -> Bool {
-  Blocks { period, inner, .. } = @coarse().blocks else return false
+  :blocks(Blocks { period, inner, .. }) = @coarse().form else return false
   size = @end() - @first()
   size < 2 * period and inner.stride != 0 and 1 < inner.period() <= size / 2
 }
@@ -147,7 +147,7 @@ fn Axes.wraps_tiles(self) -> Bool {
 // Whether the coarser axis has large blocks, which each hold cycles of smaller ones. Those may be
 // the other axis's. They may also be its own, as when wallpaper wraps around.
 fn Axes.is_subdivided(self, large: Int) -> Bool {
-  blocks = @coarse().blocks else return false
+  :blocks(blocks) = @coarse().form else return false
   size = @end() - @first()
   own_period = if size < 2 * blocks.period { blocks.inner.period() } else { 1 }
   fine_period = max(min(@from.period(), @to.period()), own_period)
@@ -193,7 +193,7 @@ fn Axes.first_cycle(self) -> Leg? {
     }
   }
 
-  if @from.blocks is none and @to.blocks is none { return none }
+  if @from.form is :even and @to.form is :even { return none }
 
   // Starting at the edge of a block means that no run is cut in two by the end of a cycle.
   start = @coarse().next_edge(@first())

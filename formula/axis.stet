@@ -14,13 +14,15 @@ pub type Axis {
   pub readonly end: Int,
   pub readonly base: Int,
   pub readonly stride: Int,
-  pub readonly blocks: Blocks? = none,
+  pub readonly form: Form = :even,
 }
   // Blocks with a stride of 0 are repeats, whose inner axis gives the whole offset. Others are
   // tiles.
-  claim if @blocks is some(blocks) {
+  claim if @form is :blocks(blocks) {
     if @stride == 0 { @base == 0 } else { blocks.are_tiles(@stride) }
   }
+
+pub type Form = even | blocks(Blocks)
 
 // Divides an axis into blocks of `period` coordinates, such as tiles or repeats. The axis starts
 // `phase` coordinates into its first block, which lets a crop begin in the middle of one.
@@ -29,7 +31,7 @@ pub data Blocks { period: Period, phase: Int, inner: Frozen<Axis> }
 
 // Whether each block is full, goes the same way as the stride, and ends before the next begins.
 spec fn Blocks.are_tiles(self, stride: Int) -> Bool {
-  @inner.blocks is none
+  @inner.form is :even
     and @inner.first == 0
     and @inner.end == @period
     and if stride > 0 {
@@ -44,7 +46,7 @@ pub type Period = Int where it >= 1
 // What an axis means, in exact arithmetic. The claims below are in terms of this.
 pub spec fn Axis.meaning(self, at: Int) -> Int? {
   if at < @first or at >= @end { return none }
-  blocks = @blocks else return @base + (at - @first) * @stride
+  :blocks(blocks) = @form else return @base + (at - @first) * @stride
 
   position = at - @first + blocks.phase
   within = try blocks.inner.meaning(position % blocks.period)
@@ -78,7 +80,7 @@ pub fn Axis.tiled(size: Int, tile: Period, step: Int, stride: Int) -> Axis {
   if tile == 1 { return Axis.even(size, stride) }
 
   blocks = Blocks { period: tile, phase: 0, inner: Frozen.of(Axis.even(tile, step)) }
-  Axis { first: 0, end: size, base: 0, stride, blocks }
+  Axis { first: 0, end: size, base: 0, stride, form: :blocks(blocks) }
 }
 
 // Returns none for a coordinate that the axis doesn't cover.
@@ -86,7 +88,7 @@ pub fn Axis.offset(self, at: Int) -> Int? {
   claim result == @meaning(at)
 
   if at < @first or at >= @end { return none }
-  blocks = @blocks else return @base + (at - @first) * @stride
+  :blocks(blocks) = @form else return @base + (at - @first) * @stride
 
   position = at - @first + blocks.phase
   within = try blocks.inner.offset(position % blocks.period)
@@ -98,14 +100,14 @@ pub fn Axis.covered_offset(self, at: Int) -> Int {
 }
 
 pub spec fn Axis.innermost_stride(self) -> Int {
-  if @blocks is some(blocks) { blocks.inner.innermost_stride() } else { @stride }
+  if @form is :blocks(blocks) { blocks.inner.innermost_stride() } else { @stride }
 }
 
 // The distance between neighbors in a run.
 pub fn Axis.step(self) -> Int {
   claim result == @innermost_stride()
 
-  if @blocks is some(blocks) { blocks.inner.step() } else { @stride }
+  if @form is :blocks(blocks) { blocks.inner.step() } else { @stride }
 }
 
 // Where the run ends that has the covered coordinate `at`. Its offsets are evenly spaced.
@@ -116,7 +118,7 @@ pub fn Axis.run_end(self, at: Int) -> Int {
     }
   }
 
-  Blocks { period, phase, inner } = @blocks else return @end
+  :blocks(Blocks { period, phase, inner }) = @form else return @end
 
   within = (at - @first + phase) % period
   proof if at >= @first { in_one_block(self, at, @end) }
@@ -152,14 +154,15 @@ pub fn Axis.cropped(self, low: Int, high: Int) -> Axis? {
   }
 
   if first >= end { return none }
-  blocks = @blocks else return Axis { ..self, first, end, base: @base + (first - @first) * @stride }
+  :blocks(blocks) = @form
+    else return Axis { ..self, first, end, base: @base + (first - @first) * @stride }
 
   position = first - @first + blocks.phase
   base = @base + position / blocks.period * @stride
   phase = position % blocks.period
 
   if phase + end - first > blocks.period {
-    kept = Axis { first, end, base, stride: @stride, blocks: Blocks { ..blocks, phase } }
+    kept = Axis { first, end, base, stride: @stride, form: :blocks(Blocks { ..blocks, phase }) }
     prove every at in first..end { kept.meaning(at) == @meaning(at) } by {
       counted_from(self, first, at)
     }
@@ -175,7 +178,7 @@ pub fn Axis.cropped(self, low: Int, high: Int) -> Axis? {
 
 // Adds to every offset.
 fn Axis.raised(take self, amount: Int) -> Axis {
-  proved require amount == 0 or @blocks is none
+  proved require amount == 0 or @form is :even
   claim result.first == @first and result.end == @end
   claim every at: Int { result.meaning(at) == plus(amount, @meaning(at)) }
 
@@ -188,7 +191,7 @@ pub fn Axis.next_covered(self, start: Int) -> Int? {
   claim every skipped in start..(result else @end) { @meaning(skipped) is none }
 
   var at = max(start, @first)
-  if at < @end and @blocks is some(Blocks { period, phase, inner }) {
+  if at < @end and @form is :blocks(Blocks { period, phase, inner }) {
     within = (at - @first + phase) % period
     at += (inner.next_covered(within) else (period + inner.first)) - within
   }
@@ -202,7 +205,7 @@ fn Axis.previous_covered(self, start: Int) -> Int? {
   claim every skipped in (result else (@first - 1)) + 1..=start { @meaning(skipped) is none }
 
   var at = min(start, @end - 1)
-  if at >= @first and @blocks is some(Blocks { period, phase, inner }) {
+  if at >= @first and @form is :blocks(Blocks { period, phase, inner }) {
     within = (at - @first + phase) % period
     at += (inner.previous_covered(within) else (inner.end - 1 - period)) - within
   }
@@ -218,7 +221,7 @@ pub fn Axis.mirrored(self, extent: Int) -> Axis {
 
   (first, end, stride) = (extent - @end, extent - @first, -@stride)
   last = @end - 1 - @first
-  Blocks { period, phase, inner } = @blocks
+  :blocks(Blocks { period, phase, inner }) = @form
     else return Axis { first, end, base: @base + last * @stride, stride }
 
   blocks = Blocks {
@@ -227,7 +230,13 @@ pub fn Axis.mirrored(self, extent: Int) -> Axis {
     inner: Frozen.of(inner.mirrored(period)),
   }
 
-  Axis { first, end, base: @base + (last + phase) / period * @stride, stride, blocks }
+  Axis {
+    first,
+    end,
+    base: @base + (last + phase) / period * @stride,
+    stride,
+    form: :blocks(blocks),
+  }
 }
 
 // Lays the coordinates in 0..extent end to end `times` times, as blocks with a stride of 0.
@@ -245,10 +254,10 @@ pub fn Axis.repeated(self, extent: Period, times: Int) -> Axis {
     return longer
   }
 
-  if extent == 1 and @blocks is none { return Axis { ..self, end, stride: 0 } }
+  if extent == 1 and @form is :even { return Axis { ..self, end, stride: 0 } }
 
   blocks = Blocks { period: extent, phase: @first, inner: Frozen.of(self) }
-  Axis { first: @first, end, base: 0, stride: 0, blocks }
+  Axis { first: @first, end, base: 0, stride: 0, form: :blocks(blocks) }
 }
 
 // Whether the formula would start over by itself after `extent` coordinates. Without this test, a
@@ -264,7 +273,9 @@ fn Axis.is_whole_repeats(self, extent: Int) -> Bool {
 }
 
 // How many coordinates go by for each `stride`.
-pub fn Axis.period(self) -> Period { @blocks?.period else 1 }
+pub fn Axis.period(self) -> Period {
+  if @form is :blocks(blocks) { blocks.period } else { 1 }
+}
 
 // One axis in place of this one and `next`, if either's formula carries on to describe the other.
 pub fn Axis.joined(self, next: Axis) -> Axis? {
@@ -291,6 +302,6 @@ fn Axis.extended_over(self, next: Axis) -> Axis? {
 
 // The first coordinate that begins a block, from `at` on.
 pub fn Axis.next_edge(self, at: Int) -> Int {
-  blocks = @blocks else return at
+  :blocks(blocks) = @form else return at
   at + (@first - blocks.phase - at).floor_mod(blocks.period)
 }

@@ -55,7 +55,7 @@ fn Reach.add(edit self, axis: Axis) {
   size = axis.end - axis.first
   if axis.stride == 0 and size > axis.period() { @repeats = true }
 
-  if axis.stride == 0 and axis.blocks is some(Blocks { period, phase, inner }) {
+  if axis.stride == 0 and axis.form is :blocks(Blocks { period, phase, inner }) {
     proof repeats_go_round(axis)
 
     // allow(may-not-terminate): each call gets an axis with fewer levels of blocks.

@@ -21,7 +21,7 @@ fn Formula.add_axis(edit self, axis: Axis, variable: Str, extent: Int) {
   }
 
   @constant += axis.base
-  if axis.blocks is some(Blocks { period, phase, inner }) {
+  if axis.form is :blocks(Blocks { period, phase, inner }) {
     position = plus(variable, phase - axis.first)
     @add_term("{position}/{period}", axis.stride)
     @add_axis(inner.value, "{position}%{period}", period)

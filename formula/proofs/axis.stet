@@ -15,7 +15,7 @@ pub spec fn plus(amount: Int, offset: Int?) -> Int? { amount + try offset }
 // Counting from the block that has `first` changes no coordinate's place in its block.
 proof fn counted_from(axis: Axis, first: Int, at: Int) {
   require axis.first <= first <= at < axis.end
-  claim if axis.blocks is some(Blocks { period, phase, inner }) {
+  claim if axis.form is :blocks(Blocks { period, phase, inner }) {
     start = first - axis.first + phase
     position = at - first + start % period
     axis.meaning(at) == plus(
@@ -28,7 +28,7 @@ proof fn counted_from(axis: Axis, first: Int, at: Int) {
 proof fn in_one_block(axis: Axis, first: Int, end: Int) {
   require axis.first <= first, end <= axis.end
   claim every at in first..end {
-    if axis.blocks is some(Blocks { period, phase, inner }) {
+    if axis.form is :blocks(Blocks { period, phase, inner }) {
       start = first - axis.first + phase
       if at - first + start % period < period {
         axis.meaning(at) == plus(
@@ -42,7 +42,7 @@ proof fn in_one_block(axis: Axis, first: Int, end: Int) {
 
 // The offset that an axis of repeats would give if it had no end.
 spec fn Axis.pattern(self, at: Int) -> Int? {
-  blocks = @blocks else return @base
+  :blocks(blocks) = @form else return @base
   blocks.inner.meaning((at - @first + blocks.phase) % blocks.period)
 }
 
