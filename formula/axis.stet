@@ -1,14 +1,19 @@
 // The address formula for one direction of a view. A cell's address is the sum of an offset for its
-// x and an offset for its y, so each direction can be cropped, flipped and repeated by itself.
+// x and an offset for its y, so each direction can be cropped, flipped, repeated and scaled by
+// itself.
 
-part proofs/axis
+part scaled, proofs/axis
+
+import ./scale { Scale }
 
 // Gives an offset to the coordinates in first..end. Without blocks, the offset starts at `base` and
 // grows by `stride` for each coordinate. With them, it grows by `stride` for each block, and the
-// blocks' inner axis adds the rest.
+// blocks' inner axis adds the rest. If it's scaled, its inner axis gives the whole offset.
 //
 // The inner axis may cover just a part of its block, which leaves gaps. That's how one part of a
-// mosaic appears in every repeat of that mosaic. An axis never begins or ends in a gap.
+// mosaic appears in every repeat of that mosaic. An axis never begins or ends in a gap, unless a
+// scale picked one. Finding those could take a search, so composing leaves them, and an axis with a
+// scale may even cover nothing.
 pub type Axis {
   pub readonly first: Int,
   pub readonly end: Int,
@@ -21,8 +26,9 @@ pub type Axis {
   claim if @form is :blocks(blocks) {
     if @stride == 0 { @base == 0 } else { blocks.are_tiles(@stride) }
   }
+  claim if @form is :scaled(_) { @stride == 0 }
 
-pub type Form = even | blocks(Blocks)
+pub type Form = even | blocks(Blocks) | scaled(Frozen<Scaled>)
 
 // Divides an axis into blocks of `period` coordinates, such as tiles or repeats. The axis starts
 // `phase` coordinates into its first block, which lets a crop begin in the middle of one.
@@ -46,6 +52,10 @@ pub type Period = Int where it >= 1
 // What an axis means, in exact arithmetic. The claims below are in terms of this.
 pub spec fn Axis.meaning(self, at: Int) -> Int? {
   if at < @first or at >= @end { return none }
+  if @form is :scaled(scaled) {
+    return scaled.inner.meaning(scaled.scale.meaning(at - @first))
+  }
+
   :blocks(blocks) = @form else return @base + (at - @first) * @stride
 
   position = at - @first + blocks.phase
@@ -63,6 +73,18 @@ pub spec fn Axis.has_offset_twice(self, offset: Int) -> Bool {
       at != other and @meaning(at) == offset and @meaning(other) == offset
     }
   }
+}
+
+pub spec fn Axis.is_seamless(self, first: Int, end: Int) -> Bool {
+  every later in first..end {
+    every at in first..later + 1 { go_one_way(@meaning(first), @meaning(at), @meaning(later)) }
+  }
+}
+
+// Whether the middle offset is between the others, or else all three are gaps.
+pub spec fn go_one_way(first: Int?, middle: Int?, last: Int?) -> Bool {
+  one = first else return middle is none and last is none
+  middle is some(offset) and last is some(other) and min(one, other) <= offset <= max(one, other)
 }
 
 pub fn Axis.even(size: Int, stride: Int) -> Axis { Axis { first: 0, end: size, base: 0, stride } }
@@ -88,6 +110,7 @@ pub fn Axis.offset(self, at: Int) -> Int? {
   claim result == @meaning(at)
 
   if at < @first or at >= @end { return none }
+  if @form is :scaled(scaled) { return scaled.inner.offset(scaled.scale.pick(at - @first)) }
   :blocks(blocks) = @form else return @base + (at - @first) * @stride
 
   position = at - @first + blocks.phase
@@ -99,25 +122,34 @@ pub fn Axis.covered_offset(self, at: Int) -> Int {
   @offset(at) else panic("the axis doesn't cover this coordinate")
 }
 
-pub spec fn Axis.innermost_stride(self) -> Int {
-  if @form is :blocks(blocks) { blocks.inner.innermost_stride() } else { @stride }
+pub spec fn Axis.run_stride(self) -> Int {
+  match @form {
+    :even => @stride
+    :blocks(blocks) => blocks.inner.run_stride()
+    :scaled(scaled) => scaled.scale.step() * scaled.inner.run_stride()
+  }
 }
 
-// The distance between neighbors in a run.
+// The distance between neighbors in a run. If no run has two coordinates, it may not fit in an Int.
 pub fn Axis.step(self) -> Int {
-  claim result == @innermost_stride()
+  claim result == @run_stride()
 
-  if @form is :blocks(blocks) { blocks.inner.step() } else { @stride }
+  match @form {
+    :even => @stride
+    :blocks(blocks) => blocks.inner.step()
+    :scaled(scaled) if scaled.scale.step() == 0 => 0
+    :scaled(scaled) => scaled.scale.step() * scaled.inner.step()
+  }
 }
 
 // Where the run ends that has the covered coordinate `at`. Its offsets are evenly spaced.
 pub fn Axis.run_end(self, at: Int) -> Int {
   claim if @meaning(at) is some(offset) {
-    at < result <= @end and every later in at..result {
-      @meaning(later) == offset + (later - at) * @innermost_stride()
-    }
+    at < result <= @end
+      and every later in at..result { @meaning(later) == offset + (later - at) * @run_stride() }
   }
 
+  if @form is :scaled(scaled) { return @first + scaled.run_end(at - @first, @end - @first) }
   :blocks(Blocks { period, phase, inner }) = @form else return @end
 
   within = (at - @first + phase) % period
@@ -149,11 +181,16 @@ pub fn Axis.cropped(self, low: Int, high: Int) -> Axis? {
   // Trim any gaps from the ends. Within one block that's left to the inner axis, since doing it at
   // every level would take time that's quadratic in their number.
   if @next_edge(first + 1) < end {
-    first = try @next_covered(first)
-    end = (try @previous_covered(end - 1)) + 1
+    first = try @after_gap(first)
+    end = (try @before_gap(end - 1)) + 1
   }
 
   if first >= end { return none }
+  if @form is :scaled(scaled) {
+    if first == @first and end == @end { return self }
+    return scaled.inner.scaled(scaled.scale, first - @first, end - @first)?.shifted(@first)
+  }
+
   :blocks(blocks) = @form
     else return Axis { ..self, first, end, base: @base + (first - @first) * @stride }
 
@@ -187,27 +224,64 @@ fn Axis.raised(take self, amount: Int) -> Axis {
 
 // The first coordinate that's covered, from `start` on.
 pub fn Axis.next_covered(self, start: Int) -> Int? {
+  claim if result is some(found) {
+    max(start, @first) <= found < @end and @meaning(found) is not none
+  }
+
+  claim every skipped in start..(result else @end) { @meaning(skipped) is none }
+
+  var at = max(start, @first)
+  while at < @end {
+    if @offset(at) is not none { return at }
+    at = @next_seam(at, @end)
+  }
+
+  none
+}
+
+// Where the next repeat or gap begins or ends after `at`, or else `limit`. Up to there, either
+// nothing is covered or the offsets never turn back.
+pub fn Axis.next_seam(self, at: Int, limit: Int) -> Int {
+  require at < limit
+  claim at < result <= limit and @is_seamless(at, result)
+
+  if at < @first { return min(@first, limit) }
+  if at >= @end { return limit }
+
+  end = min(@end, limit)
+  match @form {
+    :blocks(Blocks { period, phase, inner }) if @stride == 0 => {
+      within = (at - @first + phase) % period
+      min(end, at + inner.next_seam(within, period) - within)
+    }
+    :scaled(scaled) => @first + scaled.next_seam(at - @first, end - @first)
+    else => end
+  }
+}
+
+// The first coordinate from `start` on that isn't in a gap, apart from any that a scale picked.
+fn Axis.after_gap(self, start: Int) -> Int? {
   claim if result is some(found) { max(start, @first) <= found < @end }
   claim every skipped in start..(result else @end) { @meaning(skipped) is none }
 
   var at = max(start, @first)
   if at < @end and @form is :blocks(Blocks { period, phase, inner }) {
     within = (at - @first + phase) % period
-    at += (inner.next_covered(within) else (period + inner.first)) - within
+    at += (inner.after_gap(within) else (period + inner.first)) - within
   }
 
   if at < @end { at } else { none }
 }
 
-// The last coordinate that's covered, up to and including `start`.
-fn Axis.previous_covered(self, start: Int) -> Int? {
+// The last such coordinate, up to and including `start`.
+fn Axis.before_gap(self, start: Int) -> Int? {
   claim if result is some(found) { @first <= found <= min(start, @end - 1) }
   claim every skipped in (result else (@first - 1)) + 1..=start { @meaning(skipped) is none }
 
   var at = min(start, @end - 1)
   if at >= @first and @form is :blocks(Blocks { period, phase, inner }) {
     within = (at - @first + phase) % period
-    at += (inner.previous_covered(within) else (inner.end - 1 - period)) - within
+    at += (inner.before_gap(within) else (inner.end - 1 - period)) - within
   }
 
   if at >= @first { at } else { none }
@@ -221,6 +295,10 @@ pub fn Axis.mirrored(self, extent: Int) -> Axis {
 
   (first, end, stride) = (extent - @end, extent - @first, -@stride)
   last = @end - 1 - @first
+  if @form is :scaled(scaled) {
+    return Axis { ..self, first, end, form: :scaled(Frozen.of(scaled.backward_from(last))) }
+  }
+
   :blocks(Blocks { period, phase, inner }) = @form
     else return Axis { first, end, base: @base + last * @stride, stride }
 
@@ -266,10 +344,10 @@ fn Axis.is_whole_repeats(self, extent: Int) -> Bool {
   proved require @first < @end
   claim if result { @starts_over_after(extent) }
 
-  if @stride != 0 or extent % @period() != 0 { return false }
+  if @stride != 0 or @form is :scaled(_) or extent % @period() != 0 { return false }
 
   // Whatever lies between this copy's end and the next one's start has to be one of its gaps.
-  Axis { ..self, end: @first + extent }.next_covered(@end) is none
+  Axis { ..self, end: @first + extent }.after_gap(@end) is none
 }
 
 // How many coordinates go by for each `stride`.

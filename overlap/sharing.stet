@@ -195,7 +195,7 @@ fn visit_line(start: Int, along: Axis, edit visited: AddressSet) -> Bool {
     if not visit_run(start + offset, first, next, along.step(), edit visited) { return false }
     prove every at in first..next {
       along.meaning(at) is some(own)
-        and start + own == run_address(start + offset, first, at, along.innermost_stride())
+        and start + own == run_address(start + offset, first, at, along.run_stride())
     }
 
     prove are_cells_new(start, along, first, next, visited, before)

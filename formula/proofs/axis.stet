@@ -48,6 +48,7 @@ spec fn Axis.pattern(self, at: Int) -> Int? {
 
 spec fn Axis.starts_over_after(self, extent: Int) -> Bool {
   @stride == 0
+    and @form is not :scaled(_)
     and extent % @period() == 0
     and every gap in @end..@first + extent { @pattern(gap) is none }
 }
