@@ -1,4 +1,5 @@
 import random { Rng }
+import ./bounds { bounds_of }
 
 // An axis, and the offset that it should have at each coordinate.
 data Line { axis: Axis, offsets: List<Int?> }
@@ -56,5 +57,12 @@ test "an axis keeps its offsets and its gaps through any steps" (seed: u64) {
         expect offsets[later] == first + (later - at) * axis.step()
       }
     }
+  }
+}
+
+test "an axis's bounds count only the offsets that it still has" (seed: u64) {
+  for Line { axis, offsets } in any_lines(seed) {
+    covered = offsets.filter_map(offset => offset)
+    expect (bounds_of(axis)?.low, bounds_of(axis)?.high) == (covered.min(), covered.max())
   }
 }

@@ -3,6 +3,7 @@
 part proofs/piece
 
 import ./axis { Axis, Period }
+import ./bounds { bounds_of }
 import ./layout { Layout, is_small }
 import ./reach { Reach }
 import ./span { Span }
@@ -128,7 +129,7 @@ pub fn Piece.columns_and_rows(self) -> (Reach, Reach) {
   if @is_transposed { (Reach(@y), Reach(@x)) } else { (Reach(@x), Reach(@y)) }
 }
 
-// The lowest and highest addresses that the pieces use.
+// The lowest and highest addresses that the pieces use. They have to show some cell.
 pub fn addresses_of(pieces: [Piece]) -> Span {
   require not pieces.is_empty()
   claim every x: Int, y: Int, cell: Int {
@@ -137,17 +138,20 @@ pub fn addresses_of(pieces: [Piece]) -> Span {
 
   claim any x: Int, y: Int { any_shows(pieces, x, y, result.high) }
 
-  Span.around(pieces.map(piece => piece.addresses()))
+  Span.around(pieces.filter_map(piece => piece.addresses()))
 }
 
-pub fn Piece.addresses(self) -> Span {
+// Returns none if scaling has skipped all of the piece's cells.
+pub fn Piece.addresses(self) -> Span? {
   claim every x: Int, y: Int, cell: Int {
-    if @shows(x, y, cell) { result.has(cell) }
+    if @shows(x, y, cell) { result is some(span) and span.has(cell) }
   }
 
-  claim any x: Int, y: Int { @shows(x, y, result.high) }
+  claim if result is some(span) {
+    any x: Int, y: Int { @shows(x, y, span.high) }
+  }
 
-  (start, x, y) = (@layout.start, Reach(@x).bounds(), Reach(@y).bounds())
+  (start, x, y) = (@layout.start, try bounds_of(@x), try bounds_of(@y))
   prove every at in @x.first..@x.end {
     if @x.meaning(at) is some(offset) { @x.has_offset(offset) and x.has(offset) }
   }

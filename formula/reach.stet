@@ -2,7 +2,7 @@
 
 part proofs/reach
 
-import ./axis { Axis, Blocks, offsets_go_one_way }
+import ./axis { Axis, Blocks, offsets_go_one_way, repeats_go_round }
 import ./span { Span }
 
 // Each span stands for neighboring columns (or rows) of the raster, from the offset at one of its
@@ -21,21 +21,9 @@ pub fn Reach.new(axis: Axis) -> Reach {
     if axis.has_offset_twice(offset) { result.repeats or result.times_listed(offset) >= 2 }
   }
 
-  claim every span in result.spans { axis.has_offset(span.high) }
-
   var reach = Reach { spans: [], repeats: false }
   reach.add(axis)
   reach
-}
-
-pub fn Reach.bounds(self) -> Span {
-  claim every offset: Int {
-    if @times_listed(offset) >= 1 { result.has(offset) }
-  }
-
-  claim any span in @spans { span.high == result.high }
-
-  Span.around(@spans)
 }
 
 fn Reach.add(edit self, axis: Axis) {
@@ -49,8 +37,6 @@ fn Reach.add(edit self, axis: Axis) {
       @times_listed(offset) >= (old self).times_listed(offset) + 2
     }
   }
-
-  claim every span in @spans { (old @spans).has(span) or axis.has_offset(span.high) }
 
   size = axis.end - axis.first
   if axis.stride == 0 and size > axis.period() { @repeats = true }

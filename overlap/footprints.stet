@@ -2,6 +2,7 @@
 
 part proofs/footprints
 
+import ../formula/bounds { bounds_of }
 import ../formula/layout { Layout }
 import ../formula/piece { Piece, has_cell }
 import ../formula/span { Span }
@@ -59,7 +60,7 @@ fn footprints_of(views: [[Piece]]) -> List<Footprint> {
 
   var all = List<Footprint>()
   for owner, pieces in views {
-    each_piece = pieces.map(piece => Footprint.of(piece, owner))
+    each_piece = pieces.filter_map(piece => Footprint.of(piece, owner))
 
     add_merged(edit all, each_piece.sorted_by(footprint => footprint.addresses.low))
   }
@@ -67,13 +68,13 @@ fn footprints_of(views: [[Piece]]) -> List<Footprint> {
   all
 }
 
-fn Footprint.of(piece: Piece, owner: Int) -> Footprint {
-  claim result.owner == owner
+fn Footprint.of(piece: Piece, owner: Int) -> Footprint? {
+  claim if result is some(footprint) { footprint.owner == owner }
   claim every x: Int, y: Int, cell: Int {
-    if piece.shows(x, y, cell) { result.holds(cell) }
+    if piece.shows(x, y, cell) { result is some(footprint) and footprint.holds(cell) }
   }
 
-  Footprint { owner, addresses: piece.addresses(), place: place_of(piece) }
+  Footprint { owner, addresses: try piece.addresses(), place: place_of(piece) }
 }
 
 fn add_merged(edit all: List<Footprint>, footprints: [Footprint]) {
@@ -114,8 +115,9 @@ fn place_of(piece: Piece) -> Place? {
 
   if not piece.layout.has_independent_axes() { return none }
 
-  (columns, rows) = piece.columns_and_rows()
-  Place { layout: piece.layout, area: Area { x: columns.bounds(), y: rows.bounds() } }
+  (x, y) = (try bounds_of(piece.x), try bounds_of(piece.y))
+  area = if piece.is_transposed { Area { x: y, y: x } } else { Area { x, y } }
+  Place { layout: piece.layout, area }
 }
 
 fn place_around(one: Place?, other: Place?) -> Place? {

@@ -71,3 +71,27 @@ proof fn pattern_comes_round(axis: Axis, extent: Int, at: Int) {
   earlier = at - copies * extent
   prove axis.pattern(at) == axis.pattern(earlier)
 }
+
+pub proof fn repeats_go_round(axis: Axis) {
+  require axis.stride == 0
+  claim if axis.form is :blocks(Blocks { period, phase, inner }) {
+    every at in axis.first..min(axis.end, axis.first + period) {
+      position = at - axis.first + phase
+      axis.meaning(at)
+        == inner.meaning(if position < period { position } else { position - period })
+    }
+  }
+
+  claim if axis.form is :blocks(Blocks { period, phase, inner }) {
+    every within in 0..period {
+      at = axis.first + within - phase + if within < phase { period } else { 0 }
+      at >= axis.end or inner.meaning(within) == axis.meaning(at)
+    }
+  }
+
+  claim if axis.form is :blocks(blocks) {
+    every offset: Int {
+      if axis.has_offset(offset) { blocks.inner.has_offset(offset) }
+    }
+  }
+}

@@ -2,30 +2,6 @@
 
 part of reach
 
-proof fn repeats_go_round(axis: Axis) {
-  require axis.stride == 0
-  claim if axis.form is :blocks(Blocks { period, phase, inner }) {
-    every at in axis.first..min(axis.end, axis.first + period) {
-      position = at - axis.first + phase
-      axis.meaning(at)
-        == inner.meaning(if position < period { position } else { position - period })
-    }
-  }
-
-  claim if axis.form is :blocks(Blocks { period, phase, inner }) {
-    every within in 0..period {
-      at = axis.first + within - phase + if within < phase { period } else { 0 }
-      at >= axis.end or inner.meaning(within) == axis.meaning(at)
-    }
-  }
-
-  claim if axis.form is :blocks(blocks) {
-    every offset: Int {
-      if axis.has_offset(offset) { blocks.inner.has_offset(offset) }
-    }
-  }
-}
-
 proof fn ends_are_extreme(axis: Axis) {
   require axis.stride != 0 or axis.form is :even
   claim every at in axis.first..axis.end {
