@@ -75,6 +75,12 @@ pub spec fn Axis.has_offset_twice(self, offset: Int) -> Bool {
   }
 }
 
+pub spec fn Axis.is_one_to_one(self) -> Bool {
+  every later in @first..@end {
+    every at in @first..later { @meaning(at) is none or @meaning(at) != @meaning(later) }
+  }
+}
+
 pub spec fn Axis.is_seamless(self, first: Int, end: Int) -> Bool {
   every later in first..end {
     every at in first..later + 1 { go_one_way(@meaning(first), @meaning(at), @meaning(later)) }

@@ -1,5 +1,6 @@
 import random { Rng }
 import ./bounds { bounds_of }
+import ./reach { Reach }
 
 // An axis, and the offset that it should have at each coordinate.
 data Line { axis: Axis, offsets: List<Int?> }
@@ -64,5 +65,12 @@ test "an axis's bounds count only the offsets that it still has" (seed: u64) {
   for Line { axis, offsets } in any_lines(seed) {
     covered = offsets.filter_map(offset => offset)
     expect (bounds_of(axis)?.low, bounds_of(axis)?.high) == (covered.min(), covered.max())
+  }
+}
+
+test "an axis with a scale repeats exactly when it has an offset twice" (seed: u64) {
+  for Line { axis, offsets } in any_lines(seed).filter(line => line.axis.has_scale()) {
+    covered = offsets.filter_map(offset => offset)
+    expect Reach(axis).repeats == (Set.of(covered).size < covered.size)
   }
 }
