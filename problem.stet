@@ -8,6 +8,7 @@ pub type Problem =
   | mismatched_sizes
   | buffer_too_small(Int)  // Holds the number of cells that the view needs.
   | shared_cell
+  | zero_step
 
 Problem is Shown {
   fn text(self) -> Text {
@@ -16,10 +17,11 @@ Problem is Shown {
       :empty_tile => "a tile needs a width and a height of at least 1"
       :too_large => "a size, a stride or an address is beyond 2^56, the most that a buffer holds"
       :negative_address => "the raster reaches before the start of its buffer"
-      :outside_view => "the crop reaches outside the view"
+      :outside_view => "what was asked for reaches outside the view"
       :mismatched_sizes => "the views' sizes don't match"
       :buffer_too_small(needed) => "the view needs a buffer of at least {needed} cells"
       :shared_cell => "the view can't be written to, because two of its coordinates share a cell"
+      :zero_step => "thinning needs steps of at least 1"
     }
   }
 }

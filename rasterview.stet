@@ -1,4 +1,4 @@
-// Views that crop, flip, tile and transpose rasters without touching their cells.
+// Views that crop, flip, tile, transpose and scale rasters without touching their cells.
 //
 // A view is a formula that takes (x, y) to an address, which is an index into a buffer that you
 // keep. (0, 0) is the top left. Addresses and strides count cells, and not bytes.
@@ -15,9 +15,10 @@ import ./copying/plan { Plan, are_paired }
 import ./copying/sheet { Sheet }
 import ./formula/layout { Layout, is_small }
 import ./formula/piece {
-  Piece, Row, addresses_of, all_cropped, any_shows, cover_count, cover_is_kept, cover_once,
-  one_piece_covers,
+  Piece, Row, addresses_of, all_cropped, all_scaled, any_shows, cover_count, cover_is_kept,
+  cover_once, one_piece_covers,
 }
+import ./formula/scale { Scale, under_center }
 import ./formula/text { describe }
 import ./overlap/sharing { has_shared_cell }
 import ./problem { checked_size }
@@ -123,7 +124,7 @@ pub fn View.address(self, x: Int, y: Int) -> Int? {
 pub fn View.buffer_size(self) -> Size {
   claim @needs(result)
 
-  if @pieces.is_empty() { 0 } else { addresses_of(@pieces).high + 1 }
+  addresses_of(@pieces).high + 1
 }
 
 // A view can be written to unless two of its coordinates share a cell.
@@ -222,6 +223,67 @@ pub fn View.repeat(self, across: Int, down: Int) -> View fails Problem {
     cover_is_kept(pieces, x, y, @pieces, x % @width, y % @height)
   }
 
+  View { width, height, pieces }
+}
+
+// Stretches or shrinks the view to a new size. Each new cell shows the old one under its center, or
+// the later one if that's on a boundary. Enlarging makes cells shared.
+pub fn View.resize(self, width: Int, height: Int) -> View fails Problem {
+  spec is_negative = min(width, height) < 0
+  spec is_huge = max(width, height) > 1 << 56
+
+  claim fails == (is_negative or is_huge or (min(@width, @height) == 0 and min(width, height) > 0))
+  claim if fails reason {
+    if is_negative {
+      reason is :negative_size
+    } else if is_huge {
+      reason is :too_large
+    } else {
+      reason is :outside_view
+    }
+  }
+
+  claim if succeeds { result.width == width and result.height == height }
+  claim if succeeds {
+    every x: Int, y: Int, cell: Int {
+      result.shows(x, y, cell)
+        == (0 <= x < width
+          and 0 <= y < height
+          and @shows(under_center(x, @width, width), under_center(y, @height, height), cell))
+    }
+  }
+
+  if width < 0 or height < 0 { fail :negative_size }
+  _ = checked_size(max(width, height))
+  if width == 0 or height == 0 { return View { width, height, pieces: [] } }
+  if @width == 0 or @height == 0 { fail :outside_view }
+
+  (across, down) = (Scale.resizing(@width, width), Scale.resizing(@height, height))
+  View { width, height, pieces: all_scaled(@pieces, across, down, width, height) }
+}
+
+// Keeps every `across`th column and every `down`th row, beginning with the first.
+pub fn View.thin(self, across: Int, down: Int) -> View fails Problem {
+  claim succeeds == (min(across, down) >= 1)
+  claim if fails reason {
+    if min(across, down) < 0 { reason is :negative_size } else { reason is :zero_step }
+  }
+
+  claim if succeeds {
+    result.width == @width.ceil_div(across) and result.height == @height.ceil_div(down)
+  }
+
+  claim if succeeds {
+    every x: Int, y: Int, cell: Int {
+      result.shows(x, y, cell) == @shows(x * across, y * down, cell)
+    }
+  }
+
+  if across < 0 or down < 0 { fail :negative_size }
+  if across == 0 or down == 0 { fail :zero_step }
+
+  (width, height) = (@width.ceil_div(across), @height.ceil_div(down))
+  pieces = all_scaled(@pieces, Scale { rate: across }, Scale { rate: down }, width, height)
   View { width, height, pieces }
 }
 
@@ -347,7 +409,7 @@ fn move_between(from: View, to: View) -> Move {
 
 // `length` cells that a copy moves together. They begin at the address `from` in the source and
 // `to` in the target, and each is a step further on than the last. Steps of 1 mean contiguous
-// cells.
+// cells, and a `from_step` of 0 means one cell that's copied to them all.
 pub data Run { from: Int, to: Int, length: Int, from_step: Int, to_step: Int }
 
 // Calls `visit` with the runs that make up a copy, in no particular order. Use it when the cells

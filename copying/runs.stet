@@ -184,7 +184,7 @@ inline fn Stretch.new(take axes: Axes) -> Stretch {
   Stretch { axes, head: Leg { at: first, end: cycle.at }, cycle, tail }
 }
 
-// Returns none unless there are blocks, and room for two cycles of them.
+// Returns none unless there are blocks, and room for two cycles of them. A scale has no cycles.
 fn Axes.first_cycle(self) -> Leg? {
   claim if result is some(cycle) {
     end = cycle.at + cycle.between.count * (cycle.end - cycle.at)
@@ -194,6 +194,7 @@ fn Axes.first_cycle(self) -> Leg? {
   }
 
   if @from.form is :even and @to.form is :even { return none }
+  if @from.form is :scaled(_) or @to.form is :scaled(_) { return none }
 
   // Starting at the edge of a block means that no run is cut in two by the end of a cycle.
   start = @coarse().next_edge(@first())
@@ -258,10 +259,11 @@ fn Leg.take_runs(edit self, axes: Axes) -> Runs {
 
   (from, to, first) = (axes.from, axes.to, @at)
   @at = min(@end, min(from.run_end(first), to.run_end(first)))
+  count = @at - first
   runs = Runs {
     from: from.covered_offset(first),
     to: to.covered_offset(first),
-    within: Loop { count: @at - first, from: from.step(), to: to.step() },
+    within: if count == 1 { once } else { Loop { count, from: from.step(), to: to.step() } },
     between: @between,
   }
 

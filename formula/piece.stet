@@ -6,6 +6,7 @@ import ./axis { Axis, Period }
 import ./bounds { bounds_of }
 import ./layout { Layout, is_small }
 import ./reach { Reach }
+import ./scale { Scale }
 import ./span { Span }
 
 // Covers each (x, y) that both of its axes cover. If it's transposed, x picks the raster's row.
@@ -129,16 +130,16 @@ pub fn Piece.columns_and_rows(self) -> (Reach, Reach) {
   if @is_transposed { (Reach(@y), Reach(@x)) } else { (Reach(@x), Reach(@y)) }
 }
 
-// The lowest and highest addresses that the pieces use. They have to show some cell.
+// The lowest and highest addresses that the pieces use. If they show no cell, the span is empty.
 pub fn addresses_of(pieces: [Piece]) -> Span {
-  require not pieces.is_empty()
   claim every x: Int, y: Int, cell: Int {
     if any_shows(pieces, x, y, cell) { result.has(cell) }
   }
 
-  claim any x: Int, y: Int { any_shows(pieces, x, y, result.high) }
+  claim result.high == -1 or any x: Int, y: Int { any_shows(pieces, x, y, result.high) }
 
-  Span.around(pieces.filter_map(piece => piece.addresses()))
+  spans = pieces.filter_map(piece => piece.addresses())
+  if spans.is_empty() { Span { low: 0, high: -1 } } else { Span.around(spans) }
 }
 
 // Returns none if scaling has skipped all of the piece's cells.
@@ -164,7 +165,26 @@ pub fn Piece.addresses(self) -> Span? {
 }
 
 // Whether neighbors in a column are closer in memory than neighbors in a row.
-pub fn Piece.runs_down(self) -> Bool { @y.step().abs() < @x.step().abs() }
+pub fn Piece.runs_down(self) -> Bool { @y.underlying().step().abs() < @x.underlying().step().abs() }
+
+pub fn Piece.has_scale(self) -> Bool { @x.has_scale() or @y.has_scale() }
+
+// Whether scaling may have left out some of the raster's columns or rows between those that it
+// shows. That can also take the form of a longer stride.
+pub fn Piece.may_skip(self) -> Bool {
+  (columns, rows) = if @is_transposed { (@y, @x) } else { (@x, @y) }
+  whole = Piece.whole(@layout)
+  @has_scale()
+    or columns.step().abs() > whole.x.step().abs()
+    or rows.step().abs() > whole.y.step().abs()
+}
+
+// Whether scaling has skipped all of its cells.
+pub fn Piece.is_empty(self) -> Bool {
+  claim result == every x: Int, y: Int { not @covers(x, y) }
+
+  @x.next_covered(@x.first) is none or @y.next_covered(@y.first) is none
+}
 
 // The part inside a rectangle, whose top left becomes (0, 0).
 pub fn Piece.cropped(self, left: Int, top: Int, width: Int, height: Int) -> Piece? {
@@ -208,6 +228,59 @@ pub fn all_cropped(pieces: [Piece], left: Int, top: Int, width: Int, height: Int
     }
 
     if piece.cropped(left, top, width, height) is some(part) { kept.push(part) }
+  }
+
+  kept
+}
+
+// `width` and `height` are the new view's.
+fn Piece.scaled(self, across: Scale, down: Scale, width: Size, height: Size) -> Piece? {
+  claim every x: Int, y: Int, cell: Int {
+    (result is some(kept) and kept.shows(x, y, cell))
+      == (0 <= x < width and 0 <= y < height and @shows(across.meaning(x), down.meaning(y), cell))
+  }
+
+  claim every x in 0..width {
+    every y in 0..height {
+      (result is some(kept) and kept.covers(x, y)) == @covers(across.meaning(x), down.meaning(y))
+    }
+  }
+
+  claim if result is some(kept) { kept.lies_in(width, height) }
+
+  Piece { ..self, x: try @x.scaled(across, 0, width), y: try @y.scaled(down, 0, height) }
+}
+
+pub fn all_scaled(
+  pieces: [Piece],
+  across: Scale,
+  down: Scale,
+  width: Size,
+  height: Size,
+) -> List<Piece> {
+  claim all_lie_in(result, width, height)
+  claim every x: Int, y: Int, cell: Int {
+    any_shows(result, x, y, cell)
+      == (0 <= x < width
+        and 0 <= y < height
+        and any_shows(pieces, across.meaning(x), down.meaning(y), cell))
+  }
+
+  claim every x in 0..width {
+    every y in 0..height {
+      cover_count(result, x, y) == cover_count(pieces, across.meaning(x), down.meaning(y))
+    }
+  }
+
+  var kept = List<Piece>()
+  for done, piece in pieces {
+    invariant every x in 0..width {
+      every y in 0..height {
+        cover_count(kept, x, y) == cover_count(pieces[..done], across.meaning(x), down.meaning(y))
+      }
+    }
+
+    if piece.scaled(across, down, width, height) is some(part) { kept.push(part) }
   }
 
   kept

@@ -2,6 +2,7 @@
 
 import ./axis { Axis, Blocks }
 import ./piece { Piece }
+import ./scale { Scale }
 
 type Formula { constant: Int, terms: Text = "", conditions: List<Text> = [] }
 
@@ -20,14 +21,27 @@ fn Formula.add_axis(edit self, axis: Axis, variable: Str, extent: Int) {
     @conditions.push("{variable} in {axis.first}..{axis.end}")
   }
 
-  @constant += axis.base
-  if axis.form is :blocks(Blocks { period, phase, inner }) {
-    position = plus(variable, phase - axis.first)
-    @add_term("{position}/{period}", axis.stride)
-    @add_axis(inner.value, "{position}%{period}", period)
-  } else if axis.end - axis.first > 1 {
-    @add_term(plus(variable, -axis.first), axis.stride)
+  match axis.form {
+    :even => {
+      @constant += axis.base
+      if axis.end - axis.first > 1 { @add_term(plus(variable, -axis.first), axis.stride) }
+    }
+    :blocks(Blocks { period, phase, inner }) => {
+      @constant += axis.base
+      position = plus(variable, phase - axis.first)
+      @add_term("{position}/{period}", axis.stride)
+      @add_axis(inner.value, "{position}%{period}", period)
+    }
+    :scaled(scaled) => {
+      pick = picked(plus(variable, -axis.first), scaled.scale)
+      @add_axis(scaled.inner, pick, scaled.scale.pick(axis.end - axis.first - 1) + 1)
+    }
   }
+}
+
+fn picked(variable: Str, scale: Scale) -> Text {
+  position = plus(if scale.rate == 1 { variable } else { "{variable}*{scale.rate}" }, scale.phase)
+  if scale.unit == 1 { position } else { "{position}/{scale.unit}" }
 }
 
 fn Formula.add_term(edit self, variable: Str, stride: Int) {

@@ -11,8 +11,8 @@ import ./address_set { AddressSet }
 import ./areas { Area, any_meeting }
 
 // Whether two coordinates of a view share a cell. The answer comes from the formulas alone, unless
-// the view's rasters are unevenly interleaved, or one of them overlaps itself. It's exact, though
-// only a false one is proved to be.
+// the view's rasters are unevenly interleaved, one of them overlaps itself, or a scaled part of one
+// lies over another part. It's exact, though only a false one is proved to be.
 pub fn has_shared_cell(pieces: [Piece]) -> Bool {
   claim result or is_unshared(pieces)
 
@@ -28,8 +28,9 @@ pub fn has_shared_cell(pieces: [Piece]) -> Bool {
     invariant is_tangled or every at in 0..done { is_unshared(rasters[at].value) }
 
     (layout, parts) = (raster.key, raster.value)
-    if shows_a_place_twice(parts) { return true }
-    if not layout.has_independent_axes() { is_tangled = true }
+    places = compare_places(parts)
+    if places is :shared { return true }
+    if places is :unclear or not layout.has_independent_axes() { is_tangled = true }
     proof if not is_tangled { places_decide_sharing(parts, layout) }
     extents.push(extent_of(parts, layout, spacing))
   }
@@ -81,18 +82,25 @@ fn extent_of(parts: [Piece], layout: Layout, spacing: Size) -> Area {
   Area { x: addresses_of(parts), y: Span.between(remainder, remainder) }
 }
 
+type Places = distinct | shared | unclear
+
 // Whether pieces of one raster use the same column and row of it twice.
-fn shows_a_place_twice(pieces: [Piece]) -> Bool {
-  claim result or every column: Int, row: Int { not picks_twice(pieces, column, row) }
+fn compare_places(pieces: [Piece]) -> Places {
+  claim if result is :distinct {
+    every column: Int, row: Int { not picks_twice(pieces, column, row) }
+  }
 
   var areas = List<Area>()
   for done, piece in pieces {
     invariant lists_places(areas, pieces[..done])
 
-    (columns, rows) = piece.columns_and_rows()
-    if columns.repeats or rows.repeats { return true }
     spec before = areas
-    add_areas(edit areas, columns.spans, rows.spans)
+    if not piece.is_empty() {
+      (columns, rows) = piece.columns_and_rows()
+      if columns.repeats or rows.repeats { return :shared }
+      add_areas(edit areas, columns.spans, rows.spans)
+    }
+
     prove every column: Int, row: Int {
       times_covered(areas, column, row)
         >= times_covered(before, column, row) + times_picked([piece], column, row)
@@ -101,12 +109,20 @@ fn shows_a_place_twice(pieces: [Piece]) -> Bool {
     proof places_add_up(before, areas, pieces, done)
   }
 
-  if any_meeting(areas) { return true }
+  if any_meeting(areas) {
+    // One piece may have just the cells that another skips.
+    return if pieces.size > 1 and pieces.any(piece => piece.may_skip()) {
+      :unclear
+    } else {
+      :shared
+    }
+  }
+
   prove every column: Int, row: Int { times_covered(areas, column, row) <= 1 } by {
     covered_at_most_once(areas, column, row)
   }
 
-  false
+  :distinct
 }
 
 fn add_areas(edit areas: List<Area>, columns: [Span], rows: [Span]) {
@@ -192,7 +208,8 @@ fn visit_line(start: Int, along: Axis, edit visited: AddressSet) -> Bool {
     offset = along.covered_offset(first)
     next = along.run_end(first)
     spec before = visited
-    if not visit_run(start + offset, first, next, along.step(), edit visited) { return false }
+    step = if next == first + 1 { 1 } else { along.step() }
+    if not visit_run(start + offset, first, next, step, edit visited) { return false }
     prove every at in first..next {
       along.meaning(at) is some(own)
         and start + own == run_address(start + offset, first, at, along.run_stride())
@@ -216,7 +233,7 @@ fn visit_run(start: Int, first: Int, end: Int, step: Int, edit visited: AddressS
   }
 
   run = Span.between(start, start + (end - 1 - first) * step)
-  spacing = if end - first == 1 { 1 } else { step.abs() }
+  spacing = step.abs()
   if spacing == 0 { return false }
 
   prove every at in first..end {

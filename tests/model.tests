@@ -1,5 +1,5 @@
-// A slow and obvious version of a view: a table of every cell's address. It's written from SPEC.md,
-// and its methods call nothing of the package's.
+// A slow and obvious version of a view: a table of every cell's address. It's written from SPEC.md
+// and the tickets, and its methods call nothing of the package's.
 
 import rasterview { View }
 
@@ -45,6 +45,16 @@ pub fn Grid.transpose(self) -> Grid { Grid(@height, @width, (x, y) => @at(y, x))
 
 pub fn Grid.repeat(self, across: Int, down: Int) -> Grid {
   Grid(@width * across, @height * down, (x, y) => @at(x % @width, y % @height))
+}
+
+pub fn Grid.resize(self, width: Int, height: Int) -> Grid {
+  Grid(width, height, (x, y) => {
+    @at((2 * x + 1) * @width / (2 * width), (2 * y + 1) * @height / (2 * height))
+  })
+}
+
+pub fn Grid.thin(self, across: Int, down: Int) -> Grid {
+  Grid(@width.ceil_div(across), @height.ceil_div(down), (x, y) => @at(x * across, y * down))
 }
 
 pub fn Grid.beside(self, right: Grid) -> Grid {

@@ -45,6 +45,14 @@ pub fn Sample.repeat(self, across: Int, down: Int) -> Sample {
   Sample { view: @view.repeat(across, down), grid: @grid.repeat(across, down) }
 }
 
+pub fn Sample.resize(self, width: Int, height: Int) -> Sample {
+  Sample { view: @view.resize(width, height), grid: @grid.resize(width, height) }
+}
+
+pub fn Sample.thin(self, across: Int, down: Int) -> Sample {
+  Sample { view: @view.thin(across, down), grid: @grid.thin(across, down) }
+}
+
 pub fn Sample.beside(self, right: Sample) -> Sample {
   Sample { view: View.side_by_side([@view, right.view]), grid: @grid.beside(right.grid) }
 }
@@ -101,7 +109,7 @@ fn any_neighbor(edit rng: Rng, raster: Sample, width: Int, height: Int) -> Sampl
 // Takes one more step from a sample that began as `raster`. A large sample doesn't grow further.
 pub fn any_step(edit rng: Rng, sample: Sample, raster: Sample) -> Sample {
   Grid { width, height, .. } = sample.grid
-  match rng.below(if max(width, height) <= 16 { 9 } else { 5 }) {
+  match rng.below(if max(width, height) <= 16 { 11 } else { 7 }) {
     0 => sample.flip_x()
     1 => sample.flip_y()
     2 => sample.transpose()
@@ -109,9 +117,11 @@ pub fn any_step(edit rng: Rng, sample: Sample, raster: Sample) -> Sample {
       (narrower, shorter) = (1 + rng.below(width), 1 + rng.below(height))
       any_crop(edit rng, sample, narrower, shorter)
     }
-    5 => sample.repeat(1 + rng.below(3), 1 + rng.below(3))
-    6 => any_crop(edit rng, sample.repeat(2, 2), width, height)
-    7 => {
+    5 => sample.resize(1 + rng.below(16), 1 + rng.below(16))
+    6 => sample.thin(1 + rng.below(3), 1 + rng.below(3))
+    7 => sample.repeat(1 + rng.below(3), 1 + rng.below(3))
+    8 => any_crop(edit rng, sample.repeat(2, 2), width, height)
+    9 => {
       extra = 1 + rng.below(4)
       sample.beside(any_neighbor(edit rng, raster, extra, height))
     }

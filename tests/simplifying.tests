@@ -60,4 +60,11 @@ test "nor does panning a repeated mosaic" {
   expect "{view}" == "{frieze}"
 }
 
+test "a scale is only in the formula if strides can't describe it" {
+  expect "{View.plain(5, 4).resize(7, 8)}" == "7 by 8: 0 + (x*5 + 2)/7 + y/2*5"
+  expect "{View.plain(9, 1).resize(3, 8)}" == "3 by 8: 1 + x*3"
+  expect "{View.plain(5, 1).resize(7, 1).crop(2, 0, 3, 1)}" == "3 by 1: 1 + x"
+  expect "{View.tiled(16, 1, 4, 2).thin(3, 1)}" == "6 by 1: 0 + x*3/4*8 + x*3%4"
+}
+
 expect "{View.plain(0, 3)}" == "0 by 3: no cells"

@@ -28,6 +28,8 @@ proof fn runs_stand_for_coordinates(runs: Runs, axes: Axes, first: Int, end: Int
 
 spec fn are_cycles(axes: Axes, start: Int, length: Int, between: Loop) -> Bool {
   length > 0
+    and axes.from.form is not :scaled(_)
+    and axes.to.form is not :scaled(_)
     and axes.first() <= start
     and start + between.count * length <= axes.end()
     and divides(axes.from.period(), length)
@@ -38,7 +40,7 @@ spec fn are_cycles(axes: Axes, start: Int, length: Int, between: Loop) -> Bool {
 
 proof fn cycles_later(axis: Axis, at: Int, length: Int, stride: Int, pass: Int) {
   require length > 0, divides(axis.period(), length), stride == length / axis.period() * axis.stride
-  require pass >= 0, axis.first <= at, at + pass * length < axis.end
+  require axis.form is not :scaled(_), pass >= 0, axis.first <= at, at + pass * length < axis.end
   claim axis.meaning(at + pass * length) == plus(pass * stride, axis.meaning(at))
 }
 
