@@ -2,6 +2,7 @@
 
 import random { Rng }
 import rasterview { View, each_run }
+import ./model { grid_of }
 
 const numbers = [
   Int.min_value(),
@@ -65,4 +66,64 @@ test "any numbers give a refusal or a working view" (seed: u64) {
       expect each_run(view, rows, _ => fail Enough {}) fails Enough {}
     }
   }
+}
+
+fn center(at: Int, old_size: Int, size: Int) -> Int {
+  Int(i128(2 * at + 1) * old_size / (2 * size))
+}
+
+// Scales the view, and checks one of its cells against the rule.
+fn extreme_scaling(edit rng: Rng, view: View) -> View {
+  (a, b, is_thinned) = (extreme(edit rng), extreme(edit rng), rng.below(2) == 0)
+  scaled = if is_thinned { view.thin(a, b) } else { view.resize(a, b) }
+  if scaled.width == 0 or scaled.height == 0 { return scaled }
+
+  (x, y) = (rng.below(scaled.width), rng.below(scaled.height))
+  (column, row) = if is_thinned {
+    (x * a, y * b)
+  } else {
+    (center(x, view.width, a), center(y, view.height, b))
+  }
+
+  expect scaled.address(x, y) == view.address(column, row)
+  scaled
+}
+
+test "so does scaling by any numbers" (seed: u64) {
+  var rng = random.new(seed)
+  for _ in 0..40 {
+    var view = extreme_raster(edit rng) catch _ { continue }
+    for _ in 0..12 {
+      is_scaled = rng.below(3) == 0
+      view = (if is_scaled {
+        extreme_scaling(edit rng, view)
+      } else {
+        extreme_step(edit rng, view)
+      }) catch _ {
+        continue
+      }
+
+      expect "{view}".starts_with("{view.width} by {view.height}: ")
+      if view.width == 0 or view.height == 0 { break }
+
+      // The other calls may cost as much as the width plus the height.
+      small = view.resize(1 + rng.below(5), 1 + rng.below(5))
+      grid = grid_of(small)
+      expect small.buffer_size() == grid.buffer_size()
+      expect small.is_writable() == not grid.has_shared_cell()
+
+      var listed = 0
+      each_run(small, View.plain(small.width, small.height), run => { listed += run.length })
+      expect listed == grid.addresses.size
+    }
+  }
+}
+
+test "a step times a stride may be too large for an Int" {
+  far = 1 << 55
+  view = View.strided(2, 1, far, 0).repeat(1 << 40, 1).thin((1 << 40) + 1, 1)
+  var sources = List<Int>()
+  each_run(view, view, run => sources.push(run.from))
+  expect sources == [0, far]
+  expect View.side_by_side([view, View.plain(1, 1, start: 9)]).is_writable()
 }

@@ -93,6 +93,17 @@ test "periods with a huge common multiple are handled" {
   expect lengths(from, View.tiled(2 * size, 1, size, 2)) == [size, 1, size - 1]
 }
 
+test "a scaled view's runs last while its picks are evenly spaced" {
+  size = 1 << 56
+  expect lengths(View.plain(size, 1).resize(size - 1, 1), View.plain(size - 1, 1))
+    == [size / 2 - 1, size / 2]
+  expect lengths(View.tiled(24, 1, 8, 2).thin(3, 1), View.plain(8, 1)) == [3, 3, 2]
+  expect runs(View.plain(2, 1).resize(6, 1), View.plain(6, 1)) == [
+    Run { from: 0, to: 0, length: 3, from_step: 0, to_step: 1 },
+    Run { from: 1, to: 3, length: 3, from_step: 0, to_step: 1 },
+  ]
+}
+
 data Stop {}
 
 test "a failure stops the runs" {

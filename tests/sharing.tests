@@ -32,6 +32,20 @@ test "a huge map that wraps around the date line is writable until it meets itse
   expect not twice.crop(1001, 0, side + 1, side).is_writable()
 }
 
+test "a huge scaled wrap is judged without visiting its cells" {
+  (side, is_odd) = each((20_000, false), (20_001, true))
+  twice = each(View.plain(side, side), View.tiled(side, side, 256, 256)).repeat(1, 2)
+  thinned = twice.thin(3, 2)
+  expect each(thinned, thinned.transpose().flip_x()).is_writable() == is_odd
+}
+
+test "huge scaled wallpaper is judged without visiting its repeats" {
+  motif = View.tiled(9, 9, 4, 4)
+  expect not motif.repeat(1 << 50, 1 << 50).thin(2, 2).is_writable()
+  expect motif.thin(2, 2).repeat(1 << 50, 1 << 50).buffer_size() == motif.buffer_size()
+  expect motif.resize(1 << 56, 1 << 56).buffer_size() == motif.buffer_size()
+}
+
 test "a huge mosaic is refused for a single shared cell" {
   half = 1 << 27
   world = View.plain(2 * half, 2 * half)
