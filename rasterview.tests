@@ -7,8 +7,8 @@ import ./copying/schedule { safe_order }
 import ./formula/axis { Axis }
 import ./overlap/footprints { overwriters_of }
 import ./tests/samples {
-  Sample, any_channels, any_map, any_pair, any_part, any_raster, any_small_raster, any_step,
-  numbered,
+  Sample, any_channels, any_map, any_pair, any_part, any_raster, any_scaled_map, any_small_raster,
+  any_step, numbered,
 }
 
 fn expect_source_read_first(from: Sample, to: Sample, grain: Grain) {
@@ -25,6 +25,8 @@ fn any_fine_grain(edit rng: random.Rng) -> Grain {
     tile_side: 1 + rng.below(20),
     pixels: 1 + rng.below(20),
     batch: 1 + rng.below(12),
+    panel_side: 1 + rng.below(30),
+    table_reach: 1 + rng.below(30),
     part: 1 + rng.below(24),
   }
 }
@@ -91,6 +93,19 @@ test "so does one between larger maps that lie over each other" (seed: u64) {
     any_map(edit rng, width, height),
     grain,
   )
+}
+
+test "a scaled map is copied exactly, to or from another, and in place" (seed: u64) {
+  var rng = random.new(seed)
+  (width, height) = (1 + rng.below(40), 1 + rng.below(40))
+  grain = Grain { ..any_fine_grain(edit rng), part: 30 + rng.below(600) }
+  (scaled, unscaled) =
+    (any_scaled_map(edit rng, width, height, 30), any_map(edit rng, width, height))
+  shrunk = any_scaled_map(edit rng, width, height, 100)
+  for (from, to) in [(scaled, unscaled), (unscaled, shrunk), (scaled, shrunk)] {
+    expect_exact_copy(from, to, grain)
+    expect_source_read_first(from, to, grain)
+  }
 }
 
 // The most cells that a copy in place has aside at once, if its parts have 64 cells.

@@ -7,7 +7,9 @@ import ./effect { has_copied }
 import ./kernels { copy_nest }
 import ./grain { Grain }
 import ./nest { Nest, Pair, all_go_forward, any_moves }
-import ./plan { Plan, are_paired }
+import ./plan { Matches, Plan, are_paired }
+import ./runs { Axes }
+import ./scaling { copy_by_tables }
 import ./zones { copy_by_zones, zone_size }
 
 // If a slice is just the later part of a buffer, its start is the address of its first cell.
@@ -24,6 +26,62 @@ pub fn copy_pieces<T: Plain>(
   size: Size,
   grain: Grain = Grain {},
   starts: Starts = Starts {},
+) {
+  claim has_copied(source, old target, target, pair => are_paired(from, to, starts.added_to(pair)))
+
+  if not from.any(piece => piece.has_scale()) and not to.any(piece => piece.has_scale()) {
+    return copy_by_nests(source, from, edit target, to, size, grain, starts)
+  }
+
+  copy_scaled(source, from, edit target, to, grain, starts)
+  copy_by_nests(source, unscaled(from), edit target, unscaled(to), size, grain, starts)
+}
+
+fn unscaled(pieces: [Piece]) -> List<Piece> { pieces.filter(piece => not piece.has_scale()) }
+
+// Copies just the coordinates at which either view's piece has a scale.
+fn copy_scaled<T: Plain>(
+  source: [T],
+  from: [Piece],
+  edit target: [T],
+  to: [Piece],
+  grain: Grain,
+  starts: Starts,
+) {
+  var matches = Matches(from, to)
+  while matches.next() is some((here, there)) {
+    (this, that) = (from[here], to[there])
+    if this.has_scale() or that.has_scale() {
+      copy_piece(source, this, edit target, that, grain, starts)
+    }
+  }
+}
+
+fn copy_piece<T: Plain>(
+  source: [T],
+  from: Piece,
+  edit target: [T],
+  to: Piece,
+  grain: Grain,
+  starts: Starts,
+) {
+  (here, there) = (from.layout.start - starts.source, to.layout.start - starts.target)
+  (x, y) = (Axes { from: from.x, to: to.x }, Axes { from: from.y, to: to.y })
+  if to.runs_down() {
+    copy_by_tables(source, here, edit target, there, y, x, grain)
+  } else {
+    copy_by_tables(source, here, edit target, there, x, y, grain)
+  }
+}
+
+fn copy_by_nests<T: Plain>(
+  source: [T],
+  from: [Piece],
+  edit target: [T],
+  to: [Piece],
+  size: Size,
+  grain: Grain,
+  starts: Starts,
 ) {
   claim has_copied(source, old target, target, pair => are_paired(from, to, starts.added_to(pair)))
 
@@ -95,6 +153,8 @@ spec fn Starts.has_given(self, nests: [Nest], before: Plan, after: Plan) -> Bool
 fn copy_batch<T: Plain>(source: [T], edit target: [T], batch: [Nest], grain: Grain) {
   proved require all_go_forward(batch)
   claim has_copied(source, old target, target, pair => any_moves(batch, pair))
+
+  if batch.is_empty() { return }
 
   nests = with_channels_joined(batch)
   if nests is [only] and splits_channels(only) {

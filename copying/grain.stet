@@ -10,6 +10,10 @@ pub data Grain {
   tile_side: Count = 128,
   // The most nests that are planned before they're run.
   batch: Count = 1 << 13,
+  // The most columns or rows of a scaled copy that are listed before they're copied.
+  panel_side: Count = 1 << 14,
+  // How far the targets in one table of those columns may be from its first.
+  table_reach: Count = 1 << 12,
   // The most cells in a part of a copy within a buffer. They should fit in the cores' caches.
   part: Count = 1 << 20,
 }

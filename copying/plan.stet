@@ -85,9 +85,9 @@ inline fn nest_of(from: Int, to: Int, x: Runs, y: Runs) -> Nest {
 
 // The indexes of a source's piece and a target's that may cover the same coordinates. If either
 // view has just one piece, it's matched with each of the other's, and nothing is allocated.
-type Matches { sweep: Sweep?, source: Size = 0, target: Size = 0, sources: Size, targets: Size }
+pub type Matches { sweep: Sweep?, source: Size = 0, target: Size = 0, sources: Size, targets: Size }
 
-spec fn Matches.has(self, source: Int, target: Int) -> Bool {
+pub spec fn Matches.has(self, source: Int, target: Int) -> Bool {
   if @sweep is some(sweep) { return sweep.owes(source, target) }
 
   source < @sources
@@ -103,7 +103,7 @@ spec fn Matches.owe(self, from: [Piece], to: [Piece], pair: Pair) -> Bool {
   }
 }
 
-inline fn Matches.new(from: [Piece], to: [Piece]) -> Matches {
+pub inline fn Matches.new(from: [Piece], to: [Piece]) -> Matches {
   claim every source in 0..from.size {
     every target in 0..to.size {
       if pieces_meet(from[source], to[target]) { result.has(source, target) }
@@ -119,7 +119,7 @@ inline fn Matches.new(from: [Piece], to: [Piece]) -> Matches {
   Matches { sweep, sources: from.size, targets: to.size }
 }
 
-fn Matches.next(edit self) -> (Int, Int)? {
+pub fn Matches.next(edit self) -> (Int, Int)? {
   claim every source: Int, target: Int {
     (old self).has(source, target)
       == (result is some(both) and (both == (source, target) or @has(source, target)))

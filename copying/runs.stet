@@ -16,8 +16,8 @@ pub spec fn Runs.moves(self, offsets: Pair) -> Bool {
 // The same direction of a source and a target.
 pub data Axes { from: Axis, to: Axis }
 
-fn Axes.first(self) -> Int { max(@from.first, @to.first) }
-fn Axes.end(self) -> Int { min(@from.end, @to.end) }
+pub fn Axes.first(self) -> Int { max(@from.first, @to.first) }
+pub fn Axes.end(self) -> Int { min(@from.end, @to.end) }
 
 pub spec fn Axes.pairs_at(self, at: Int, offsets: Pair) -> Bool {
   @from.meaning(at) == offsets.from and @to.meaning(at) == offsets.to

@@ -164,6 +164,13 @@ pub fn any_map(edit rng: Rng, width: Int, height: Int) -> Sample {
   if is_turned { map.transpose() } else { map }
 }
 
+// A map that's resized from one of between `least` percent of its size and 100 more than that.
+pub fn any_scaled_map(edit rng: Rng, width: Int, height: Int, least: Int) -> Sample {
+  across = (width * (least + rng.below(100))).ceil_div(100)
+  down = (height * (least + rng.below(100))).ceil_div(100)
+  any_map(edit rng, across, down).resize(width, height)
+}
+
 fn any_tile_side(edit rng: Rng) -> Int { [2, 3, 8, 16, 20, 32, 48][rng.below(7)] }
 
 // A mosaic of some interleaved pixels' channels, and a raster of the same size.
