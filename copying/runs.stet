@@ -32,6 +32,15 @@ pub spec fn Axes.pairs(self, offsets: Pair) -> Bool {
   @pairs_in(max(@from.first, @to.first), min(@from.end, @to.end), offsets)
 }
 
+// One of the axes has a gap at `at`. This returns the next seam in that one, or else `end`.
+pub fn Axes.gap_end(self, at: Int, end: Int) -> Int {
+  proved require at < end, @from.meaning(at) is none or @to.meaning(at) is none
+  claim at < result <= end
+  claim every gap in at..result { @from.meaning(gap) is none or @to.meaning(gap) is none }
+
+  if @from.offset(at) is none { @from.next_seam(at, end) } else { @to.next_seam(at, end) }
+}
+
 // The one run of two even axes, if they meet.
 pub inline fn only_run(from: Axis, to: Axis) -> Runs? {
   claim every offsets: Pair {
@@ -242,30 +251,33 @@ inline fn Leg.next(edit self, axes: Axes) -> Runs? {
   while @at < @end {
     invariant every offsets: Pair { @owes(axes, offsets) == (old self).owes(axes, offsets) }
 
-    next = max(axes.from.next_covered(@at) else @end, axes.to.next_covered(@at) else @end)
-    if next == @at { return @take_runs(axes) }
-    @at = next
+    if axes.from.offset(@at) is some(from) and axes.to.offset(@at) is some(to) {
+      return @take_runs(axes, from, to)
+    }
+
+    @at = axes.gap_end(@at, @end)
   }
 
   none
 }
 
-// Both axes cover the coordinate that the leg has come to.
-fn Leg.take_runs(edit self, axes: Axes) -> Runs {
-  require @at < @end
+// `from` and `to` are the offsets of the coordinate that the leg has come to.
+fn Leg.take_runs(edit self, axes: Axes, from: Int, to: Int) -> Runs {
+  proved require @at < @end, axes.from.meaning(@at) == from, axes.to.meaning(@at) == to
   claim every offsets: Pair {
     (old self).owes(axes, offsets) == (result.moves(offsets) or @owes(axes, offsets))
   }
 
-  (from, to, first) = (axes.from, axes.to, @at)
-  @at = min(@end, min(from.run_end(first), to.run_end(first)))
+  first = @at
+  @at = min(@end, min(axes.from.run_end(first), axes.to.run_end(first)))
   count = @at - first
-  runs = Runs {
-    from: from.covered_offset(first),
-    to: to.covered_offset(first),
-    within: if count == 1 { once } else { Loop { count, from: from.step(), to: to.step() } },
-    between: @between,
+  within = if count == 1 {
+    once
+  } else {
+    Loop { count, from: axes.from.step(), to: axes.to.step() }
   }
+
+  runs = Runs { from, to, within, between: @between }
 
   proof runs_stand_for_coordinates(runs, axes, first, @at)
   runs

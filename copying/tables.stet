@@ -22,13 +22,11 @@ pub fn entries_of(axes: Axes, first: Int, end: Int) -> List<Entry> {
 
   var entries = List<Entry>(), at = first
   while at < end {
-    match (axes.from.offset(at), axes.to.offset(at)) {
-      (some(from), some(to)) => {
-        entries.push(Entry { from, to })
-        at += 1
-      }
-      (none, _) => at = axes.from.next_seam(at, end)
-      (_, none) => at = axes.to.next_seam(at, end)
+    if axes.from.offset(at) is some(from) and axes.to.offset(at) is some(to) {
+      entries.push(Entry { from, to })
+      at += 1
+    } else {
+      at = axes.gap_end(at, end)
     }
   }
 
