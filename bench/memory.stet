@@ -1,5 +1,6 @@
-// Checks that a scroll, a flip, a half turn or a square's transpose in place keeps only a few parts
-// aside, and that untiling keeps about a row of tiles, by watching the process's peak memory.
+// Checks that a scroll, a flip, a half turn, a zoom or a square's transpose in place keeps only a
+// few parts aside, and that untiling keeps about a row of tiles, by watching the process's peak
+// memory.
 
 import rasterview { View, copy_within }
 import unix { Process }
@@ -15,6 +16,7 @@ fn peak_bytes() -> Int {
 
 fn moves_in(raster: View) -> List<(Text, View, View)> {
   (upper, lower) = (raster.crop(0, 0, side - 3, side - 5), raster.crop(3, 5, side - 3, side - 5))
+  middle = raster.crop(700, 900, side - 1500, side - 1700)
   [
     ("a scroll down", upper, lower),
     ("a scroll up", lower, upper),
@@ -24,6 +26,9 @@ fn moves_in(raster: View) -> List<(Text, View, View)> {
     ("flip_y", raster.flip_y(), raster),
     ("a half turn", raster.flip_x().flip_y(), raster),
     ("a transpose", raster.transpose(), raster),
+    ("enlarging", middle.resize(side, side), raster),
+    ("shrinking", raster.resize(middle.width, middle.height), middle),
+    ("spreading out", raster.crop(0, 0, side / 2, side / 2), raster.thin(2, 2)),
     ("a copy to rows", raster, View.plain(side, side)),
   ]
 }

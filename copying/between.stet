@@ -1,6 +1,6 @@
 // Copies from one buffer to another, on several cores if there's enough to do.
 
-import ../formula/piece { Piece }
+import ../formula/piece { Piece, any_has_scale }
 import ../formula/span { Span }
 import ./channels { copy_split, splits_channels, with_channels_joined }
 import ./effect { has_copied }
@@ -29,7 +29,7 @@ pub fn copy_pieces<T: Plain>(
 ) {
   claim has_copied(source, old target, target, pair => are_paired(from, to, starts.added_to(pair)))
 
-  if not from.any(piece => piece.has_scale()) and not to.any(piece => piece.has_scale()) {
+  if not any_has_scale(from) and not any_has_scale(to) {
     return copy_by_nests(source, from, edit target, to, size, grain, starts)
   }
 

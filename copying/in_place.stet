@@ -7,7 +7,9 @@
 part proofs/in_place
 
 import ../formula/layout { Layout }
-import ../formula/piece { Piece, addresses_of, all_cropped, any_shows, has_cell, is_unshared }
+import ../formula/piece {
+  Piece, addresses_of, all_cropped, any_has_scale, any_shows, has_cell, is_unshared,
+}
 import ../overlap/footprints { overlap, overwriters_of }
 import ../overlap/sharing { unrepeated_piece_is_unshared }
 import ./between { Starts, copy_pieces }
@@ -169,7 +171,8 @@ fn Move.size(self) -> Size { @width * @height }
 
 fn Move.is_apart(self) -> Bool { not addresses_of(@from).meets(addresses_of(@to)) }
 
-// Strips of whole rows, or squares if the source runs the other way.
+// Strips of whole rows, or squares if the source runs the other way. A scaled copy gets squares
+// too, since each part has to list its columns and rows.
 pub fn Move.parts(self, grain: Grain) -> List<Move> {
   proved require @is_bounded()
   claim every part in result { part.fits_like(self) }
@@ -177,7 +180,8 @@ pub fn Move.parts(self, grain: Grain) -> List<Move> {
 
   size = max(grain.part, @size() / most_parts)
   side = max(power_of_two_within(size.isqrt()), size / @height)
-  width = min(@width, if @from[0].runs_down() { side } else { size })
+  is_square = @from[0].runs_down() or any_has_scale(@from) or any_has_scale(@to)
+  width = min(@width, if is_square { side } else { size })
   height = power_of_two_within(size / width)
 
   var parts = List<Move>()

@@ -168,6 +168,7 @@ pub fn Piece.addresses(self) -> Span? {
 pub fn Piece.runs_down(self) -> Bool { @y.underlying().step().abs() < @x.underlying().step().abs() }
 
 pub fn Piece.has_scale(self) -> Bool { @x.has_scale() or @y.has_scale() }
+pub fn any_has_scale(pieces: [Piece]) -> Bool { pieces.any(piece => piece.has_scale()) }
 
 // Whether scaling may have left out some of the raster's columns or rows between those that it
 // shows. That can also take the form of a longer stride.
