@@ -30,6 +30,8 @@ fn main() {
   harbor = chart.crop(10, 3, 9, 4)
   show("The harbor", harbor, cells)
   show("With west at the top", harbor.transpose().flip_x(), cells)
+  show("The harbor, enlarged", harbor.resize(24, 6), cells)
+  show("Every other column and row", chart.thin(2, 2), cells)
   show("Wrapped around the date line", chart.repeat(2, 1).crop(8, 1, 24, 3), cells)
 
   peak = chart.crop(2, 1, 6, 3)

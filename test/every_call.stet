@@ -18,4 +18,5 @@ fn main() {
 
   Console.print("{page} {map.read(heights) == page}")
   Console.print("{listed} {map.is_writable()} {map.address(0, 0) == 8}")
+  Console.print("{world.resize(7, 1).thin(3, 1).read(heights)}")
 }

@@ -1,7 +1,8 @@
 // Copies between random views that are large enough for the threads and the vector code, with cells
 // of 1 to 4 bytes, and compares each result with a copy that goes a cell at a time.
 //
-// The seeds are fixed. To try others, pass the first one and how many there are.
+// The seeds are fixed. To try others, pass the first one and how many there are. With --scaled, at
+// least one view of each pair is resized or thinned.
 
 import random { Rng }
 import rasterview { View, copy_between, copy_within }
@@ -82,6 +83,28 @@ fn any_pair(edit rng: Rng) -> (View, View) {
   if rng.below(2) == 0 { (inks, plates) } else { (plates, inks) }
 }
 
+// A view that's thinned or shrunk to this size, so that it can still be written to.
+fn any_shrunk(edit rng: Rng, width: Int, height: Int) -> View {
+  (across, down) = (1 + rng.below(3), 1 + rng.below(2))
+  if rng.below(2) == 0 {
+    return any_target(edit rng, width * across, height * down).thin(across, down)
+  }
+
+  (wider, taller) = (width + rng.below(width), height + rng.below(height))
+  any_target(edit rng, wider, taller).resize(width, height)
+}
+
+fn any_scaled_pair(edit rng: Rng) -> (View, View) {
+  (from, to) = any_pair(edit rng)
+  (across, down) = (2 + rng.below(2 * to.width), 1 + rng.below(2 * to.height))
+  resized = any_source(edit rng, across, down).resize(to.width, to.height)
+  match rng.below(4) {
+    0 => (from, any_shrunk(edit rng, to.width, to.height))
+    1 => (resized, any_shrunk(edit rng, to.width, to.height))
+    else => (resized, to)
+  }
+}
+
 // `address` is proved, and shares no code with the copies' plans or kernels.
 fn addresses_of(view: View) -> List<Int> {
   List.filled_by(view.width * view.height, at => {
@@ -113,9 +136,10 @@ fn wrong_call<T: Plain + Equal>(from: View, to: View, cell: fn(u32) -> T) -> Tex
 fn main() -> u8 {
   numbers = Env.args().filter_map(arg => arg.to_int())
   (first, count) = (numbers.get(0) else 0, numbers.get(1) else 100)
+  is_scaled = Env.args().any(arg => arg == "--scaled")
   for seed in first..first + count {
     var rng = random.new(u64(seed))
-    (from, to) = any_pair(edit rng)
+    (from, to) = if is_scaled { any_scaled_pair(edit rng) } else { any_pair(edit rng) }
     wrong = match seed % 4 {
       0 => wrong_call(from, to, n => u8.wrap(n))
       1 => wrong_call(from, to, n => u16.wrap(n))

@@ -31,4 +31,5 @@ stet release
 test "$(out/main)" = "255
 8 by 4: 65587 - x + y*256
 [1, 1, -1, -1, 3, 3] true
-6 false true"
+6 false true
+[-1, 1.5, 1]"

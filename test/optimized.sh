@@ -5,3 +5,4 @@ stet build test/large.stet -o tmp/large_optimized
 tmp/large_optimized
 stet build test/generated.stet -o tmp/generated_optimized
 STET_CORES=4 tmp/generated_optimized 100 600
+STET_CORES=4 tmp/generated_optimized 100 200 --scaled
