@@ -104,6 +104,8 @@ pub fn Piece.whole(layout: Layout) -> Piece {
 }
 
 pub fn Piece.address(self, x: Int, y: Int) -> Int? {
+  claim if result is some(cell) { @shows(x, y, cell) } else { not @covers(x, y) }
+
   across = try @x.offset(x)
   down = try @y.offset(y)
   @layout.start + across + down
@@ -152,15 +154,15 @@ pub fn Piece.addresses(self) -> Span? {
     any x: Int, y: Int { @shows(x, y, span.high) }
   }
 
-  (start, x, y) = (@layout.start, try bounds_of(@x), try bounds_of(@y))
   prove every at in @x.first..@x.end {
-    if @x.meaning(at) is some(offset) { @x.has_offset(offset) and x.has(offset) }
+    if @x.meaning(at) is some(offset) { @x.has_offset(offset) }
   }
 
   prove every at in @y.first..@y.end {
-    if @y.meaning(at) is some(offset) { @y.has_offset(offset) and y.has(offset) }
+    if @y.meaning(at) is some(offset) { @y.has_offset(offset) }
   }
 
+  (start, x, y) = (@layout.start, try bounds_of(@x), try bounds_of(@y))
   Span { low: start + x.low + y.low, high: start + x.high + y.high }
 }
 

@@ -82,6 +82,22 @@ fn has_duplicate(axis: Axis) -> Bool {
 
   var seen = Set<Int>(), next = axis.first
   while axis.next_covered(next) is some(at) {
+    invariant every earlier in axis.first..next {
+      if axis.meaning(earlier) is some(offset) { seen.has(offset) }
+    }
+
+    invariant every offset: Int {
+      if seen.has(offset) {
+        any earlier in axis.first..next { axis.meaning(earlier) == offset }
+      }
+    }
+
+    invariant every later in axis.first..next {
+      every earlier in axis.first..later {
+        axis.meaning(earlier) is none or axis.meaning(earlier) != axis.meaning(later)
+      }
+    }
+
     if not seen.add(axis.covered_offset(at)) { return true }
     next = at + 1
   }

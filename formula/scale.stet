@@ -20,8 +20,21 @@ pub fn Scale.resizing(old_size: Positive, size: Positive) -> Scale {
   claim result.stays_within(size, old_size)
 
   common = old_size.gcd(size)
-  rate = old_size / common
-  Scale { rate, unit: size / common, phase: rate / 2 }
+  (rate, unit) = (old_size / common, size / common)
+  scale = Scale { rate, unit, phase: rate / 2 }
+  prove every at in 0..size { scale.meaning(at) == under_center(at, old_size, size) } by {
+    center_in_lowest_terms(at, rate, unit, common)
+  }
+
+  scale
+}
+
+proof fn center_in_lowest_terms(at: Int, rate: Int, unit: Int, common: Int) {
+  require at >= 0, rate > 0, unit > 0, common > 0
+  claim under_center(at, rate * common, unit * common) == (at * rate + rate / 2) / unit
+
+  prove under_center(at, rate * common, unit * common) == under_center(at, rate, unit)
+  prove under_center(at, rate, unit) == (at * rate + rate / 2) / unit
 }
 
 // Whether each of `size` new coordinates picks one of `old_size` old ones.
@@ -76,7 +89,25 @@ pub fn Scale.run_end(self, at: Size, size: Size) -> Size {
   if drift == 0 { return size }
 
   slack = if drift > 0 { @unit - 1 - @phase_at(at) } else { @phase_at(at) }
-  min(at + slack / drift.abs() + 1, size)
+  end = min(at + slack / drift.abs() + 1, size)
+  prove every later in at..end { @meaning(later) == @meaning(at) + (later - at) * @step() } by {
+    prove (later - at) * drift.abs() <= slack
+    steps_stay_even(self, at, later - at, @step(), drift)
+  }
+
+  end
+}
+
+// The picks stay a step apart until the phase has drifted out of its range.
+proof fn steps_stay_even(scale: Scale, at: Int, count: Int, step: Int, drift: Int) {
+  spec phase = (at * scale.rate + scale.phase) % scale.unit + count * drift
+
+  require at >= 0, count >= 0, drift == scale.rate - step * scale.unit, 0 <= phase < scale.unit
+
+  claim scale.meaning(at + count) == scale.meaning(at) + count * step
+
+  prove (at + count) * scale.rate + scale.phase
+    == (scale.meaning(at) + count * step) * scale.unit + phase
 }
 
 test "every small resize picks the coordinates under its centers, in the longest runs" {

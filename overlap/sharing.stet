@@ -95,17 +95,7 @@ fn compare_places(pieces: [Piece]) -> Places {
     invariant lists_places(areas, pieces[..done])
 
     spec before = areas
-    if not piece.is_empty() {
-      (columns, rows) = piece.columns_and_rows()
-      if columns.repeats or rows.repeats { return :shared }
-      add_areas(edit areas, columns.spans, rows.spans)
-    }
-
-    prove every column: Int, row: Int {
-      times_covered(areas, column, row)
-        >= times_covered(before, column, row) + times_picked([piece], column, row)
-    }
-
+    if not add_places(edit areas, piece) { return :shared }
     proof places_add_up(before, areas, pieces, done)
   }
 
@@ -123,6 +113,32 @@ fn compare_places(pieces: [Piece]) -> Places {
   }
 
   :distinct
+}
+
+// Returns false instead if the piece repeats a column or a row.
+fn add_places(edit areas: List<Area>, piece: Piece) -> Bool {
+  claim every column: Int, row: Int {
+    if result {
+      times_covered(areas, column, row)
+        >= times_covered(old areas, column, row) + times_picked([piece], column, row)
+    }
+  }
+
+  if piece.is_empty() { return true }
+
+  (columns, rows) = piece.columns_and_rows()
+  if columns.repeats or rows.repeats { return false }
+  prove every column: Int, row: Int {
+    times_in(columns.spans, column) * times_in(rows.spans, row)
+      >= times_picked([piece], column, row)
+  } by {
+    (across, down) = (times_in(columns.spans, column), times_in(rows.spans, row))
+    prove if times_picked([piece], column, row) >= 1 { across >= 1 and down >= 1 }
+    prove if picks_twice([piece], column, row) { across >= 2 or down >= 2 }
+  }
+
+  add_areas(edit areas, columns.spans, rows.spans)
+  true
 }
 
 fn add_areas(edit areas: List<Area>, columns: [Span], rows: [Span]) {
