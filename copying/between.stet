@@ -7,9 +7,8 @@ import ./effect { has_copied }
 import ./kernels { copy_nest }
 import ./grain { Grain }
 import ./nest { Nest, Pair, all_go_forward, any_moves }
-import ./plan { Matches, Plan, are_paired }
-import ./runs { Axes }
-import ./scaling { copy_by_tables }
+import ./plan { Plan, are_paired }
+import ./scaling { are_unscaled_of, copy_scaled, scaled_or_not }
 import ./zones { copy_by_zones, zone_size }
 
 // If a slice is just the later part of a buffer, its start is the address of its first cell.
@@ -33,45 +32,16 @@ pub fn copy_pieces<T: Plain>(
     return copy_by_nests(source, from, edit target, to, size, grain, starts)
   }
 
+  (unscaled_from, unscaled_to) = (unscaled(from), unscaled(to))
+  proof scaled_or_not(from, to, unscaled_from, unscaled_to)
   copy_scaled(source, from, edit target, to, grain, starts)
-  copy_by_nests(source, unscaled(from), edit target, unscaled(to), size, grain, starts)
+  copy_by_nests(source, unscaled_from, edit target, unscaled_to, size, grain, starts)
 }
 
-fn unscaled(pieces: [Piece]) -> List<Piece> { pieces.filter(piece => not piece.has_scale()) }
+fn unscaled(pieces: [Piece]) -> List<Piece> {
+  claim are_unscaled_of(result, pieces)
 
-// Copies just the coordinates at which either view's piece has a scale.
-fn copy_scaled<T: Plain>(
-  source: [T],
-  from: [Piece],
-  edit target: [T],
-  to: [Piece],
-  grain: Grain,
-  starts: Starts,
-) {
-  var matches = Matches(from, to)
-  while matches.next() is some((here, there)) {
-    (this, that) = (from[here], to[there])
-    if this.has_scale() or that.has_scale() {
-      copy_piece(source, this, edit target, that, grain, starts)
-    }
-  }
-}
-
-fn copy_piece<T: Plain>(
-  source: [T],
-  from: Piece,
-  edit target: [T],
-  to: Piece,
-  grain: Grain,
-  starts: Starts,
-) {
-  (here, there) = (from.layout.start - starts.source, to.layout.start - starts.target)
-  (x, y) = (Axes { from: from.x, to: to.x }, Axes { from: from.y, to: to.y })
-  if to.runs_down() {
-    copy_by_tables(source, here, edit target, there, y, x, grain)
-  } else {
-    copy_by_tables(source, here, edit target, there, x, y, grain)
-  }
+  pieces.filter(piece => not piece.has_scale())
 }
 
 fn copy_by_nests<T: Plain>(

@@ -169,6 +169,8 @@ pub fn Piece.addresses(self) -> Span? {
 // Whether neighbors in a column are closer in memory than neighbors in a row.
 pub fn Piece.runs_down(self) -> Bool { @y.underlying().step().abs() < @x.underlying().step().abs() }
 
+pub spec fn Piece.is_scaled(self) -> Bool { @x.is_scaled() or @y.is_scaled() }
+
 pub fn Piece.has_scale(self) -> Bool { @x.has_scale() or @y.has_scale() }
 pub fn any_has_scale(pieces: [Piece]) -> Bool { pieces.any(piece => piece.has_scale()) }
 

@@ -77,7 +77,7 @@ pub fn Scale.backward_from(self, last: Size) -> Scale {
 }
 
 // The commonest distance between neighbors' picks. It's 0 if the size is at least doubled.
-pub fn Scale.step(self) -> Int { (@rate + (@unit - 1) / 2) / @unit }
+pub fn Scale.step(self) -> Int { @rate / @unit + Int(@rate % @unit > @unit / 2) }
 
 // Where the picks from `at` on stop being a step apart, or else `size`.
 pub fn Scale.run_end(self, at: Size, size: Size) -> Size {

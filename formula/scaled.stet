@@ -44,8 +44,12 @@ fn Axis.picked_by(take self, scale: Scale, size: Size) -> Axis {
   Axis { first: 0, end: size, base: 0, stride: 0, form: :scaled(scaled) }
 }
 
+pub spec fn Axis.is_scaled(self) -> Bool {
+  if @form is :blocks(blocks) { blocks.inner.is_scaled() } else { @form is :scaled(_) }
+}
+
 pub fn Axis.has_scale(self) -> Bool {
-  claim if @form is :scaled(_) { result }
+  claim result == @is_scaled()
 
   match @form {
     :even => false

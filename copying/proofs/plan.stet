@@ -2,11 +2,11 @@
 
 part of plan
 
-spec fn is_sum(pair: Pair, from: Int, to: Int, across: Pair, down: Pair) -> Bool {
+pub spec fn is_sum(pair: Pair, from: Int, to: Int, across: Pair, down: Pair) -> Bool {
   pair.from == from + across.from + down.from and pair.to == to + across.to + down.to
 }
 
-spec fn pieces_pair(from: Piece, to: Piece, pair: Pair) -> Bool {
+pub spec fn pieces_pair(from: Piece, to: Piece, pair: Pair) -> Bool {
   opaque
 
   claim if result { pieces_meet(from, to) }
@@ -18,7 +18,7 @@ spec fn pieces_pair(from: Piece, to: Piece, pair: Pair) -> Bool {
   }
 }
 
-spec fn pieces_meet(from: Piece, to: Piece) -> Bool {
+pub spec fn pieces_meet(from: Piece, to: Piece) -> Bool {
   max(from.x.first, to.x.first) < min(from.x.end, to.x.end)
     and max(from.y.first, to.y.first) < min(from.y.end, to.y.end)
 }
@@ -41,7 +41,7 @@ proof fn paired_by_axes(from: Piece, to: Piece) {
   }
 }
 
-proof fn paired_by_pieces(from: [Piece], to: [Piece]) {
+pub proof fn paired_by_pieces(from: [Piece], to: [Piece]) {
   claim every pair: Pair {
     are_paired(from, to, pair) == any source in from {
       any target in to { pieces_pair(source, target, pair) }
