@@ -89,7 +89,11 @@ fn Scaled.run_end(self, at: Size, size: Size) -> Size {
     }
   }
 
-  @scale.count_below(@inner.run_end(@scale.pick(at)), @scale.run_end(at, size))
+  start = @scale.pick(at)
+  inner_end = @inner.run_end(start)
+  end = @scale.count_below(inner_end, @scale.run_end(at, size))
+  proof run_within_run(self, at, end, inner_end, @scale.step(), @inner.run_stride())
+  end
 }
 
 fn Scaled.next_seam(self, at: Size, size: Size) -> Size {

@@ -95,3 +95,27 @@ pub proof fn repeats_go_round(axis: Axis) {
     }
   }
 }
+
+// Evenly spaced picks from evenly spaced offsets are evenly spaced.
+proof fn run_within_run(scaled: Scaled, at: Int, end: Int, inner_end: Int, step: Int, stride: Int) {
+  spec start = scaled.scale.meaning(at)
+
+  require every later in at..end {
+    start <= scaled.scale.meaning(later) < inner_end
+      and scaled.scale.meaning(later) == start + (later - at) * step
+  }
+
+  require if scaled.meaning(at) is some(offset) {
+    every later in start..inner_end {
+      scaled.inner.meaning(later) == offset + (later - start) * stride
+    }
+  }
+
+  claim every later in at..end {
+    if scaled.meaning(at) is some(offset) {
+      scaled.meaning(later) == offset + (later - at) * (step * stride)
+    }
+  } by {
+    prove (scaled.scale.meaning(later) - start) * stride == (later - at) * (step * stride)
+  }
+}
