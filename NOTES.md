@@ -33,6 +33,6 @@ None.
   size. Otherwise a step of 0 is `:zero_step`, even for an empty view.
 - Resizing to the same size, or thinning by 1, leaves the formula as it was. A thinned plain or strided
   raster prints as the strided raster with the same cells.
-- A scaled view's buffer size counts only the cells that it shows. For a scaled crop, turn or wrap of one
-  plain or tiled raster, that size and whether it's writable cost at most width plus height.
-- Copying a scaled map takes time by the cells of the result.
+- A scaled view's buffer size counts only the cells that it shows.
+- A part of a repeated mosaic that scaling skips may still be printed, with conditions that no
+  coordinate meets.

@@ -1,8 +1,8 @@
 # rasterview
 A Stet package for cutting maps from rasters that are too large to keep copying. A view is a formula
 of nested sizes and strides, which takes (x, y) to an index in a buffer that you keep. Crops, flips,
-transposes, repeats and mosaics only rewrite that formula. When you need the pixels, one copy moves
-them, with its loops ordered and merged into long runs.
+transposes, repeats, scaling and mosaics only rewrite that formula. When you need the pixels, one copy
+moves them, with its loops ordered and merged into long runs.
 
 Add it with `stet add PATH desk/rasterview`, where PATH is this folder.
 
@@ -26,9 +26,17 @@ fn main() {
   copy_within(edit cells, world.repeat(2, 1).crop(1024, 0, 4096, 2048), world)
 
   Console.print("{world.crop(300, 0, 8, 4).flip_x()}")  // 8 by 4: 65587 - x + y*256
+
+  // Fit the whole world into a corner of the page, as a locator map.
+  corner = View.plain(800, 300).crop(10, 10, 150, 75)
+  copy_between(cells, world.resize(150, 75), edit page, corner)
+
+  Console.print("{View.plain(5, 4).resize(7, 8)}")  // 7 by 8: 0 + (x*5 + 2)/7 + y/2*5
+  Console.print("{View.plain(10, 10).thin(3, 2)}")  // 4 by 5: 0 + x*3 + y*20
 }
 ```
 
+In a formula, `*`, `/` and `%` go from left to right, and `/` rounds down.
 demo/main.stet prints several maps beside their formulas: `stet build demo/main.stet -o tmp/demo && tmp/demo`.
 
 ## Calls
@@ -43,16 +51,22 @@ demo/main.stet prints several maps beside their formulas: `stet build demo/main.
 | `view.crop(left, top, width, height)` | A rectangle inside the view |
 | `view.flip_x()`, `flip_y()`, `transpose()` | Swaps left and right, top and bottom, or x and y |
 | `view.repeat(across, down)` | Tiles the view like wallpaper |
+| `view.resize(width, height)` | Stretches or shrinks it. Each new cell shows the old one under its center, or the later one on a boundary |
+| `view.thin(across, down)` | Keeps every `across`th column and `down`th row, beginning with the first |
 | `View.side_by_side(views)`, `View.stacked(views)` | A mosaic of views over one buffer. Nest them for a grid |
 | `view.width`, `height`, `address(x, y)`, `buffer_size()`, `"{view}"` | Its size, a cell's index, the buffer that it needs, and its formula |
 | `view.is_writable()` | False exactly when two coordinates share a cell |
 | `view.read(cells)`, `view.fill(edit cells, value)` | Returns its cells row by row, or sets them all |
 | `copy_between(source, from, edit target, to)` | Copies from one buffer to another |
 | `copy_within(edit cells, from, to)` | Copies in one buffer, as if the source had been read first |
-| `each_run(from, to, visit)` | Lists a copy's runs, for cells that are elsewhere, as in a file |
+| `each_run(from, to, visit)` | Lists a copy's runs, for cells that are elsewhere, as in a file. A run's step in the source may be 0 |
 
 A call that's refused fails with a `Problem`, such as `:shared_cell`, `:outside_view` or
 `:buffer_too_small(needed)`, and writes nothing. Sizes and addresses go up to 2^56.
+
+Scaling picks cells and never blends them, and two resizes round twice. Enlarging makes cells shared, so
+the view can't be written to unless a crop or thinning ends that. Thinning by 0 fails with `:zero_step`,
+and resizing an empty view to one that has cells fails with `:outside_view`.
 
 ## Speed and memory
 A copy of more than 32,768 cells uses the cores that are idle, and its result doesn't depend on how
@@ -108,6 +122,35 @@ took about 190 ms. The first figure is for four cores, and the second for one.
 - A copy from a repeated mosaic to another mosaic compares most parts of one with most of the other, which
   takes 17 s for 16,384 parts and 65,536. With that many, `read` the source first.
 
+### Scaled views
+bench/scaling.stet resizes maps of 4-byte cells in tiles of 256 onto a page, beside a hand-written loop
+over tables of column and row offsets. These are medians of five runs, on a machine whose load could
+halve or double them.
+
+| Copy | One core | By hand, on one core | Four cores |
+|-|-:|-:|-:|
+| 21,600 by 10,800 to 2,400 by 1,200 | 17 ms | 17 ms | 7.7 ms |
+| 3,300 by 2,200 to 2,411 by 1,607 | 6.7 ms | 6.3 ms | 1.8 ms |
+| The same with a quarter turn | 14 ms | 14 ms | 3.6 ms |
+| 500 by 333 to 2,411 by 1,607 | 3.0 ms | 3.2 ms | 1.3 ms |
+
+- A copy first lists the result's columns and rows, at about 25 ns each, which only shows in a result
+  that's a few cells wide or high. A mosaic's scaled parts are copied in turn, so only those of more than
+  32,768 cells use several cores.
+- Scaling in place keeps aside cells of the result, and never those that it skips. A result of up to a
+  million cells may be kept whole. In the world of 230 million, shrinking or enlarging a crop kept 1 to 2
+  million aside, turning it too kept 3 to 7 million, and wrapping it both ways kept 28 million. With
+  1-byte cells, each took under 0.2 s.
+- `buffer_size` and `is_writable` take only the formula for a crop, turn or wrap that's shrunk or thinned.
+  If it was enlarged along the way, or goes round more than once, `is_writable` lists its columns and rows
+  until one comes twice, at up to 250 ns and 32 bytes each. `buffer_size` visits each repeat that a scale
+  picks from. Neither costs more than width plus height, but that's too long for a side near 2^56.
+- Each part of a mosaic that's repeated and then scaled can cost that much, in a copy too. For 65,536
+  parts resized to 2,400 by 1,600, a copy takes 0.14 s with 3 repeats each way, and 9 s with 1,000.
+- If a mosaic's scaled part spans some of the same raster as another part, as even and odd columns do, the
+  check for shared cells uses the bitmap. For the world's even and odd columns, that takes 0.7 s.
+- Each resize can add a level to the formula. To zoom again and again, resize the original view each time.
+
 ## What's proved
 These hold for every call that returns or is refused. The claims are in rasterview.stet, their terms in
 meanings.stet, and the lemmas in the folders named proofs/.
@@ -117,14 +160,17 @@ meanings.stet, and the lemmas in the folders named proofs/.
   should of the views that it was made from. So any chain of them shows what its steps would one at
   a time. Those steps are refused only for a crop outside the view, a negative number, a ragged mosaic
   or a side over 2^56.
+- So does a resized or thinned view, by its rule in exact arithmetic, wherever it comes in a chain.
+  `resize` is refused just for a negative size, a size over 2^56 or asking an empty view for cells, and
+  `thin` just for a negative step or a step of 0. Each reports the first of those.
 - A view shows exactly one cell at each of its coordinates, and none outside them. `address` returns it.
 - `buffer_size` is the smallest buffer that has all of a view's cells. A buffer is too small exactly
   when it's shorter than that.
 - `read` returns the cells that the view shows, row by row. `fill` sets those cells and no others.
 - `copy_between` and `copy_within` put each source cell at the same coordinates of the target, and
   change no other cell. In `copy_within` that's the cell as it was before the call, however the views
-  overlap. The proof goes down to each cell that a kernel moves, through the plan, the cores' zones, the
-  parts and their order.
+  overlap. The proof goes down to each cell that a kernel moves, through the plan or a scaled copy's
+  tables, the cores' zones, the parts and their order.
 - A view in which two coordinates share a cell isn't writable, and `fill`, both copies and `each_run`
   refuse it as a target.
 - A copy is refused only for different sizes, a short source, a short target or a target that
@@ -143,12 +189,14 @@ threads and vector instructions to give what its loops say.
   choice of strides.
 - That `each_run` lists no cell twice, how long its runs are, and the one line that hands each to `visit`.
 - How much `copy_within` keeps aside. test/memory.sh measures the peak for scrolls, flips, a half turn,
-  a square's transpose and untiling, and a generated test counts the parts for scrolls that wrap.
+  a square's transpose, scaling and untiling, and a generated test counts the parts for scrolls that wrap.
 - That a program can import the package and be released. test/importer.sh does that with the example
   above, and with `F32` cells.
-- The compiled threads and vector code. test/optimized.sh runs 600 generated copies with cells of 1 to 4
-  bytes, a raster of 64 million cells and a mosaic of 65,536 parts, and checks every cell.
+- The compiled threads and vector code. test/optimized.sh runs 800 generated copies with cells of 1 to 4
+  bytes, 200 of them scaled, a raster of 64 million cells and a mosaic of 65,536 parts, and checks every
+  cell.
+- That a printed formula is true. A test reads those of random views back, and works out every cell.
 - Which tiled rasters are accepted, how far formulas are simplified, and that composing a huge view is
-  cheap.
+  cheap, as is judging a scaled one.
 - That nothing panics or loops forever. Every index and sum that the compiler can't prove safe is
   checked at run time. So is that an axis doesn't begin or end in a gap, where code relies on that.
