@@ -160,9 +160,9 @@ meanings.stet, and the lemmas in the folders named proofs/.
   should of the views that it was made from. So any chain of them shows what its steps would one at
   a time. Those steps are refused only for a crop outside the view, a negative number, a ragged mosaic
   or a side over 2^56.
-- So does a resized or thinned view, by its rule in exact arithmetic, wherever it comes in a chain.
-  `resize` is refused just for a negative size, a size over 2^56 or asking an empty view for cells, and
-  `thin` just for a negative step or a step of 0. Each reports the first of those.
+- A resized or thinned view has the right size, and shows exactly the cells that its rule picks, wherever
+  it comes in a chain. `resize` is refused just for a negative size, a size over 2^56 or asking an empty
+  view for cells, and `thin` just for a negative step or a step of 0. Each reports the first of those.
 - A view shows exactly one cell at each of its coordinates, and none outside them. `address` returns it.
 - `buffer_size` is the smallest buffer that has all of a view's cells. A buffer is too small exactly
   when it's shorter than that.

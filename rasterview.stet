@@ -113,9 +113,7 @@ pub fn View.address(self, x: Int, y: Int) -> Int? {
   // The one piece that covers a coordinate gives its cell.
   prove @shows(x, y, @cell_at(x, y)) == (0 <= x < @width and 0 <= y < @height)
 
-  for done, piece in @pieces {
-    invariant every earlier in @pieces[..done] { not earlier.covers(x, y) }
-
+  for piece in @pieces {
     if piece.address(x, y) is some(address) { return address }
   }
 

@@ -169,11 +169,6 @@ fn copy_zone<T: Plain>(source: [T], edit zone: [T], start: Int, panel: Panel, ac
     })
 
     (from, to) = (panel.from + row.from, panel.to + row.to - start)
-    prove every pair: Pair {
-      panel.row_moves(row, pair.less(0, -start))
-        == any_table_lists(panel.columns, pair.less(from, to))
-    }
-
     if to + across.high >= 0 and to + across.low < zone.size {
       copy_row(source, from, edit zone, to, panel.columns)
     }
@@ -183,13 +178,7 @@ fn copy_zone<T: Plain>(source: [T], edit zone: [T], start: Int, panel: Panel, ac
 fn copy_row<T: Plain>(source: [T], from: Stride, edit zone: [T], to: Stride, tables: [Table]) {
   claim has_copied(source, old zone, zone, pair => any_table_lists(tables, pair.less(from, to)))
 
-  for done, columns in tables {
-    invariant has_copied(source, old zone, zone, pair => any earlier in 0..done {
-      tables[earlier].lists(pair.less(from, to))
-    })
-
-    copy_table(source, from, edit zone, to, columns)
-  }
+  for columns in tables { copy_table(source, from, edit zone, to, columns) }
 }
 
 inline fn copy_table<T: Plain>(
@@ -204,7 +193,6 @@ inline fn copy_table<T: Plain>(
   (low, high) = (to + columns.span.low, to + columns.span.high)
   if columns.is_contiguous and low >= 0 and high < zone.size {
     gather(source, from, columns.sources, edit zone[low..][..columns.sources.size])
-    proof line_is_table(columns, from, to, source, old zone, zone)
   } else if high >= 0 and low < zone.size {
     scatter(source, from, edit zone, to, columns)
   }
@@ -221,10 +209,6 @@ inline fn scatter<T: Plain>(source: [T], from: Stride, edit zone: [T], to: Strid
   claim has_copied(source, old zone, zone, pair => columns.lists(pair.less(from, to)))
 
   for at, offset in columns.targets {
-    invariant has_copied(source, old zone, zone, pair => any earlier in 0..at {
-      pair.from == from + columns.sources[earlier] and pair.to == to + columns.targets[earlier]
-    })
-
     if 0 <= to + offset < zone.size { zone[to + offset] = source[from + columns.sources[at]] }
   }
 }

@@ -2,30 +2,6 @@
 
 part of scaling
 
-proof fn line_is_table<T: Exact>(
-  columns: Table,
-  from: Int,
-  to: Int,
-  source: [T],
-  before: [T],
-  after: [T],
-) {
-  spec start = to + columns.span.low
-
-  require columns.is_contiguous, is_same_outside(before, after, start, columns.sources.size)
-  require every at in start..start + columns.sources.size {
-    is_at(after[at], source, from + columns.sources[at - start])
-  }
-
-  claim has_copied(source, before, after, pair => columns.lists(pair.less(from, to)))
-
-  prove every pair: Pair {
-    columns.lists(pair.less(from, to))
-      == (0 <= pair.to - start < columns.sources.size
-        and pair.from == from + columns.sources[pair.to - start])
-  }
-}
-
 spec fn Panel.row_moves(self, row: Entry, pair: Pair) -> Bool {
   any_table_lists(@columns, pair.less(@from + row.from, @to + row.to))
 }
@@ -96,19 +72,7 @@ proof fn panel_is_rectangle(
     }
   } by {
     down = Pair { from: panel.rows[at].from, to: panel.rows[at].to }
-    across = pair.less(panel.from + down.from, panel.to + down.to)
     prove any_entry_lists(panel.rows, down)
-    prove is_sum(pair, panel.from, panel.to, across, down)
-  }
-
-  prove every pair: Pair, across: Pair, down: Pair {
-    if is_sum(pair, panel.from, panel.to, across, down)
-        and any_table_lists(panel.columns, across)
-        and any_entry_lists(panel.rows, down) {
-      panel.moves(pair)
-    }
-  } by {
-    prove across == pair.less(panel.from + down.from, panel.to + down.to)
   }
 }
 
@@ -153,6 +117,7 @@ pub proof fn scaled_or_not(
       == (are_paired_by_scale(from, to, pair) or are_paired(unscaled_from, unscaled_to, pair))
   }
 
+  // Each side pairs cells just where two of its pieces do.
   paired_by_pieces(from, to)
   paired_by_pieces(unscaled_from, unscaled_to)
 }

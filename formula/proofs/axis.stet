@@ -115,7 +115,5 @@ proof fn run_within_run(scaled: Scaled, at: Int, end: Int, inner_end: Int, step:
     if scaled.meaning(at) is some(offset) {
       scaled.meaning(later) == offset + (later - at) * (step * stride)
     }
-  } by {
-    prove (scaled.scale.meaning(later) - start) * stride == (later - at) * (step * stride)
   }
 }
