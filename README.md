@@ -180,7 +180,7 @@ meanings.stet, and the lemmas in the folders named proofs/.
   rejects, or because `visit` failed. This assumes that `visit` doesn't itself call `each_run`.
 
 The claims about cells are proved for one cell type at a time, so your program's `stet release` proves the
-copying code again for yours, which can take a minute. They're about the source code, and take Stet's
+copying code again for yours, which can take two minutes. They're about the source code, and take Stet's
 threads and vector instructions to give what its loops say.
 
 ## What's only tested

@@ -121,6 +121,9 @@ fn copy_columns<T: Plain>(
     rows = entries_of(crossing.rows, top, bottom)
     panel = Panel { from: crossing.from, to: crossing.to, columns, rows }
     proof panel_is_rectangle(panel, crossing, left, right, top, bottom)
+
+    // Every importer proves this function again, which is much quicker with this step.
+    proof rows_add_up(crossing, left, right, first, top, bottom)
     copy_panel(source, edit target, panel, grain)
   }
 }
@@ -132,12 +135,31 @@ fn copy_panel<T: Plain>(source: [T], edit target: [T], panel: Panel, grain: Grai
 
   across = panel.across()
   size = panel.columns.sum(each => each.targets.size) * panel.rows.size
-  if size <= grain.one_core { return copy_zone(source, edit target, 0, panel, across) }
+  if size <= grain.one_core {
+    copy_zone(source, edit target, 0, panel, across)
+    proof settled_is_copied(panel, 0, target.size, source, old target, target)
+  } else {
+    span = panel.targets(across)
+    zone_size = span.size().ceil_div(grain.zone_count(size))
+    copy_by_zones(source, edit target[span.low..=span.high], span.low, panel, across, zone_size)
+    proof settled_is_copied(panel, span.low, span.high + 1, source, old target, target)
+  }
+}
 
-  span = panel.targets(across)
-  zone_size = span.size().ceil_div(grain.zone_count(size))
-  target[span.low..=span.high].parallel_chunks(zone_size, (offset, edit zone) => {
-    copy_zone(source, edit zone, span.low + offset, panel, across)
+// `start` is the index of the target's first cell, and each zone has `size` cells.
+fn copy_by_zones<T: Plain>(
+  source: [T],
+  edit target: [T],
+  start: Int,
+  panel: Panel,
+  across: Span,
+  size: Int,
+) {
+  proved require panel.lies_across(across)
+  claim every at, cell in target { panel.settles(cell, (old target)[at], start + at, source) }
+
+  target.parallel_chunks(size, (offset, edit zone) => {
+    copy_zone(source, edit zone, start + offset, panel, across)
   })
 }
 

@@ -24,13 +24,50 @@ spec fn Panel.settles<T: Exact>(self, cell: T, before: T, to: Int, source: [T]) 
     or (identical(cell, before) and every from in 0..source.size { not @moves(Pair { from, to }) })
 }
 
+// It's enough to settle the cells in start..end, if the panel writes nowhere else.
+proof fn settled_is_copied<T: Exact>(
+  panel: Panel,
+  start: Int,
+  end: Int,
+  source: [T],
+  before: [T],
+  after: [T],
+) {
+  require is_same_outside(before, after, start, end - start)
+  require every at in start..end { panel.settles(after[at], before[at], at, source) }
+  require every pair: Pair {
+    if panel.moves(pair) and 0 <= pair.to < after.size { start <= pair.to < end }
+  }
+
+  claim has_copied(source, before, after, pair => panel.moves(pair))
+}
+
 // Whether the pair is at some column in left..right, in some row in top..bottom.
 spec fn Crossing.pairs_in(self, left: Int, right: Int, top: Int, bottom: Int, pair: Pair) -> Bool {
   opaque
+
+  claim if result { left < right and top < bottom }
+
   any across: Pair, down: Pair {
     is_sum(pair, @from, @to, across, down)
       and @columns.pairs_in(left, right, across)
       and @rows.pairs_in(top, bottom, down)
+  }
+}
+
+proof fn rows_add_up(
+  crossing: Crossing,
+  left: Int,
+  right: Int,
+  top: Int,
+  middle: Int,
+  bottom: Int,
+) {
+  require top <= middle <= bottom
+  claim every pair: Pair {
+    crossing.pairs_in(left, right, top, bottom, pair)
+      == (crossing.pairs_in(left, right, top, middle, pair)
+        or crossing.pairs_in(left, right, middle, bottom, pair))
   }
 }
 
