@@ -142,6 +142,8 @@ fn copy_panel<T: Plain>(source: [T], edit target: [T], panel: Panel, grain: Grai
     span = panel.targets(across)
     zone_size = span.size().ceil_div(grain.zone_count(size))
     copy_by_zones(source, edit target[span.low..=span.high], span.low, panel, across, zone_size)
+
+    // The panel moves nothing to the cells outside its span.
     proof settled_is_copied(panel, span.low, span.high + 1, source, old target, target)
   }
 }
