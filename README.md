@@ -190,8 +190,8 @@ threads and vector instructions to give what its loops say.
 - That `each_run` lists no cell twice, how long its runs are, and the one line that hands each to `visit`.
 - How much `copy_within` keeps aside. test/memory.sh measures the peak for scrolls, flips, a half turn,
   a square's transpose, scaling and untiling, and a generated test counts the parts for scrolls that wrap.
-- That a program can import the package and be released. test/importer.sh does that with the example
-  above, and with `F32` cells.
+- That a program can import the package and be released. slow/importer.sh does that with the example
+  above, and with `F32` cells. The gate doesn't run it, so run it after changing a proof.
 - The compiled threads and vector code. test/optimized.sh runs 800 generated copies with cells of 1 to 4
   bytes, 200 of them scaled, a raster of 64 million cells and a mosaic of 65,536 parts, and checks every
   cell.

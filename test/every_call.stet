@@ -1,4 +1,4 @@
-// test/importer.sh releases this from another project. It makes each of the package's calls, with
+// slow/importer.sh releases this from another project. It makes each of the package's calls, with
 // cells that are floats.
 
 import rasterview { View, copy_between, copy_within, each_run }
