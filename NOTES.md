@@ -1,7 +1,10 @@
 # Notes
 
 ## Open questions
-None.
+- Should a keyline ever be drawn on a view that shares a cell, such as an enlarged one? Its ticket says
+  that scaled views and mosaics work, and that any thickness is accepted, but it doesn't lift rules 2, 5
+  and 8. So for now a keyline is refused wherever `fill` is, even at a thickness of 0. On such a view, a
+  line could also show inside the map, against rule 11.
 
 ## Rules that must always hold
 1. A composed view shows exactly the cells that I'd get by applying its steps one at a time.
@@ -14,6 +17,8 @@ None.
    resizes round twice.
 8. I can write to a scaled view exactly when it shares no cell, and the cells that it skips never change.
 9. Scaling a map in place gives what I'd get if the source had been read first.
+10. Once a keyline is drawn, every coordinate on the line shows its value.
+11. The map inside a keyline, and the rest of the buffer, look just as they did.
 
 ## Other rules
 - A view may have a width or a height of 0. It needs no buffer, and copying it does nothing. A mosaic
@@ -36,3 +41,8 @@ None.
 - A scaled view's buffer size counts only the cells that it shows.
 - A part of a repeated mosaic that scaling skips may still be printed, with conditions that no
   coordinate meets.
+- In a view of W by H, (x, y) is on a keyline of thickness t when `x < t`, `y < t`, `x >= W - t` or
+  `y >= H - t`. Those are the view's own coordinates, so a seam gets no line. No thickness is too large.
+- A keyline is refused for the first of a negative thickness, which is a negative size, a short buffer and
+  a shared cell. The last two go by the whole view, and not just the cells on the line.
+- On a crop of a plain or tiled raster, a keyline's time goes by its own cells, and not by the map's area.
