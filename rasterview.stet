@@ -368,6 +368,39 @@ pub fn View.fill<T: Plain>(self, edit cells: [T], value: T) fails Problem {
   copy_between([value], View.strided(@width, @height, 0, 0), edit cells, self)
 }
 
+// Sets the cells within `thickness` of the view's edges to `value`. A line that reaches the middle
+// covers the whole view. Whatever the thickness, the view has to be one that `fill` would accept.
+pub fn View.draw_keyline<T: Plain>(self, edit cells: [T], thickness: Int, value: T) fails Problem {
+  if thickness < 0 { fail :negative_size }
+
+  // Checking each side alone would miss a cell that it shares with another, or with the inside.
+  @check_fits(cells.size)
+  @check_writable()
+
+  // These are the edges of what's inside the line, which may be empty.
+  (left, top) = (min(thickness, @width), min(thickness, @height))
+  (right, bottom) = (max(@width - thickness, left), max(@height - thickness, top))
+  @fill_rectangle(edit cells, 0, 0, @width, top, value)
+  @fill_rectangle(edit cells, 0, top, left, bottom, value)
+  @fill_rectangle(edit cells, right, top, @width, bottom, value)
+  @fill_rectangle(edit cells, 0, bottom, @width, @height, value)
+}
+
+// Fills the columns left..right of the rows top..bottom, in a view that's been checked already.
+fn View.fill_rectangle<T: Plain>(
+  self,
+  edit cells: [T],
+  left: Int,
+  top: Int,
+  right: Int,
+  bottom: Int,
+  value: T,
+) fails Problem {
+  (width, height) = (right - left, bottom - top)
+  (from, to) = (View.strided(width, height, 0, 0), @crop(left, top, width, height))
+  copy_pieces([value], from.pieces, edit cells, to.pieces, width * height)
+}
+
 // Copies what `from` shows of `source` to the same coordinates of `to`, in `target`.
 pub fn copy_between<T: Plain>(source: [T], from: View, edit target: [T], to: View) fails Problem {
   claim if fails { identical(target, old target) }

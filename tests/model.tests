@@ -79,6 +79,20 @@ pub fn Grid.written(self, cells: [Int], pixels: [Int]) -> List<Int> {
   after
 }
 
+// The buffer after a keyline has been drawn on the grid.
+pub fn Grid.with_keyline(self, cells: [Int], thickness: Int, value: Int) -> List<Int> {
+  var after = copy cells
+  for y in 0..@height {
+    for x in 0..@width {
+      if x < thickness or y < thickness or x >= @width - thickness or y >= @height - thickness {
+        after[@at(x, y)] = value
+      }
+    }
+  }
+
+  after
+}
+
 // What a real view says, in a form that can be compared with the model.
 pub fn grid_of(view: View) -> Grid {
   Grid(view.width, view.height, (x, y) => view.address(x, y) else panic("the view has a hole"))
