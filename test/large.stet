@@ -1,5 +1,5 @@
 // Copies a raster of 64 million cells, mosaics of 65,536 parts, and maps and inks with cells of
-// several sizes, and checks every cell.
+// several sizes, and checks every cell. It also draws a keyline round the world.
 
 import rasterview { View, copy_between, copy_within }
 
@@ -97,6 +97,32 @@ fn check_world<T: Plain + Equal>(title: Str, cell: fn(Int) -> T) {
   Console.print("{title}: passed")
 }
 
+fn best_micros<E>(work: fn() fails E) -> Int fails E {
+  var best = Int.max_value()
+  for _ in 0..30 {
+    start = Clock.monotonic()
+    work()
+    best = min(best, (Clock.monotonic() - start).micros())
+  }
+
+  best
+}
+
+fn check_keyline() {
+  world = View.tiled(21_600, 10_800, 256, 256)
+  var cells = List.filled(world.buffer_size(), u8(0))
+  world.draw_keyline(edit cells, 3, 9)
+  if cells.count(cell => cell == 9) != 194_364 { panic("the line has the wrong number of cells") }
+  if cells[514] != 9 or cells[239_479_901] != 9 { panic("the line has a gap") }
+  if cells[771] != 0 or cells[239_479_900] != 0 { panic("the line is too thick") }
+
+  // It's about 30 times as fast, which leaves room for a busy machine.
+  line = best_micros(() => world.draw_keyline(edit cells, 3, 9))
+  area = best_micros(() => world.fill(edit cells, 9))
+  if 2 * line > area { panic("a keyline's time goes by the map's area") }
+  Console.print("a keyline round the world: passed")
+}
+
 fn main() {
   plain = View.plain(side, side)
   check_layouts(plain)
@@ -104,4 +130,5 @@ fn main() {
   check_world("cells of 1 byte", noise)
   check_world("cells of 2 bytes", at => u16(noise(at)) * 255 + noise(at + 1))
   check_world("cells of 3 bytes", at => [noise(3 * at), noise(3 * at + 1), noise(3 * at + 2)])
+  check_keyline()
 }
