@@ -65,6 +65,10 @@ pub spec fn View.shares_a_cell(self) -> Bool {
   }
 }
 
+pub spec fn View.is_on_keyline(self, x: Int, y: Int, thickness: Int) -> Bool {
+  x < thickness or y < thickness or x >= @width - thickness or y >= @height - thickness
+}
+
 // Whether both indexes are in range, and have the same value.
 pub spec fn is_copy_of<T: Exact>(target: [T], to: Int, source: [T], from: Int) -> Bool {
   0 <= to < target.size and 0 <= from < source.size and identical(target[to], source[from])

@@ -9,7 +9,7 @@ part meanings, proofs/rasterview
 
 import ./copying/in_place { Move, copy_in_place }
 import ./copying/between { copy_pieces }
-import ./copying/effect { has_copied }
+import ./copying/effect { has_copied, is_at }
 import ./copying/nest { Nest, Pair }
 import ./copying/plan { Plan, are_paired }
 import ./copying/sheet { Sheet }
@@ -371,6 +371,32 @@ pub fn View.fill<T: Plain>(self, edit cells: [T], value: T) fails Problem {
 // Sets the cells within `thickness` of the view's edges to `value`. A line that reaches the middle
 // covers the whole view. Whatever the thickness, the view has to be one that `fill` would accept.
 pub fn View.draw_keyline<T: Plain>(self, edit cells: [T], thickness: Int, value: T) fails Problem {
+  claim if fails { identical(cells, old cells) }
+  claim if @shares_a_cell() { fails }
+  claim succeeds == (thickness >= 0 and @fits(cells.size) and @is_writable())
+  claim if fails reason {
+    if thickness < 0 {
+      reason is :negative_size
+    } else if not @fits(cells.size) {
+      reason is :buffer_too_small(size) and @needs(size)
+    } else {
+      reason is :shared_cell
+    }
+  }
+
+  // The line shows the value, and the map inside it and the rest of the buffer are as they were.
+  claim every x: Int, y: Int, at: Int {
+    if succeeds and @shows(x, y, at) {
+      if @is_on_keyline(x, y, thickness) {
+        is_at(value, cells, at)
+      } else {
+        is_copy_of(cells, at, old cells, at)
+      }
+    }
+  }
+
+  claim every at, cell in cells { @has_cell(at) or identical(cell, (old cells)[at]) }
+
   if thickness < 0 { fail :negative_size }
 
   // Checking each side alone would miss a cell that it shares with another, or with the inside.
@@ -396,9 +422,31 @@ fn View.fill_rectangle<T: Plain>(
   bottom: Int,
   value: T,
 ) fails Problem {
+  proved require 0 <= left <= right <= @width, 0 <= top <= bottom <= @height
+  proved require @fits(cells.size), not @shares_a_cell()
+  claim succeeds
+  claim every x: Int, y: Int, at: Int {
+    if @shows(x, y, at) {
+      if left <= x < right and top <= y < bottom {
+        is_at(value, cells, at)
+      } else {
+        is_copy_of(cells, at, old cells, at)
+      }
+    }
+  }
+
+  claim every at, cell in cells { @has_cell(at) or identical(cell, (old cells)[at]) }
+
   (width, height) = (right - left, bottom - top)
   (from, to) = (View.strided(width, height, 0, 0), @crop(left, top, width, height))
   copy_pieces([value], from.pieces, edit cells, to.pieces, width * height)
+  proof crop_shares_no_cell(self, to, left, top)
+  proof pairs_are_cells([value], from, old cells, cells, to)
+  prove every x: Int, y: Int, at: Int {
+    if @shows(x, y, at) and left <= x < right and top <= y < bottom { is_at(value, cells, at) }
+  } by {
+    prove from.shows(x - left, y - top, 0) and to.shows(x - left, y - top, at)
+  }
 }
 
 // Copies what `from` shows of `source` to the same coordinates of `to`, in `target`.

@@ -41,6 +41,37 @@ proof fn rows_share_no_cell(rows: View) {
   claim not rows.shares_a_cell() and rows.fits(rows.width * rows.height)
 }
 
+proof fn crop_shares_no_cell(view: View, crop: View, left: Size, top: Size) {
+  require not view.shares_a_cell()
+  require every x: Int, y: Int, cell: Int {
+    if crop.shows(x, y, cell) {
+      0 <= x < crop.width and 0 <= y < crop.height and view.shows(left + x, top + y, cell)
+    }
+  }
+
+  claim not crop.shares_a_cell()
+
+  prove every x: Int, y: Int, other_x: Int, other_y: Int, cell: Int {
+    if crop.shows(x, y, cell) and crop.shows(other_x, other_y, cell) {
+      x == other_x and y == other_y
+    }
+  } by {
+    cell_is_shown_once(view, left + x, top + y, left + other_x, top + other_y, cell)
+  }
+}
+
+proof fn cell_is_shown_once(
+  view: View,
+  x: Size,
+  y: Size,
+  other_x: Size,
+  other_y: Size,
+  cell: Size,
+) {
+  require not view.shares_a_cell(), view.shows(x, y, cell), view.shows(other_x, other_y, cell)
+  claim x == other_x and y == other_y
+}
+
 // If the target shares no cell, only one move leads to each of its cells, so their order is moot.
 proof fn pairs_are_cells<T: Exact>(source: [T], from: View, before: [T], after: [T], to: View) {
   require are_same_size(from, to),
