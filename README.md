@@ -27,9 +27,11 @@ fn main() {
 
   Console.print("{world.crop(300, 0, 8, 4).flip_x()}")  // 8 by 4: 65587 - x + y*256
 
-  // Fit the whole world into a corner of the page, as a locator map.
+  // Fit the whole world into a corner of the page, as a locator map with a keyline round it.
   corner = View.plain(800, 300).crop(10, 10, 150, 75)
   copy_between(cells, world.resize(150, 75), edit page, corner)
+  corner.draw_keyline(edit page, 2, 128)
+  Console.print("{page[10 * 800 + 10]}")  // 128
 
   Console.print("{View.plain(5, 4).resize(7, 8)}")  // 7 by 8: 0 + (x*5 + 2)/7 + y/2*5
   Console.print("{View.plain(10, 10).thin(3, 2)}")  // 4 by 5: 0 + x*3 + y*20
@@ -57,6 +59,7 @@ demo/main.stet prints several maps beside their formulas: `stet build demo/main.
 | `view.width`, `height`, `address(x, y)`, `buffer_size()`, `"{view}"` | Its size, a cell's index, the buffer that it needs, and its formula |
 | `view.is_writable()` | False exactly when two coordinates share a cell |
 | `view.read(cells)`, `view.fill(edit cells, value)` | Returns its cells row by row, or sets them all |
+| `view.draw_keyline(edit cells, thickness, value)` | Sets a border just inside its four edges, and leaves the rest |
 | `copy_between(source, from, edit target, to)` | Copies from one buffer to another |
 | `copy_within(edit cells, from, to)` | Copies in one buffer, as if the source had been read first |
 | `each_run(from, to, visit)` | Lists a copy's runs, for cells that are elsewhere, as in a file. A run's step in the source may be 0 |
@@ -67,6 +70,12 @@ A call that's refused fails with a `Problem`, such as `:shared_cell`, `:outside_
 Scaling picks cells and never blends them, and two resizes round twice. Enlarging makes cells shared, so
 the view can't be written to unless a crop or thinning ends that. Thinning by 0 fails with `:zero_step`,
 and resizing an empty view to one that has cells fails with `:outside_view`.
+
+A keyline's thickness counts the view's own coordinates, so it follows the map as it's shown, and a seam
+gets no line. A thickness of 0 draws nothing, one that reaches the middle covers the view, and a negative
+one fails with `:negative_size`. After that, it's refused just as `fill` is, at any thickness: for a buffer
+that's too short for the whole view, and then for a shared cell anywhere in it. So to frame an enlarged or
+repeated map, copy it to the page and draw the line there.
 
 ## Speed and memory
 A copy of more than 32,768 cells uses the cores that are idle, and its result doesn't depend on how
@@ -117,6 +126,9 @@ took about 190 ms. The first figure is for four cores, and the second for one.
   channels. If a mosaic's rasters are interleaved in any other way, or a raster's strides make it overlap
   itself, the check marks every cell in a bitmap, at up to about 2 ns each. That happens to RGB channels
   in rows whose padding isn't whole pixels, and to channels in a mosaic with a plain raster.
+- On a crop of a plain or tiled raster, a keyline's time goes by its own cells. With 1-byte cells, a
+  thickness of 3 round the world takes 0.2 ms, where filling it takes 5 ms. A view that needs the bitmap
+  above pays for its whole area.
 - `address` searches a mosaic's parts in turn, so use `read` for more than a few cells.
 - Give a mosaic all of its parts in one call. Adding 10,000 of them one at a time takes 4 s.
 - A copy from a repeated mosaic to another mosaic compares most parts of one with most of the other, which
@@ -167,12 +179,15 @@ meanings.stet, and the lemmas in the folders named proofs/.
 - `buffer_size` is the smallest buffer that has all of a view's cells. A buffer is too small exactly
   when it's shorter than that.
 - `read` returns the cells that the view shows, row by row. `fill` sets those cells and no others.
+- Once a keyline is drawn, every coordinate on the line shows its value. The map inside the line, and the
+  rest of the buffer, are as they were. It's refused just for a negative thickness, a short buffer or a
+  view that `is_writable` rejects. It then reports the first of those, and changes nothing.
 - `copy_between` and `copy_within` put each source cell at the same coordinates of the target, and
   change no other cell. In `copy_within` that's the cell as it was before the call, however the views
   overlap. The proof goes down to each cell that a kernel moves, through the plan or a scaled copy's
   tables, the cores' zones, the parts and their order.
-- A view in which two coordinates share a cell isn't writable, and `fill`, both copies and `each_run`
-  refuse it as a target.
+- A view in which two coordinates share a cell isn't writable, and `fill`, `draw_keyline`, both copies and
+  `each_run` refuse it as a target.
 - A copy is refused only for different sizes, a short source, a short target or a target that
   `is_writable` rejects, and reports the first of those. A refused copy or fill changes nothing.
 - Each run from `each_run` pairs only cells that have the same coordinates, and if the call succeeds,
@@ -195,6 +210,7 @@ threads and vector instructions to give what its loops say.
 - The compiled threads and vector code. test/optimized.sh runs 800 generated copies with cells of 1 to 4
   bytes, 200 of them scaled, a raster of 64 million cells and a mosaic of 65,536 parts, and checks every
   cell.
+- That a keyline's time doesn't go by the map's area. test/optimized.sh times the world's against a fill.
 - That a printed formula is true. A test reads those of random views back, and works out every cell.
 - Which tiled rasters are accepted, how far formulas are simplified, and that composing a huge view is
   cheap, as is judging a scaled one.

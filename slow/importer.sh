@@ -30,8 +30,10 @@ END
 stet release
 test "$(out/main)" = "255
 8 by 4: 65587 - x + y*256
+128
 7 by 8: 0 + (x*5 + 2)/7 + y/2*5
 4 by 5: 0 + x*3 + y*20
 [1, 1, -1, -1, 3, 3] true
 6 false true
-[-1, 1.5, 1]"
+[-1, 1.5, 1]
+[1, 1, 0.5, 0.5, 0.5, 0.5]"

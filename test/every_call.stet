@@ -19,4 +19,7 @@ fn main() {
   Console.print("{page} {map.read(heights) == page}")
   Console.print("{listed} {map.is_writable()} {map.address(0, 0) == 8}")
   Console.print("{world.resize(7, 1).thin(3, 1).read(heights)}")
+
+  rows.crop(0, 1, 2, 2).draw_keyline(edit page, 1, F32(0.5))
+  Console.print("{page}")
 }
