@@ -174,7 +174,7 @@ meanings.stet, and the lemmas in the folders named proofs/.
   or a side over 2^56.
 - A resized or thinned view has the right size, and shows exactly the cells that its rule picks, wherever
   it comes in a chain. `resize` is refused just for a negative size, a size over 2^56 or asking an empty
-  view for cells, and `thin` just for a negative step or a step of 0. Each reports the first of those.
+  view for cells, and `thin` just for a negative step or a step of 0. Each reports the first that applies.
 - A view shows exactly one cell at each of its coordinates, and none outside them. `address` returns it.
 - `buffer_size` is the smallest buffer that has all of a view's cells. A buffer is too small exactly
   when it's shorter than that.
@@ -184,24 +184,26 @@ meanings.stet, and the lemmas in the folders named proofs/.
   view that `is_writable` rejects. It then reports the first of those, and changes nothing.
 - `copy_between` and `copy_within` put each source cell at the same coordinates of the target, and
   change no other cell. In `copy_within` that's the cell as it was before the call, however the views
-  overlap. The proof goes down to each cell that a kernel moves, through the plan or a scaled copy's
-  tables, the cores' zones, the parts and their order.
+  overlap.
 - A view in which two coordinates share a cell isn't writable, and `fill`, `draw_keyline`, both copies and
-  `each_run` refuse it as a target.
+  `each_run` refuse it as a target. That `is_writable` accepts every other view is only tested.
 - A copy is refused only for different sizes, a short source, a short target or a target that
   `is_writable` rejects, and reports the first of those. A refused copy or fill changes nothing.
 - Each run from `each_run` pairs only cells that have the same coordinates, and if the call succeeds,
   every coordinate was in a run. It fails only for different sizes, for a target that `is_writable`
   rejects, or because `visit` failed. This assumes that `visit` doesn't itself call `each_run`.
 
-The claims about cells are proved for one cell type at a time, so your program's `stet release` proves the
-copying code again for yours, which can take two minutes. They're about the source code, and take Stet's
-threads and vector instructions to give what its loops say.
+The rules about cells are proved for particular cell types, and not for every type, though all types share
+the same source code. The proofs assume that Stet's threads and vector instructions do what that code says.
+
+Your program's `stet release` doesn't prove these rules again, for your cell type or any other. It only
+proves some inner steps of the copying code, which can take two minutes. To check the package's own proofs
+from your project, run `stet prove deps`.
 
 ## What's only tested
-- **That a view with no shared cell is writable.** The proof would still pass if `is_writable` rejected
-  too much. It's compared with a plain table of addresses, on random chains of steps and on every small
-  choice of strides.
+- **That a view with no shared cell is writable.** The proofs would still pass if `is_writable` rejected
+  too much, and so refused a good fill, keyline or copy. It's compared with a plain table of addresses, on
+  random chains of steps and on every small choice of strides.
 - That `each_run` lists no cell twice, how long its runs are, and the one line that hands each to `visit`.
 - How much `copy_within` keeps aside. test/memory.sh measures the peak for scrolls, flips, a half turn,
   a square's transpose, scaling and untiling, and a generated test counts the parts for scrolls that wrap.
@@ -215,4 +217,4 @@ threads and vector instructions to give what its loops say.
 - Which tiled rasters are accepted, how far formulas are simplified, and that composing a huge view is
   cheap, as is judging a scaled one.
 - That nothing panics or loops forever. Every index and sum that the compiler can't prove safe is
-  checked at run time. So is that an axis doesn't begin or end in a gap, where code relies on that.
+  checked at run time.
