@@ -3,16 +3,11 @@
 // memory.
 
 import rasterview { View, copy_within }
-import unix { Process }
+import ./peak { peak_bytes }
 
 // The raster takes 64 MB, and a part takes at most one. The rest of the limit is for the threads.
 const side = 8000
 const most_bytes_aside = 12 << 20
-
-fn peak_bytes() -> Int {
-  :ok(_, _, bytes) = Process.resource_usage() else panic("the peak memory can't be read")
-  bytes
-}
 
 fn moves_in(raster: View) -> List<(Text, View, View)> {
   (upper, lower) = (raster.crop(0, 0, side - 3, side - 5), raster.crop(3, 5, side - 3, side - 5))

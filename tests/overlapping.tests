@@ -43,3 +43,11 @@ test "a copy within a short buffer is refused, and an empty one does nothing" {
   copy_within(edit cells, View.plain(0, 2), View.plain(0, 2))
   expect cells == numbered(4)
 }
+
+test "every other column can be moved up by a cell" {
+  raster = View.plain(4, 3)
+  columns = View.side_by_side(List.filled_by(4, x => raster.crop(x, x % 2, 1, 2)))
+  var cells = numbered(12)
+  copy_within(edit cells, columns, raster.crop(0, 0, 4, 2))
+  expect cells == [0, 5, 2, 7, 4, 9, 6, 11, 8, 9, 10, 11]
+}

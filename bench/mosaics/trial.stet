@@ -1,0 +1,66 @@
+// Checks one copy of bytes: its cells, its extra memory, and its time beside reading first.
+
+import rasterview { View, copy_between, copy_within }
+import ../peak { peak_bytes }
+
+pub data Trial {
+  from: View,
+  to: View,
+  most_megabytes: Int,
+  is_timed: Bool = true,
+  // Some addresses in the source, each with the one in the target that should get its cell.
+  moves: List<(Int, Int)> = [],
+}
+
+pub type Place = within | between
+pub type Fault = wrong_cells | too_much_memory | too_slow
+
+// A busy machine can spoil a timing, so a copy gets several tries.
+const tries = 5
+
+fn noise(at: Int) -> u8 { u8((u64(at) *% 0x9e37_79b9_7f4a_7c15) >> 56) }
+
+// A process only has one peak of memory, so it can only run one trial.
+pub fn Trial.run(self, place: Place) {
+  at_start = peak_bytes()
+  source = List.filled_by(max(@from.buffer_size(), @to.buffer_size()), noise)
+  var cells = copy source
+  before = peak_bytes()
+  if before - at_start < cells.size { panic("the peak memory doesn't show the rasters") }
+
+  var copying = @time_copy(source, edit cells, place)
+  extra = (peak_bytes() - before) / 1_000_000
+  var expected = copy source
+  var reading = @time_reading_first(source, edit expected)
+  Console.print("  {extra} MB extra and {copying.ms()} ms. Reading first took {reading.ms()} ms.")
+
+  if cells != expected or @moves.any(((from, to)) => cells[to] != source[from]) {
+    fail Fault.wrong_cells
+  }
+
+  if extra > @most_megabytes { fail Fault.too_much_memory }
+  for _ in 1..tries {
+    if not @is_timed or copying <= reading * 5 { return }
+
+    copying = min(copying, @time_copy(source, edit cells, place))
+    reading = min(reading, @time_reading_first(source, edit expected))
+  }
+
+  if copying > reading * 5 { fail Fault.too_slow }
+}
+
+fn Trial.time_copy(self, source: [u8], edit cells: [u8], place: Place) -> Duration {
+  start = Clock.monotonic()
+  match place {
+    :within => copy_within(edit cells, @from, @to)
+    :between => copy_between(source, @from, edit cells, @to)
+  }
+
+  Clock.monotonic() - start
+}
+
+fn Trial.time_reading_first(self, source: [u8], edit cells: [u8]) -> Duration {
+  start = Clock.monotonic()
+  copy_between(@from.read(source), View.plain(@to.width, @to.height), edit cells, @to)
+  Clock.monotonic() - start
+}

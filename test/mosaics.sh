@@ -1,0 +1,10 @@
+#!/bin/sh
+# Measures the memory and time of copies between mosaics of thin parts, each in its own process.
+set -e
+stet build bench/mosaics/main.stet -o tmp/mosaics
+export STET_CORES=4
+
+for name in tiled-stagger plain-stagger large-stagger from-strips to-strips wide-strips staggered-rows
+do
+  tmp/mosaics within "$name"
+done
