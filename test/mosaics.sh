@@ -8,3 +8,7 @@ for name in tiled-stagger plain-stagger large-stagger from-strips to-strips wide
 do
   tmp/mosaics within "$name"
 done
+
+for seed in $(seq 16); do
+  tmp/mosaics within "$seed"
+done
