@@ -3,9 +3,9 @@
 
 import random
 import ./copying/grain { Grain }
+import ./copying/in_place { Division }
 import ./copying/schedule { safe_order }
 import ./formula/axis { Axis }
-import ./overlap/footprints { overwriters_of }
 import ./tests/samples {
   Sample, any_channels, any_map, any_pair, any_part, any_raster, any_scaled_map, any_small_raster,
   any_step, numbered,
@@ -28,6 +28,8 @@ fn any_fine_grain(edit rng: random.Rng) -> Grain {
     panel_side: 1 + rng.below(30),
     table_reach: 1 + rng.below(30),
     part: 1 + rng.below(24),
+    piece: [0, 0, 0, 1, 8][rng.below(5)],
+    overlaps: if rng.below(8) == 0 { 1 } else { 1 << 20 },
   }
 }
 
@@ -80,7 +82,7 @@ test "so does one between turned crops that mostly overlap" (seed: u64) {
   if to.grid.has_shared_cell() { return }
 
   for turned in turns {
-    expect_source_read_first(any_part(edit rng, turned, 7, 8), to, Grain { part: 1 })
+    expect_source_read_first(any_part(edit rng, turned, 7, 8), to, Grain { part: 1, piece: 0 })
   }
 }
 
@@ -110,8 +112,8 @@ test "a scaled map is copied exactly, to or from another, and in place" (seed: u
 
 // The most cells that a copy in place has aside at once, if its parts have 64 cells.
 fn most_cells_aside(from: View, to: View) -> Int {
-  parts = move_between(from, to).parts(Grain { part: 64 })
-  overwriters = overwriters_of(parts.map(part => part.from[..]), parts.map(part => part.to[..]))
+  Division { parts, overwriters } =
+    move_between(from, to).divided(Grain { part: 64, piece: 0 }) else return to.width * to.height
   var aside = 0, most = 0
   for step in safe_order(overwriters) {
     if step is :save(index) { aside += parts[index].width * parts[index].height }

@@ -16,6 +16,10 @@ pub data Grain {
   table_reach: Count = 1 << 12,
   // The most cells in a part of a copy within a buffer. They should fit in the cores' caches.
   part: Count = 1 << 20,
+  // A part's crop of one piece costs about as much as keeping this many cells aside.
+  piece: Size = 512,
+  // The most overlaps between parts that are worth listing, for every `part` cells.
+  overlaps: Size = 1 << 12,
 }
 
 pub type Count = Size where it >= 1

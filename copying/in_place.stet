@@ -7,20 +7,16 @@
 part proofs/in_place
 
 import ../formula/layout { Layout }
-import ../formula/piece {
-  Piece, addresses_of, all_cropped, any_has_scale, any_shows, has_cell, is_unshared,
-}
+import ../formula/piece { Piece, addresses_of, all_cropped, any_shows, has_cell, is_unshared }
 import ../overlap/footprints { overlap, overwriters_of }
 import ../overlap/sharing { unrepeated_piece_is_unshared }
 import ./between { Starts, copy_pieces }
+import ./dividing { Shape, shape_of_parts }
 import ./effect { has_copied, is_moved_to, is_same_outside }
 import ./grain { Grain }
 import ./nest { Pair }
 import ./plan { are_paired }
 import ./schedule { Step, may_follow, safe_order, stage_of }
-
-// Every part might overlap every other, so a huge copy gets larger parts and not more of them.
-const most_parts = 4096
 
 // Two views of this size. Both fit the buffer, and `to` has no shared cell.
 pub data Move { width: Size, height: Size, from: List<Piece>, to: List<Piece> }
@@ -50,19 +46,43 @@ pub fn copy_in_place<T: Plain>(edit cells: [T], move: Move, grain: Grain = Grain
   proved require move.fits(cells.size)
   claim has_copied(old cells, old cells, cells, pair => move.pairs(pair))
 
-  piece = move.to.first() else return
-  var spare = List<List<T>>()
-  if move.size() <= grain.part or move.is_apart() { return move.run(edit cells, edit spare, grain) }
+  if move.to.is_empty() { return }
 
-  parts = (if piece.runs_down() { move.transposed() } else { move }).parts(grain)
-  copy_parts(edit cells, parts, edit spare, grain)
+  var spare = List<List<T>>()
+  if move.size() > grain.part and not move.is_apart() and move.divided(grain) is some(division) {
+    copy_parts(edit cells, division.parts, division.overwriters, edit spare, grain)
+  } else {
+    move.run(edit cells, edit spare, grain)
+  }
 }
 
-fn copy_parts<T: Plain>(edit cells: [T], parts: [Move], edit spare: List<List<T>>, grain: Grain) {
+// A move's parts, and for each, the others that may overwrite its source.
+pub data Division { parts: List<Move>, overwriters: List<List<Int>> }
+
+// Returns none if keeping track of the parts would cost more than it saved.
+pub fn Move.divided(self, grain: Grain) -> Division? {
+  proved require @is_bounded()
+  claim if result is some(Division { parts, overwriters }) {
+    @is_made_of(parts) and lists_overlaps(overwriters, parts)
+  }
+
+  parts = try if @to[0].runs_down() { @transposed().parts(grain) } else { @parts(grain) }
+  (sources, targets) = (parts.map(part => part.from[..]), parts.map(part => part.to[..]))
+  overwriters = try overwriters_of(sources, targets, @size() / grain.part * grain.overlaps)
+  Division { parts, overwriters }
+}
+
+fn copy_parts<T: Plain>(
+  edit cells: [T],
+  parts: [Move],
+  overwriters: [List<Int>],
+  edit spare: List<List<T>>,
+  grain: Grain,
+) {
   proved require every part in parts { part.fits(cells.size) }
+  proved require lists_overlaps(overwriters, parts)
   claim has_copied(old cells, old cells, cells, pair => any_pairs(parts, pair))
 
-  overwriters = overwriters_of(parts.map(part => part.from[..]), parts.map(part => part.to[..]))
   steps = safe_order(overwriters)
   var saved = List.filled_by(parts.size, _ => Saved<T> { cells: [], pieces: [] })
   for done, step in steps {
@@ -167,23 +187,16 @@ fn Move.slots(self, grain: Grain) -> Piece {
   slots
 }
 
-fn Move.size(self) -> Size { @width * @height }
+pub fn Move.size(self) -> Size { @width * @height }
 
 fn Move.is_apart(self) -> Bool { not addresses_of(@from).meets(addresses_of(@to)) }
 
-// Strips of whole rows, or squares if the source runs the other way. A scaled copy gets squares
-// too, since each part has to list its columns and rows.
-pub fn Move.parts(self, grain: Grain) -> List<Move> {
+// Returns none if its pieces are too thin to be worth cutting.
+pub fn Move.parts(self, grain: Grain) -> List<Move>? {
   proved require @is_bounded()
-  claim every part in result { part.fits_like(self) }
-  claim every pair: Pair { any_pairs(result, pair) == @pairs(pair) }
+  claim if result is some(parts) { @is_made_of(parts) }
 
-  size = max(grain.part, @size() / most_parts)
-  side = max(power_of_two_within(size.isqrt()), size / @height)
-  is_square = @from[0].runs_down() or any_has_scale(@from) or any_has_scale(@to)
-  width = min(@width, if is_square { side } else { size })
-  height = power_of_two_within(size / width)
-
+  Shape { width, height } = try shape_of_parts(self, grain)
   var parts = List<Move>()
   for top in 0..@height by height {
     invariant every pair: Pair {
@@ -208,13 +221,6 @@ fn Move.columns(self, width: Size) -> List<Move> {
   }
 
   parts
-}
-
-// Parts with such sides tend to line up with tiles.
-fn power_of_two_within(limit: Size) -> Int {
-  require limit >= 1
-
-  1 << (u64(limit).bit_width() - 1)
 }
 
 fn Move.part(self, left: Size, top: Size, width: Size, height: Size) -> Move {

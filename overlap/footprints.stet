@@ -20,16 +20,18 @@ pub spec fn overlap(one: [Piece], other: [Piece]) -> Bool {
 
 // For each source, lists the targets that have a cell in common with it, apart from the one with
 // the same index. It may also list one that's just interleaved with it, or list one twice.
-pub fn overwriters_of(sources: [[Piece]], targets: [[Piece]]) -> List<List<Int>> {
-  claim result.size == sources.size
-  claim every reader, source in sources {
-    every writer, target in targets {
-      if reader != writer and overlap(source, target) { result[reader].has(writer) }
+// Returns none if the lists would have more than `limit` entries in all.
+pub fn overwriters_of(sources: [[Piece]], targets: [[Piece]], limit: Int) -> List<List<Int>>? {
+  claim if result is some(lists) {
+    lists.size == sources.size and every reader, source in sources {
+      every writer, target in targets {
+        if reader != writer and overlap(source, target) { lists[reader].has(writer) }
+      }
     }
   }
 
   (these, those) = (footprints_of(sources), footprints_of(targets))
-  var overwriters = List.filled(sources.size, List<Int>())
+  var overwriters = List.filled(sources.size, List<Int>()), entries = 0
   var sweep = Sweep(these.map(extent_of), those.map(extent_of))
   while sweep.next() is some((this, that)) {
     invariant every one, source in these {
@@ -43,7 +45,9 @@ pub fn overwriters_of(sources: [[Piece]], targets: [[Piece]]) -> List<List<Int>>
 
     (reader, writer) = (these[this].owner, those[that].owner)
     if reader != writer and not are_apart(these[this].place, those[that].place) {
+      if entries >= limit { return none }
       overwriters[reader].push(writer)
+      entries += 1
     }
   }
 

@@ -28,6 +28,11 @@ spec fn Move.fits_like(self, whole: Move) -> Bool {
   }
 }
 
+spec fn Move.is_made_of(self, parts: [Move]) -> Bool {
+  (every part in parts { part.fits_like(self) })
+    and every pair: Pair { any_pairs(parts, pair) == @pairs(pair) }
+}
+
 proof fn part_is_cropped(whole: Move, part: Move, left: Size, top: Size) {
   require left + part.width <= whole.width, top + part.height <= whole.height
   require every x: Int, y: Int, cell: Int {

@@ -1,0 +1,66 @@
+// Chooses how large to make the parts of a copy that keeps cells aside. This affects only speed and
+// memory.
+//
+// Small parts keep few cells aside, but each part has its own crop of every piece that it crosses.
+// If the pieces are thin, those crops can take far more memory and time than the cells do.
+
+import ../formula/axis { Axis }
+import ../formula/piece { Piece, any_has_scale }
+import ./grain { Grain }
+import ./in_place { Move }
+
+// Every part might overlap every other, so a huge copy gets larger parts and not more of them.
+const most_parts = 4096
+
+pub data Shape { width: Size, height: Size }
+
+// The shape that should take the least memory, or none if that's to keep the whole view aside.
+pub fn shape_of_parts(move: Move, grain: Grain) -> Shape? {
+  // Each row of parts looks at all of the pieces, which takes an eighth as long as cropping them.
+  looking = (move.from.size + move.to.size) * grain.piece / 8
+  smallest = max(max(grain.part, move.size() / most_parts), looking)
+
+  var best: Shape? = none, least = Int(move.size())
+  for doublings in reverse 0..u64(move.size() / smallest).bit_width() {
+    shape = Shape.within(smallest << doublings, move)
+    crops = (shape.crops_of(move.from) + shape.crops_of(move.to)) * grain.piece
+    if crops > least { break }
+
+    // A scroll that wraps keeps about the square root of its number of parts aside.
+    aside = (shape.width * shape.height).isqrt() * move.size().isqrt()
+    if crops + aside <= least { (best, least) = (shape, crops + aside) }
+  }
+
+  best
+}
+
+// Strips of whole rows, or squares if the source runs the other way. A scaled copy gets squares
+// too, since each part has to list its columns and rows.
+fn Shape.within(size: Size, move: Move) -> Shape {
+  side = max(power_of_two_within(size.isqrt()), size / move.height)
+  is_square = move.from[0].runs_down() or any_has_scale(move.from) or any_has_scale(move.to)
+  width = min(move.width, if is_square { side } else { size })
+  Shape { width, height: power_of_two_within(size / width) }
+}
+
+// Parts with such sides tend to line up with tiles.
+fn power_of_two_within(limit: Size) -> Int {
+  require limit >= 1
+
+  1 << (u64(limit).bit_width() - 1)
+}
+
+fn Shape.crops_of(self, pieces: [Piece]) -> Int {
+  pieces.sum(piece => bands_crossed(piece.x, @width) * bands_crossed(piece.y, @height))
+}
+
+// How many bands of `size` coordinates the axis has some of.
+fn bands_crossed(axis: Axis, size: Size) -> Int {
+  var count = 0, next = 0
+  while axis.next_covered(next) is some(at) {
+    count += 1
+    next = at - at % size + size
+  }
+
+  count
+}
