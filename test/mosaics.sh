@@ -9,6 +9,11 @@ do
   tmp/mosaics within "$name"
 done
 
+for name in columns-to-rows wrapped-columns-to-rows motif; do
+  tmp/mosaics between "$name"
+  tmp/mosaics within "$name"
+done
+
 for seed in $(seq 16); do
   tmp/mosaics within "$seed"
 done

@@ -19,6 +19,9 @@ pub fn known_trial(name: Str) -> Trial? {
       turned = stagger(tiled.transpose(), 32)
       small(turned.from.transpose(), turned.to.transpose())
     }
+    "columns-to-rows" => half_turn(plain)
+    "wrapped-columns-to-rows" => between_wraps(plain)
+    "motif" => from_motif(tiled)
     else => none
   }
 }
@@ -55,4 +58,46 @@ fn reversed_strips(raster: View, columns: Int) -> View {
 fn from_thin_strips(world: View) -> Trial {
   moves = [0, 1].map(x => (at(world, 21_598 + x, 0), at(world, x, 0)))
   Trial { from: reversed_strips(world, 2), to: world, most_megabytes: 300, moves }
+}
+
+fn half_turn(world: View) -> Trial {
+  Trial {
+    from: reversed_strips(world, 1),
+    to: reversed_strips(world.transpose(), 1).transpose(),
+    most_megabytes: 300,
+    moves: [
+      (at(world, 21_599, 10_799), at(world, 0, 0)),
+      (at(world, 3, 5), at(world, 21_596, 10_794)),
+    ],
+  }
+}
+
+// Column x begins at row x.
+fn wrapped_columns(raster: View) -> View {
+  twice = raster.repeat(1, 2)
+  View.side_by_side(
+    List.filled_by(raster.width, x => twice.crop(x, x % raster.height, 1, raster.height))
+  )
+}
+
+fn between_wraps(world: View) -> Trial {
+  Trial {
+    from: wrapped_columns(world),
+    to: wrapped_columns(world.transpose()).transpose(),
+    most_megabytes: 300,
+    moves: [(at(world, 3, 5), at(world, 5, 2)), (at(world, 21_599, 0), at(world, 0, 1))],
+  }
+}
+
+fn from_motif(world: View) -> Trial {
+  motif = View.stacked(List.filled_by(10, j => {
+    View.side_by_side(List.filled_by(10, i => world.crop(3 * i, 3 * j, 2, 2)))
+  }))
+
+  Trial {
+    from: motif.repeat(1080, 540),
+    to: reversed_strips(world, 2),
+    most_megabytes: 300,
+    moves: [(at(world, 27, 0), at(world, 0, 0)), (at(world, 1, 28), at(world, 21_599, 10_799))],
+  }
 }
