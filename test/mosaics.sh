@@ -15,5 +15,7 @@ for name in columns-to-rows wrapped-columns-to-rows motif; do
 done
 
 for seed in $(seq 16); do
-  tmp/mosaics within "$seed"
+  tmp/mosaics within one_mosaic "$seed"
+  tmp/mosaics between two_mosaics "$seed"
+  tmp/mosaics within two_mosaics "$seed"
 done

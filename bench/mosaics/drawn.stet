@@ -6,14 +6,23 @@ import ./trial { Trial }
 
 type Mosaic { view: View, parts: Int }
 
+// With one mosaic, the other view is a whole raster.
+pub type Kind = one_mosaic | two_mosaics
+
 // However thin the parts, a copy may take about its view's cells, and a little for each part.
-pub fn drawn_trial(seed: u64) -> Trial {
+pub fn drawn_trial(kind: Kind, seed: u64) -> Trial {
   var rng = random.new(seed)
   width = 2000 + rng.below(16_000)
   height = 60_000_000 / width
-  var from = any_strips(edit rng, width, height)
-  var to = Mosaic { view: any_raster(edit rng, width, height), parts: 1 }
-  if rng.below(2) == 0 { swap(edit from, edit to) }
+  strips = any_strips(edit rng, width, height)
+  (from, to) = match kind {
+    :one_mosaic => {
+      raster = Mosaic { view: any_raster(edit rng, width, height), parts: 1 }
+      if rng.below(2) == 0 { (raster, strips) } else { (strips, raster) }
+    }
+    :two_mosaics if rng.below(3) == 0 => (any_wallpaper(edit rng, width, height), strips)
+    :two_mosaics => (any_strips(edit rng, width, height), strips)
+  }
 
   most_bytes = width * height / 10 * 11 + (from.parts + to.parts) * 1500
   Trial { from: from.view, to: to.view, most_megabytes: most_bytes / 1_000_000 }
@@ -50,4 +59,17 @@ fn any_columns(edit rng: Rng, raster: View) -> Mosaic {
 
   if rng.below(2) == 0 { strips.reverse() } else { rng.shuffle(edit strips) }
   Mosaic { view: View.side_by_side(strips), parts: strips.size }
+}
+
+// A motif of up to 16 by 16 small parts, repeated.
+fn any_wallpaper(edit rng: Rng, width: Int, height: Int) -> Mosaic {
+  raster = any_raster(edit rng, width, height)
+  (across, down, side) = (1 + rng.below(16), 1 + rng.below(16), 1 + rng.below(4))
+  motif = View.stacked(List.filled_by(down, _ => {
+    View.side_by_side(List.filled_by(across, _ => {
+      raster.crop(rng.below(width - side), rng.below(height - side), side, side)
+    }))
+  }))
+
+  Mosaic { view: motif.repeat(width, height).crop(0, 0, width, height), parts: across * down }
 }

@@ -1,15 +1,24 @@
 // Measures one copy between mosaics of thin parts, and fails if it costs too much. Pass `within` or
-// `between`, and then the name of a copy in known.stet, or a seed to draw one from.
+// `between`, and then the name of a copy in known.stet, or a kind in drawn.stet and a seed.
 
-import ./drawn { drawn_trial }
+import ./drawn { Kind, drawn_trial }
 import ./known { known_trial }
-import ./trial { Place }
+import ./trial { Place, Trial }
 
 data BadArguments {}
 
+fn trial_for(words: [Text]) -> Trial? {
+  match words {
+    [name] => known_trial(name)
+    [kind, seed] => drawn_trial(try Kind.from_name(kind), try seed.to_u64())
+    else => none
+  }
+}
+
 fn main() {
-  [place, name] = Env.args().map(arg => arg.utf8_lossy()) else fail BadArguments {}
-  Console.print("{name}, {place}:")
-  trial = known_trial(name) else drawn_trial(name.to_u64() else fail BadArguments {})
-  trial.run(Place.from_name(place) else fail BadArguments {})
+  words = Env.args().map(arg => arg.utf8_lossy())
+  Console.print("{words.join(" ")}:")
+  place = Place.from_name(words.first() else "") else fail BadArguments {}
+  trial = trial_for(words[1..]) else fail BadArguments {}
+  trial.run(place)
 }
