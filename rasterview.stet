@@ -7,9 +7,10 @@ pub module
 
 part meanings, proofs/rasterview
 
-import ./copying/in_place { Move, copy_in_place }
+import ./copying/in_place { Move, copy_in_place, copy_indirectly }
 import ./copying/between { copy_pieces }
 import ./copying/effect { has_copied, is_at }
+import ./copying/effort { is_quicker_aside }
 import ./copying/nest { Nest, Pair }
 import ./copying/plan { Plan, are_paired }
 import ./copying/sheet { Sheet }
@@ -465,7 +466,12 @@ pub fn copy_between<T: Plain>(source: [T], from: View, edit target: [T], to: Vie
   claim if succeeds { is_copied(source, from, old target, target, to) }
 
   check_copy(source.size, from, target.size, to)
-  copy_pieces(source, from.pieces, edit target, to.pieces, to.width * to.height)
+  if is_quicker_aside(from.pieces, to.pieces, to.width, to.height) {
+    copy_indirectly(source, edit target, move_between(from, to))
+  } else {
+    copy_pieces(source, from.pieces, edit target, to.pieces, to.width * to.height)
+  }
+
   proof pairs_are_cells(source, from, old target, target, to)
 }
 

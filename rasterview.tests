@@ -8,7 +8,7 @@ import ./copying/schedule { safe_order }
 import ./formula/axis { Axis }
 import ./tests/samples {
   Sample, any_channels, any_map, any_pair, any_part, any_raster, any_scaled_map, any_small_raster,
-  any_step, numbered,
+  any_step, any_strips, numbered, plain,
 }
 
 fn expect_source_read_first(from: Sample, to: Sample, grain: Grain) {
@@ -38,6 +38,10 @@ fn expect_exact_copy(from: Sample, to: Sample, grain: Grain) {
   var target = List.filled(to.grid.buffer_size(), -1)
   expected = to.grid.written(target, from.grid.read(source))
   copy_pieces(source, from.view.pieces, edit target, to.view.pieces, to.grid.addresses.size, grain)
+  expect target == expected
+
+  target.fill(-1)
+  copy_indirectly(source, edit target, move_between(from.view, to.view), grain)
   expect target == expected
 }
 
@@ -105,6 +109,28 @@ test "a scaled map is copied exactly, to or from another, and in place" (seed: u
     (any_scaled_map(edit rng, width, height, 30), any_map(edit rng, width, height))
   shrunk = any_scaled_map(edit rng, width, height, 100)
   for (from, to) in [(scaled, unscaled), (unscaled, shrunk), (scaled, shrunk)] {
+    expect_exact_copy(from, to, grain)
+    expect_source_read_first(from, to, grain)
+  }
+}
+
+test "strips, wallpaper and scaled maps are copied exactly to other strips" (seed: u64) {
+  var rng = random.new(seed)
+  (width, height) = (8 + rng.below(16), 8 + rng.below(16))
+  strips = any_strips(edit rng, any_map(edit rng, width, height))
+  wallpaper = any_part(edit rng, strips.crop(0, 0, 5, 3), width, height)
+  scaled = any_scaled_map(edit rng, width, height, 30)
+
+  // Every source ends before the plain raster begins.
+  raster = if rng.below(2) == 0 {
+    any_map(edit rng, width, height)
+  } else {
+    plain(width, height, 3000)
+  }
+
+  to = any_strips(edit rng, raster)
+  for from in [strips, wallpaper, scaled] {
+    grain = if rng.below(2) == 0 { Grain {} } else { Grain { part: 30 + rng.below(200), piece: 0 } }
     expect_exact_copy(from, to, grain)
     expect_source_read_first(from, to, grain)
   }

@@ -2,7 +2,7 @@
 //
 // Really reading it all first could double the memory that a huge raster takes. So a copy is cut
 // into parts that fit in the cache, and a part is only kept aside while another needs the place it
-// came from.
+// came from. A copy between two buffers can go by the same parts, if a direct one would be slow.
 
 part proofs/in_place
 
@@ -13,6 +13,7 @@ import ../overlap/sharing { unrepeated_piece_is_unshared }
 import ./between { Starts, copy_pieces }
 import ./dividing { Shape, shape_of_parts }
 import ./effect { has_copied, is_moved_to, is_same_outside }
+import ./effort { is_quicker_aside }
 import ./grain { Grain }
 import ./nest { Pair }
 import ./plan { are_paired }
@@ -46,13 +47,34 @@ pub fn copy_in_place<T: Plain>(edit cells: [T], move: Move, grain: Grain = Grain
   proved require move.fits(cells.size)
   claim has_copied(old cells, old cells, cells, pair => move.pairs(pair))
 
-  if move.to.is_empty() { return }
+  if move.to.is_empty() or move.run_directly(edit cells, grain) { return }
 
   var spare = List<List<T>>()
-  if move.size() > grain.part and not move.is_apart() and move.divided(grain) is some(division) {
+  if move.size() > grain.part and move.divided(grain) is some(division) {
     copy_parts(edit cells, division.parts, division.overwriters, edit spare, grain)
   } else {
-    move.run(edit cells, edit spare, grain)
+    var saved = move.save(cells, edit spare, grain)
+    move.restore(edit saved, edit cells, edit spare, grain)
+  }
+}
+
+// Copies from one buffer to another, by setting each part aside in turn.
+pub fn copy_indirectly<T: Plain>(
+  source: [T],
+  edit target: [T],
+  move: Move,
+  grain: Grain = Grain {},
+) {
+  proved require move.fits(source.size)
+  claim has_copied(source, old target, target, pair => move.pairs(pair))
+
+  parts = move.parts(grain) else [move]
+  var spare = List<List<T>>()
+  for done, part in parts {
+    invariant has_copied(source, old target, target, pair => any_pairs(parts[..done], pair))
+
+    var saved = part.save(source, edit spare, grain)
+    part.restore(edit saved, edit target, edit spare, grain)
   }
 }
 
@@ -111,13 +133,25 @@ fn Move.run<T: Plain>(self, edit cells: [T], edit spare: List<List<T>>, grain: G
   proved require @fits(cells.size)
   claim has_copied(old cells, old cells, cells, pair => @pairs(pair))
 
+  if @run_directly(edit cells, grain) { return }
+
+  var saved = @save(cells, edit spare, grain)
+  @restore(edit saved, edit cells, edit spare, grain)
+}
+
+// Does a move with no cells aside. If that's unsafe or slow, it does nothing and returns false.
+fn Move.run_directly<T: Plain>(self, edit cells: [T], grain: Grain) -> Bool {
+  claim if result {
+    has_copied(old cells, old cells, cells, pair => @pairs(pair))
+  } else {
+    identical(cells, old cells)
+  }
+
   (source, target) = (addresses_of(@from), addresses_of(@to))
+  if source.meets(target) or is_quicker_aside(@from, @to, @width, @height, grain) { return false }
 
   split = max(source.low, target.low)
-  if source.meets(target) {
-    var saved = @save(cells, edit spare, grain)
-    @restore(edit saved, edit cells, edit spare, grain)
-  } else if source.low < target.low {
+  if source.low < target.low {
     starts = Starts { target: split }
     copy_pieces(cells[..split], @from, edit cells[split..], @to, @size(), grain, starts)
     proof copied_across(self, starts, split, cells.size - split, old cells, cells)
@@ -126,6 +160,8 @@ fn Move.run<T: Plain>(self, edit cells: [T], edit spare: List<List<T>>, grain: G
     copy_pieces(cells[split..], @from, edit cells[..split], @to, @size(), grain, starts)
     proof copied_across(self, starts, cells.size - split, split, old cells, cells)
   }
+
+  true
 }
 
 // A move's source cells, while they're kept aside, and the view that says where each one is.
@@ -152,9 +188,8 @@ fn Move.restore<T: Plain>(
   edit spare: List<List<T>>,
   grain: Grain,
 ) {
-  proved require @fits(cells.size)
   claim every source: List<T> {
-    if (old saved).holds(self, source) {
+    if @fits(source.size) and (old saved).holds(self, source) {
       has_copied(source, old cells, cells, pair => @pairs(pair))
     }
   } by {
@@ -165,13 +200,11 @@ fn Move.restore<T: Plain>(
   spare.push(saved.cells.take())
 }
 
-// Cells are saved in about the target's order, so that each core restores those that it saved.
+// Where each cell is kept while it's aside.
 fn Move.slots(self, grain: Grain) -> Piece {
   claim is_unshared([result]) and @has_slots([result], result.layout.end)
 
-  period = @to[0].x.period()
-  panel = if grain.tile_side <= period <= @width / 4 { period } else { @width }
-  layout = Layout.tiled(@width, @height, panel, @height, 0) catch _ {
+  layout = Layout.tiled(@width, @height, @panel_width(grain), @height, 0) catch _ {
     panic("a writable view has more cells than its buffer")
   }
 
@@ -187,9 +220,19 @@ fn Move.slots(self, grain: Grain) -> Piece {
   slots
 }
 
-pub fn Move.size(self) -> Size { @width * @height }
+// Cells are saved in about the target's order, so that each core restores those that it saved.
+fn Move.panel_width(self, grain: Grain) -> Int {
+  period = @to[0].x.period()
+  if not (grain.tile_side <= period <= @width / 4) { return @width }
+  if @from.size == 1 and @to.size == 1 { return period }
 
-fn Move.is_apart(self) -> Bool { not addresses_of(@from).meets(addresses_of(@to)) }
+  // All of a mosaic may be aside at once, so its last panel mustn't add much padding. And if it's
+  // repeated, panels would cut each of its pieces into many runs.
+  is_padded = @width.round_up(period) - @width > @width / 16
+  if is_padded or @from.any(piece => piece.x.stride == 0) { @width } else { period }
+}
+
+pub fn Move.size(self) -> Size { @width * @height }
 
 // Returns none if its pieces are too thin to be worth cutting.
 pub fn Move.parts(self, grain: Grain) -> List<Move>? {

@@ -206,6 +206,9 @@ pub fn Piece.cropped(self, left: Int, top: Int, width: Int, height: Int) -> Piec
 
   claim if result is some(kept) { kept.lies_in(width, height) }
 
+  // Most of a mosaic's pieces miss a band of rows, and this is much quicker than cropping them.
+  if @y.end <= top or @y.first >= top + height { return none }
+
   across = try @x.cropped(left, left + width)
   down = try @y.cropped(top, top + height)
   Piece { ..self, x: across.shifted(-left), y: down.shifted(-top) }

@@ -1,6 +1,6 @@
 import random
 import rasterview { View, copy_between }
-import ./samples { Sample, any_map, any_pair, numbered, plain, strided, tiled }
+import ./samples { Sample, any_map, any_pair, any_strips, numbered, plain, strided, tiled }
 
 fn expect_exact_copy(from: Sample, to: Sample) {
   source = numbered(from.grid.buffer_size())
@@ -22,6 +22,13 @@ test "so does a copy between larger maps" (seed: u64) {
   var rng = random.new(seed)
   (width, height) = (1 + rng.below(80), 1 + rng.below(80))
   expect_exact_copy(any_map(edit rng, width, height), any_map(edit rng, width, height))
+}
+
+test "so does a copy between mosaics of thin strips" (seed: u64) {
+  var rng = random.new(seed)
+  (width, height) = (1 + rng.below(30), 1 + rng.below(30))
+  (from, to) = (any_map(edit rng, width, height), any_map(edit rng, width, height))
+  expect_exact_copy(any_strips(edit rng, from), any_strips(edit rng, to))
 }
 
 // The sizes lie around those of the vector square and the band.

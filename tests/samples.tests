@@ -197,3 +197,19 @@ pub fn any_channels(edit rng: Rng) -> (Sample, Sample) {
     if rng.below(4) == 0 { any_map(edit rng, across, down) } else { plain(across, down, start) },
   )
 }
+
+// The sample's thin strips, in any order. They go down it or across it.
+pub fn any_strips(edit rng: Rng, sample: Sample) -> Sample {
+  is_turned = rng.below(2) == 0
+  whole = if is_turned { sample.transpose() } else { sample }
+  Grid { width, height, .. } = whole.grid
+  thickness = 1 + rng.below(2)
+  var strips = List.filled_by(width.ceil_div(thickness), index => {
+    whole.crop(index * thickness, 0, min(thickness, width - index * thickness), height)
+  })
+
+  rng.shuffle(edit strips)
+  var mosaic = strips[0]
+  for strip in strips[1..] { mosaic = mosaic.beside(strip) }
+  if is_turned { mosaic.transpose() } else { mosaic }
+}

@@ -15,8 +15,9 @@ pub data Trial {
 pub type Place = within | between
 pub type Fault = wrong_cells | too_much_memory | too_slow
 
-// A busy machine can spoil a timing, so a copy gets several tries.
-const tries = 5
+// A busy machine can spoil a timing, so a slow copy is tried again for this long, and the best
+// times are compared.
+const patience = 20s
 
 fn noise(at: Int) -> u8 { u8((u64(at) *% 0x9e37_79b9_7f4a_7c15) >> 56) }
 
@@ -32,21 +33,23 @@ pub fn Trial.run(self, place: Place) {
   extra = (peak_bytes() - before) / 1_000_000
   var expected = copy source
   var reading = @time_reading_first(source, edit expected)
-  Console.print("  {extra} MB extra and {copying.ms()} ms. Reading first took {reading.ms()} ms.")
-
   if cells != expected or @moves.any(((from, to)) => cells[to] != source[from]) {
     fail Fault.wrong_cells
   }
 
-  if extra > @most_megabytes { fail Fault.too_much_memory }
-  for _ in 1..tries {
-    if not @is_timed or copying <= reading * 5 { return }
-
+  deadline = Clock.monotonic() + patience
+  while @is_slow(copying, reading) and Clock.monotonic() < deadline {
     copying = min(copying, @time_copy(source, edit cells, place))
     reading = min(reading, @time_reading_first(source, edit expected))
   }
 
-  if copying > reading * 5 { fail Fault.too_slow }
+  Console.print("  {extra} MB extra and {copying.ms()} ms. Reading first took {reading.ms()} ms.")
+  if extra > @most_megabytes { fail Fault.too_much_memory }
+  if @is_slow(copying, reading) { fail Fault.too_slow }
+}
+
+fn Trial.is_slow(self, copying: Duration, reading_first: Duration) -> Bool {
+  @is_timed and copying > reading_first * 5
 }
 
 fn Trial.time_copy(self, source: [u8], edit cells: [u8], place: Place) -> Duration {

@@ -133,7 +133,7 @@ proof fn copied_aside<T: Plain>(move: Move, source: [T], before: [T], saved: Sav
 }
 
 proof fn copied_back<T: Plain>(move: Move, source: [T], saved: Saved<T>, before: [T], after: [T]) {
-  require move.fits(before.size), saved.holds(move, source)
+  require move.fits(source.size), saved.holds(move, source)
   require has_copied(saved.cells, before, after, pair => are_paired(saved.pieces, move.to, pair))
   claim has_copied(source, before, after, pair => move.pairs(pair))
 
@@ -148,7 +148,7 @@ proof fn copied_back<T: Plain>(move: Move, source: [T], saved: Saved<T>, before:
       any slot in 0..saved.cells.size { are_paired(saved.pieces, move.to, Pair { from: slot, to }) }
     }
   } by {
-    target_has_a_slot(move, before.size, saved.pieces, saved.cells.size, Pair { from, to })
+    target_has_a_slot(move, source.size, saved.pieces, saved.cells.size, Pair { from, to })
   }
 }
 
