@@ -3,8 +3,6 @@
 
 import random
 import ./copying/grain { Grain }
-import ./copying/in_place { Division }
-import ./copying/schedule { safe_order }
 import ./formula/axis { Axis }
 import ./tests/samples {
   Sample, any_channels, any_map, any_pair, any_part, any_raster, any_scaled_map, any_small_raster,
@@ -138,10 +136,11 @@ test "strips, wallpaper and scaled maps are copied exactly to other strips" (see
 
 // The most cells that a copy in place has aside at once, if its parts have 64 cells.
 fn most_cells_aside(from: View, to: View) -> Int {
-  Division { parts, overwriters } =
+  division =
     move_between(from, to).divided(Grain { part: 64, piece: 0 }) else return to.width * to.height
+  parts = division.parts
   var aside = 0, most = 0
-  for step in safe_order(overwriters) {
+  for step in division.steps {
     if step is :save(index) { aside += parts[index].width * parts[index].height }
     if step is :restore(index) { aside -= parts[index].width * parts[index].height }
     most = max(most, aside)

@@ -17,7 +17,7 @@ import ./effort { is_quicker_aside }
 import ./grain { Grain }
 import ./nest { Pair }
 import ./plan { are_paired }
-import ./schedule { Step, may_follow, safe_order, stage_of }
+import ./schedule { Step, is_safe, may_follow, safe_order, stage_of }
 
 // Two views of this size. Both fit the buffer, and `to` has no shared cell.
 pub data Move { width: Size, height: Size, from: List<Piece>, to: List<Piece> }
@@ -51,7 +51,7 @@ pub fn copy_in_place<T: Plain>(edit cells: [T], move: Move, grain: Grain = Grain
 
   var spare = List<List<T>>()
   if move.size() > grain.part and move.divided(grain) is some(division) {
-    copy_parts(edit cells, division.parts, division.overwriters, edit spare, grain)
+    copy_parts(edit cells, division, edit spare, grain)
   } else {
     var saved = move.save(cells, edit spare, grain)
     move.restore(edit saved, edit cells, edit spare, grain)
@@ -78,34 +78,51 @@ pub fn copy_indirectly<T: Plain>(
   }
 }
 
-// A move's parts, and for each, the others that may overwrite its source.
-pub data Division { parts: List<Move>, overwriters: List<List<Int>> }
+// A move's parts, the others that may overwrite each one's source, and an order that's safe.
+pub type Division {
+  pub readonly parts: List<Move>,
+  overwriters: List<List<Int>>,
+  pub readonly steps: List<Step>,
+}
+  claim lists_overlaps(@overwriters, @parts) and is_safe(@steps, @overwriters)
+  claim every part in 0..@parts.size { stage_of(part, @steps) is :written }
 
 // Returns none if keeping track of the parts would cost more than it saved.
 pub fn Move.divided(self, grain: Grain) -> Division? {
   proved require @is_bounded()
-  claim if result is some(Division { parts, overwriters }) {
-    @is_made_of(parts) and lists_overlaps(overwriters, parts)
-  }
+  claim if result is some(division) { @is_made_of(division.parts) }
 
   parts = try if @to[0].runs_down() { @transposed().parts(grain) } else { @parts(grain) }
   (sources, targets) = (parts.map(part => part.from[..]), parts.map(part => part.to[..]))
   overwriters = try overwriters_of(sources, targets, @size() / grain.part * grain.overlaps)
-  Division { parts, overwriters }
+  division = Division { parts, steps: safe_order(overwriters), overwriters }
+  if division.memory(grain) <= @size() { division } else { none }
+}
+
+// The most that it needs at once, in cells.
+fn Division.memory(self, grain: Grain) -> Int {
+  var aside = 0, most = 0
+  for step in @steps {
+    match step {
+      :direct(index) => most = max(most, aside + @parts[index].size())
+      :save(index) => aside += @parts[index].size()
+      :restore(index) => (most, aside) = (max(most, aside), aside - @parts[index].size())
+    }
+  }
+
+  most + @parts.sum(part => part.from.size + part.to.size) * grain.piece
 }
 
 fn copy_parts<T: Plain>(
   edit cells: [T],
-  parts: [Move],
-  overwriters: [List<Int>],
+  division: Division,
   edit spare: List<List<T>>,
   grain: Grain,
 ) {
-  proved require every part in parts { part.fits(cells.size) }
-  proved require lists_overlaps(overwriters, parts)
-  claim has_copied(old cells, old cells, cells, pair => any_pairs(parts, pair))
+  proved require every part in division.parts { part.fits(cells.size) }
+  claim has_copied(old cells, old cells, cells, pair => any_pairs(division.parts, pair))
 
-  steps = safe_order(overwriters)
+  Division { parts, overwriters, steps } = division
   var saved = List.filled_by(parts.size, _ => Saved<T> { cells: [], pieces: [] })
   for done, step in steps {
     invariant saved.size == parts.size and has_taken(steps[..done], parts, old cells, cells)

@@ -19,3 +19,6 @@ for seed in $(seq 16); do
   tmp/mosaics between two_mosaics "$seed"
   tmp/mosaics within two_mosaics "$seed"
 done
+
+# This keeps every part aside at once, and has no memory to spare for their crops.
+tmp/mosaics within two_mosaics 141
