@@ -243,10 +243,15 @@ fn Move.panel_width(self, grain: Grain) -> Int {
   if not (grain.tile_side <= period <= @width / 4) { return @width }
   if @from.size == 1 and @to.size == 1 { return period }
 
-  // All of a mosaic may be aside at once, so its last panel mustn't add much padding. And if it's
-  // repeated, panels would cut each of its pieces into many runs.
+  // All of a mosaic may be aside at once, so its last panel mustn't add much padding. And each
+  // piece with tiles or repeats of another size would be cut into many runs.
   is_padded = @width.round_up(period) - @width > @width / 16
-  if is_padded or @from.any(piece => piece.x.stride == 0) { @width } else { period }
+  if is_padded or not are_in_step(@from, period) or not are_in_step(@to, period) { return @width }
+  period
+}
+
+fn are_in_step(pieces: [Piece], period: Int) -> Bool {
+  pieces.all(piece => piece.x.period() == 1 or piece.x.period() == period)
 }
 
 pub fn Move.size(self) -> Size { @width * @height }

@@ -22,3 +22,6 @@ done
 
 # This keeps every part aside at once, and has no memory to spare for their crops.
 tmp/mosaics within two_mosaics 141
+
+# This goes from thin rows to tiles of another size.
+tmp/mosaics within one_mosaic 88
