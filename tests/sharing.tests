@@ -54,6 +54,26 @@ test "a huge mosaic is refused for a single shared cell" {
   expect not View.stacked([corner, world.crop(half - 1, half - 1, half, half)]).is_writable()
 }
 
+fn halves(left: Int, right: Int) -> View {
+  View.side_by_side([left, right].map(start => View.strided(200_000, 200_000, 1, 400_000, start)))
+}
+
+test "a huge file's swapped halves are judged without visiting their cells" {
+  expect halves(200_000, 0).is_writable() and halves(200_008, 8).is_writable()
+  expect not halves(each(199_999, 200_001), 0).is_writable()
+}
+
+fn own_columns(count: Int) -> View {
+  View.side_by_side(List.filled_by(count, x => {
+    View.strided(1, 10_800, 1, 21_600, if x < 21_600 { 21_599 - x } else { x })
+  }))
+}
+
+test "so are the world's columns, as rasters of their own" {
+  expect own_columns(21_600).is_writable()
+  expect not own_columns(21_601).is_writable()
+}
+
 test "interleaved channels share no cells" {
   channels = List.filled_by(4, start => View.strided(100, 50, 3, 300, start))
   expect View.side_by_side(channels[..3]).is_writable()
