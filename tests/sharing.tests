@@ -1,5 +1,6 @@
 import random
 import rasterview { View }
+import ./model { grid_of }
 import ./samples { any_small_raster, any_step, strided }
 
 test "a view is writable exactly when it shows no cell twice" (seed: u64) {
@@ -72,6 +73,47 @@ fn own_columns(count: Int) -> View {
 test "so are the world's columns, as rasters of their own" {
   expect own_columns(21_600).is_writable()
   expect not own_columns(21_601).is_writable()
+}
+
+// A mosaic of rectangles from one plain raster, each of which is a strided raster of its own. It
+// may run backward or be turned. Every length is multiplied by `zoom`.
+fn any_windows(take rng: random.Rng, zoom: Int) -> View {
+  (columns, rows) = (1 + rng.below(9), 1 + rng.below(4))
+  (pitch, header) = (columns * zoom, rng.below(30) * zoom + rng.below(3))
+  View.side_by_side(List.filled_by(2 + rng.below(3), _ => {
+    is_turned = rows <= columns and rng.below(4) == 0
+    (width, height) = if is_turned {
+      (rows, 1 + rng.below(4))
+    } else {
+      (1 + rng.below(columns), rows)
+    }
+
+    (left, top) = (rng.below(columns - width + 1), rng.below(8))
+    (across, down) = (width * zoom, height * zoom)
+
+    var start = header + (top * pitch + left) * zoom, x_stride = 1, y_stride = pitch
+    if rng.below(4) == 0 { (start, x_stride) = (start + across - 1, -1) }
+    if rng.below(4) == 0 { (start, y_stride) = (start + (down - 1) * pitch, -pitch) }
+    if is_turned {
+      View.strided(down, across, y_stride, x_stride, start)
+    } else {
+      View.strided(across, down, x_stride, y_stride, start)
+    }
+  }))
+}
+
+test "any such mosaic is judged exactly, even at a million times the size" (seed: u64) {
+  for round in 0..20 {
+    rng = random.new(seed +% u64(round))
+    small = any_windows(rng, 1)
+    is_writable = not grid_of(small).has_shared_cell()
+    expect small.is_writable() == is_writable
+
+    huge = any_windows(rng, 1_000_000)
+    expect huge.is_writable() == is_writable
+    wrapped = huge.repeat(2, 2).crop(7, 5, huge.width, huge.height)
+    expect wrapped.transpose().flip_x().is_writable() == is_writable
+  }
 }
 
 test "interleaved channels share no cells" {
