@@ -126,6 +126,19 @@ pub fn Layout.rows(self) -> Axis {
   }
 }
 
+// The distances between neighbors across and down, whichever way they go, or none if it's tiled.
+pub fn Layout.strides(self) -> (Size, Size)? {
+  claim every offset: Int {
+    if result is some((across, down)) {
+      (not @has_column(offset) or divides(across, offset))
+        and (not @has_row(offset) or divides(down, offset))
+    }
+  }
+
+  :strided(x_stride, y_stride) = @order else return none
+  (x_stride.abs(), y_stride.abs())
+}
+
 pub spec fn Layout.is_spaced_by(self, spacing: Int) -> Bool {
   match @order {
     :strided(x_stride, y_stride) => divides(spacing, x_stride) and divides(spacing, y_stride)

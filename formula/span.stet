@@ -19,6 +19,10 @@ pub fn Span.around(spans: [Span]) -> Span {
   all
 }
 
+pub fn Span.shifted(self, distance: Int) -> Span {
+  Span { low: @low + distance, high: @high + distance }
+}
+
 pub fn Span.size(self) -> Int { @high - @low + 1 }
 pub fn Span.meets(self, other: Span) -> Bool { @low <= other.high and other.low <= @high }
 pub fn Span.holds(self, other: Span) -> Bool { @low <= other.low and other.high <= @high }

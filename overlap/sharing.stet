@@ -1,18 +1,20 @@
 // Decides whether coordinates share cells.
 
-part proofs/sharing
+part windows, proofs/sharing, proofs/windows
 
 import ../formula/axis { Axis, offsets_go_one_way }
-import ../formula/layout { Layout }
+import ../formula/layout { Layout, is_small }
 import ../formula/piece { Piece, addresses_of, any_shows, is_unshared, same_cell_same_place }
+import ../formula/reach { Reach }
 import ../formula/span { Span }
-import ../formula/steps { divides_in_turn, is_on_step }
+import ../formula/steps { divides, divides_in_turn, is_on_step }
 import ./address_set { AddressSet }
 import ./areas { Area, any_meeting }
 
 // Whether two coordinates of a view share a cell. The answer comes from the formulas alone, unless
-// the view's rasters are unevenly interleaved, one of them overlaps itself, or a scaled part of one
-// lies over another part. It's exact, though only a false one is proved to be.
+// the view's rasters are interleaved other than as channels or as parts of a plain raster, one of
+// them overlaps itself, or a scaled part of one lies over another part. It's exact, though only a
+// false one is proved to be.
 pub fn has_shared_cell(pieces: [Piece]) -> Bool {
   claim result or is_unshared(pieces)
 
@@ -35,9 +37,16 @@ pub fn has_shared_cell(pieces: [Piece]) -> Bool {
     extents.push(extent_of(parts, layout, spacing))
   }
 
-  if is_tangled or any_meeting(extents) { return visits_an_address_twice(pieces) }
+  if is_tangled { return visits_an_address_twice(pieces) }
 
   spec groups = rasters.map(raster => raster.value)
+
+  if any_meeting(extents) {
+    windows = compare_windows(pieces)
+    if windows is :unclear { return visits_an_address_twice(pieces) }
+    proof if windows is :distinct { pieces_are_apart(pieces, groups) }
+    return windows is :shared
+  }
 
   proof rasters_are_apart(pieces, groups, extents, spacing)
   false
