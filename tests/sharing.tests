@@ -47,6 +47,12 @@ test "huge scaled wallpaper is judged without visiting its repeats" {
   expect motif.resize(1 << 56, 1 << 56).buffer_size() == motif.buffer_size()
 }
 
+test "a long row that's enlarged by one is judged without listing its columns" {
+  width = each(100_000_000, 1 << 40)
+  expect not View.plain(width, 1).resize(width + 1, 1).is_writable()
+  expect View.plain(width, 1).resize(width - 1, 1).is_writable()
+}
+
 test "a huge mosaic is refused for a single shared cell" {
   half = 1 << 27
   world = View.plain(2 * half, 2 * half)
