@@ -119,6 +119,32 @@ test "so does scaling by any numbers" (seed: u64) {
   }
 }
 
+// Whether `count` neighbors, from `first` on, are resized from as many different ones.
+fn are_distinct(first: Int, count: Int, old_size: Int, size: Int) -> Bool {
+  center(first + count - 1, old_size, size) - center(first, old_size, size) >= count - 1
+}
+
+test "an enlarged crop of any length is judged exactly, and so is any part of it" (seed: u64) {
+  var rng = random.new(seed)
+  for _ in 0..20 {
+    length = 2 + rng.below(1 << rng.below(51))
+    raster = if rng.below(2) == 0 { View.plain(length, 9) } else { View.tiled(length, 9, 256, 4) }
+    margin = rng.below(length / 2)
+    map = raster.crop(margin, 1, length - 2 * margin, 7)
+    (width, height) = (map.width + 1 + rng.below(1 << rng.below(54)), 5 + rng.below(5))
+    enlarged = (if rng.below(2) == 0 { map } else { map.flip_x() }).resize(width, height)
+    expect not enlarged.is_writable()
+    expect not map.transpose().resize(height, width).is_writable()
+
+    // This is about as long as the stretch between two columns that are shown twice.
+    count = 1 + rng.below(min(width, 2 * width / (width - map.width)))
+    left = rng.below(width - count + 1)
+    part = enlarged.crop(left, 0, count, height)
+    is_writable = height <= 7 and are_distinct(left, count, map.width, width)
+    expect part.is_writable() == is_writable and part.flip_x().is_writable() == is_writable
+  }
+}
+
 test "a step times a stride may be too large for an Int" {
   far = 1 << 55
   view = View.strided(2, 1, far, 0).repeat(1 << 40, 1).thin((1 << 40) + 1, 1)
