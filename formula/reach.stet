@@ -79,6 +79,7 @@ fn has_duplicate(axis: Axis) -> Bool {
   claim result == not axis.is_one_to_one()
 
   if is_plainly_one_to_one(axis) { return false }
+  if is_plainly_enlarged(axis) { return true }
 
   var seen = Set<Int>(), next = axis.first
   while axis.next_covered(next) is some(at) {
@@ -103,6 +104,15 @@ fn has_duplicate(axis: Axis) -> Bool {
   }
 
   false
+}
+
+// Whether its last scale gives two neighbors the same offset.
+fn is_plainly_enlarged(axis: Axis) -> Bool {
+  claim if result { not axis.is_one_to_one() }
+
+  :scaled(scaled) = axis.form else return false
+  twin = axis.first + (scaled.scale.first_twin() else return false)
+  axis.offset(twin) is some(offset) and axis.offset(twin + 1) == offset
 }
 
 // Whether nothing in it is enlarged, or goes round more than once.

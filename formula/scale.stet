@@ -70,6 +70,11 @@ pub fn Scale.backward_from(self, last: Size) -> Scale {
   Scale { ..self, phase: @unit - 1 - @phase_at(last) }
 }
 
+// The first coordinate whose pick is also the next one's, or none unless the scale enlarges.
+pub fn Scale.first_twin(self) -> Int? {
+  if @rate < @unit { @phase_at(0) / (@unit - @rate) } else { none }
+}
+
 // The commonest distance between neighbors' picks. It's 0 if the size is at least doubled.
 pub fn Scale.step(self) -> Int { @rate / @unit + Int(@rate % @unit > @unit / 2) }
 
@@ -96,6 +101,7 @@ test "every small resize picks the coordinates under its centers, in the longest
   (old_size, size) = (each(1..14), each(1..14))
   scale = Scale.resizing(old_size, size)
   picks = List.filled_by(size, at => (2 * at + 1) * old_size / (2 * size))
+  expect scale.first_twin() == picks.find_where(picked => picks.count(other => other == picked) > 1)
   for at, picked in picks {
     expect scale.pick(at) == picked
     expect scale.count_below(picked, size) == picks.count(other => other < picked)

@@ -4,6 +4,8 @@ set -e
 stet build bench/mosaics/main.stet -o tmp/mosaics
 export STET_CORES=4
 
+tmp/mosaics judging
+
 for name in tiled-stagger plain-stagger large-stagger from-strips to-strips wide-strips staggered-rows
 do
   tmp/mosaics within "$name"
