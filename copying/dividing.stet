@@ -34,6 +34,14 @@ pub fn shape_of_parts(move: Move, grain: Grain) -> Shape? {
   best
 }
 
+// Between two buffers, only one row of parts has its crops at a time. That leaves room to cut large
+// parts into as many as four.
+pub fn shape_between_buffers(move: Move, grain: Grain) -> Shape {
+  shape = shape_of_parts(move, grain) else Shape { width: move.width, height: move.height }
+  count = min((shape.width * shape.height).ceil_div(8 * grain.part), 4)
+  Shape { ..shape, width: shape.width.ceil_div(count) }
+}
+
 // Strips of whole rows, or squares if the source runs the other way. A scaled copy gets squares
 // too, since each part has to list its columns and rows.
 fn Shape.within(size: Size, move: Move) -> Shape {

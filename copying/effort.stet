@@ -39,6 +39,7 @@ pub fn is_quicker_aside(
   var direct = Tally(from, to, grain)
   if direct.count_past(copying) <= copying { return false }
 
+  // Compare it with reading the source to rows, and then writing those.
   rows = Piece.whole(Layout.strided(width, height, 1, width, 0) catch _ {
     panic("a writable view has more cells than its buffer")
   })

@@ -11,7 +11,7 @@ import ../formula/piece { Piece, addresses_of, all_cropped, any_shows, has_cell,
 import ../overlap/footprints { overlap, overwriters_of }
 import ../overlap/sharing { unrepeated_piece_is_unshared }
 import ./between { Starts, copy_pieces }
-import ./dividing { Shape, shape_of_parts }
+import ./dividing { Shape, shape_between_buffers, shape_of_parts }
 import ./effect { has_copied, is_moved_to, is_same_outside }
 import ./effort { is_quicker_aside }
 import ./grain { Grain }
@@ -68,8 +68,31 @@ pub fn copy_indirectly<T: Plain>(
   proved require move.fits(source.size)
   claim has_copied(source, old target, target, pair => move.pairs(pair))
 
-  parts = move.parts(grain) else [move]
+  Shape { width, height } = shape_between_buffers(move, grain)
   var spare = List<List<T>>()
+  for top in 0..move.height by height {
+    invariant has_copied(
+      source,
+      old target,
+      target,
+      pair => move.pairs_in(0, 0, move.width, min(top, move.height), pair),
+    )
+
+    band = move.part(0, top, move.width, min(height, move.height - top))
+    relay_parts(source, edit target, band.columns(width), edit spare, grain)
+  }
+}
+
+fn relay_parts<T: Plain>(
+  source: [T],
+  edit target: [T],
+  parts: [Move],
+  edit spare: List<List<T>>,
+  grain: Grain,
+) {
+  proved require every part in parts { part.fits(source.size) }
+  claim has_copied(source, old target, target, pair => any_pairs(parts, pair))
+
   for done, part in parts {
     invariant has_copied(source, old target, target, pair => any_pairs(parts[..done], pair))
 
@@ -257,7 +280,7 @@ fn are_in_step(pieces: [Piece], period: Int) -> Bool {
 pub fn Move.size(self) -> Size { @width * @height }
 
 // Returns none if its pieces are too thin to be worth cutting.
-pub fn Move.parts(self, grain: Grain) -> List<Move>? {
+fn Move.parts(self, grain: Grain) -> List<Move>? {
   proved require @is_bounded()
   claim if result is some(parts) { @is_made_of(parts) }
 

@@ -69,7 +69,7 @@ fn windows_at(start: Int, across: [Span], down: [Span], pitch: Size) -> List<Are
 
 // One rectangle. If it runs off the end of the rows, it's listed again where it carries on.
 fn window_at(start: Int, columns: Span, rows: Span, pitch: Size) -> List<Area> {
-  require pitch >= 1, columns.size() <= pitch
+  require pitch >= 1, columns.high - columns.low < pitch
   claim hold_spans(result, start, columns, rows, pitch)
 
   first = start + columns.low

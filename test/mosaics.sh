@@ -16,6 +16,9 @@ for name in columns-to-rows wrapped-columns-to-rows motif; do
   tmp/mosaics within "$name"
 done
 
+# This would be fairly quick with nothing aside, so it mustn't take much memory.
+tmp/mosaics between columns-to-bands
+
 for seed in $(seq 16); do
   tmp/mosaics within one_mosaic "$seed"
   tmp/mosaics between two_mosaics "$seed"

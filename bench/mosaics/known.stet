@@ -21,6 +21,8 @@ pub fn known_trial(name: Str) -> Trial? {
     }
     "columns-to-rows" => half_turn(plain)
     "wrapped-columns-to-rows" => between_wraps(plain)
+    "columns-to-bands" =>
+      small(reversed_strips(tiled, 1), reversed_strips(tiled.transpose(), 1080).transpose())
     "motif" => from_motif(tiled)
     else => none
   }
