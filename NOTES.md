@@ -1,10 +1,7 @@
 # Notes
 
 ## Open questions
-- Should a keyline ever be drawn on a view that shares a cell, such as an enlarged one? Its ticket says
-  that scaled views and mosaics work, and that any thickness is accepted, but it doesn't lift rules 2, 5
-  and 8. So for now a keyline is refused wherever `fill` is, even at a thickness of 0. On such a view, a
-  line could also show inside the map, against rule 11.
+None.
 
 ## Rules that must always hold
 1. A composed view shows exactly the cells that I'd get by applying its steps one at a time.
@@ -19,6 +16,13 @@
 9. Scaling a map in place gives what I'd get if the source had been read first.
 10. Once a keyline is drawn, every coordinate on the line shows its value.
 11. The map inside a keyline, and the rest of the buffer, look just as they did.
+12. However thin a mosaic's parts, a copy's extra memory is at most about the size of its view's cells, plus
+    a little for each part.
+13. I never have to know when to read first. A copy from or to thin strips, or from a repeated mosaic to
+    another mosaic, takes at most five times as long as reading the source and then copying those cells.
+14. Two kinds of view are judged writable or not in time and memory that go by their number of parts, and
+    not by their size. One is a mosaic of strided rasters that have the same strides, and could have been
+    cropped from one plain raster. The other is a crop of a plain or tiled raster whose last step enlarges it.
 
 ## Other rules
 - A view may have a width or a height of 0. It needs no buffer, and copying it does nothing. A mosaic
@@ -30,6 +34,9 @@
   short target, and then a shared cell.
 - "Tile" means both repeating a view and storing a raster in tiles.
 - A mosaic has one buffer. To combine separate buffers, copy each into a crop of the target.
+- A read that's too large for memory stops the program.
+- A copy between buffers may set cells aside where it would otherwise be slow. Listing a copy's runs may
+  take time for each run.
 - A run needn't cross a seam, where a view wraps around or a mosaic's parts meet.
 - Resizing W by H to w by h shows, at (x, y), the old column `floor((2x+1)*W / (2w))` and the old row
   `floor((2y+1)*H / (2h))`. It's refused for the first of a negative size, a size over 2^56, and asking
@@ -44,5 +51,6 @@
 - In a view of W by H, (x, y) is on a keyline of thickness t when `x < t`, `y < t`, `x >= W - t` or
   `y >= H - t`. Those are the view's own coordinates, so a seam gets no line. No thickness is too large.
 - A keyline is refused for the first of a negative thickness, which is a negative size, a short buffer and
-  a shared cell. The last two go by the whole view, and not just the cells on the line.
+  a shared cell. The last two go by the whole view, and not just the cells on the line, so it's refused
+  wherever a fill is, even at a thickness of 0.
 - On a crop of a plain or tiled raster, a keyline's time goes by its own cells, and not by the map's area.

@@ -117,22 +117,62 @@ took about 190 ms. The first figure is for four cores, and the second for one.
 
 - `read` has to fill its new list before it copies to it. For many maps, it's quicker to keep one page
   and use `copy_between`. Reading a view that doesn't fit in memory stops the program.
-- `copy_within` works in parts of about a million cells. Between views that are cut from one raster, it
+- `copy_within` usually works in parts of about a million cells. Between views of one raster, it
   keeps only a few of them aside for a scroll, a flip, a half turn or a square's transpose. Untiling keeps
   a row of tiles. In a world of 230 million cells, a scroll that wraps from top to bottom or a square's
   quarter turn keeps about 7%, and an oblong's transpose a third. A mosaic whose parts are shuffled, or
   turned different ways, can need up to the whole view.
-- Each write first checks for shared cells, which normally takes only the formulas, even for a pixel's
-  channels. If a mosaic's rasters are interleaved in any other way, or a raster's strides make it overlap
-  itself, the check marks every cell in a bitmap, at up to about 2 ns each. That happens to RGB channels
-  in rows whose padding isn't whole pixels, and to channels in a mosaic with a plain raster.
 - On a crop of a plain or tiled raster, a keyline's time goes by its own cells. With 1-byte cells, a
   thickness of 3 round the world takes 0.2 ms, where filling it takes 5 ms. A view that needs the bitmap
-  above pays for its whole area.
+  below pays for its whole area.
 - `address` searches a mosaic's parts in turn, so use `read` for more than a few cells.
 - Give a mosaic all of its parts in one call. Adding 10,000 of them one at a time takes 4 s.
-- A copy from a repeated mosaic to another mosaic compares most parts of one with most of the other, which
-  takes 17 s for 16,384 parts and 65,536. With that many, `read` the source first.
+
+### Mosaics of thin parts
+There's no need to `read` the source first. Where planning a direct copy would be slow, both copies set cells
+aside by themselves. However thin the parts, that takes at most about the view's cells, and up to about
+1 KB for each part. test/mosaics.sh measures these copies of the world, with 1-byte cells on four cores.
+
+| Copy | In place | Between buffers | Reading first |
+|-|-:|-:|-:|
+| Move every other column up by a cell | 66 MB, 0.5 s | | 234 MB, 0.3 s |
+| The same in 43,200 by 21,600 | 185 MB, 2 s | | 934 MB, 1 s |
+| Reverse its strips of two columns | 43 MB, 0.4 s | | 234 MB, 0.3 s |
+| Reverse its strips of 240 columns | 4 MB, 0.07 s | | 234 MB, 0.06 s |
+| Its columns to its rows | 117 MB, 0.4 s | 22 MB, 0.4 s | 234 MB, 0.2 s |
+| The same with each one wrapped | 237 MB, 0.4 s | 24 MB, 0.6 s | 234 MB, 0.3 s |
+| A repeated motif of 100 parts to strips of two columns | 43 MB, 0.9 s | 10 MB, 0.7 s | 234 MB, 0.5 s |
+
+- A package can't ask how large a cell is, so a copy weighs its choices as if cells were bytes. In place, a
+  mosaic whose parts have under about 800 cells each is kept aside whole.
+- `each_run` has nowhere to set cells aside. From columns to rows, it lists a run for each cell.
+
+### The check for shared cells
+Each write and `each_run` first asks `is_writable`. That takes only the formulas, whatever the size, for:
+- crops, turns, wraps and mosaics of one raster, or of rasters that lie one after another
+- a mosaic of a pixel's channels
+- a mosaic of strided rasters that have the same strides, and could have been cropped from one plain raster
+- a crop of a plain or tiled raster that's then shrunk, thinned or enlarged.
+
+For a mosaic, it takes about 2 us and 400 bytes a part, so 40 ms and 8 MB for the world's columns. If there
+are many thin parts both ways, the time goes by the square of their number: 21,600 columns beside as many
+rows take 1.3 s.
+
+Other views can be costly. If a mosaic's rasters are interleaved in any other way, a raster's strides make it
+overlap itself, or a scaled part spans some of the same raster as another part, the check marks every cell in
+a bitmap. That takes up to about 1.2 KB for each block of 4,096 addresses that has any of the view's cells.
+If a view is enlarged and then wrapped or scaled again, or is scaled and goes round more than once, the check
+may list its columns and rows until one comes twice.
+
+| View | Time | Memory |
+|-|-:|-:|
+| RGB channels in rows whose padding isn't whole pixels, with as many cells as the world | 0.6 s, or 3 ns a cell | 33 MB |
+| The world's even columns beside its odd ones | 0.7 s, or 3 ns a cell | 33 MB |
+| Its columns as rasters of their own, beside a raster with other strides | 25 s, or 105 ns a cell | 32 MB |
+| The swapped halves of 200,000 by 100,000, beside a raster with other strides | 2.7 s | 2.9 GB |
+| Two million cells that are at least 5,000 apart, in rasters with different strides | 0.8 s, or 400 ns a cell | 1.2 GB |
+| A row of 100,000,000 that's enlarged by one and then wrapped | 7 s | 1.3 GB |
+| A row of 50,000,001 that's repeated twice and thinned by two | 10 s | 1.3 GB |
 
 ### Scaled views
 bench/scaling.stet resizes maps of 4-byte cells in tiles of 256 onto a page, beside a hand-written loop
@@ -153,14 +193,10 @@ halve or double them.
   million cells may be kept whole. In the world of 230 million, shrinking or enlarging a crop kept 1 to 2
   million aside, turning it too kept 3 to 7 million, and wrapping it both ways kept 28 million. With
   1-byte cells, each took under 0.2 s.
-- `buffer_size` and `is_writable` take only the formula for a crop, turn or wrap that's shrunk or thinned.
-  If it was enlarged along the way, or goes round more than once, `is_writable` lists its columns and rows
-  until one comes twice, at up to 250 ns and 32 bytes each. `buffer_size` visits each repeat that a scale
-  picks from. Neither costs more than width plus height, but that's too long for a side near 2^56.
+- `buffer_size` takes only the formula for a scaled crop, turn or wrap. Otherwise it visits each repeat that
+  a scale picks from. That never costs more than width plus height, but it's too long for a side near 2^56.
 - Each part of a mosaic that's repeated and then scaled can cost that much, in a copy too. For 65,536
   parts resized to 2,400 by 1,600, a copy takes 0.14 s with 3 repeats each way, and 9 s with 1,000.
-- If a mosaic's scaled part spans some of the same raster as another part, as even and odd columns do, the
-  check for shared cells uses the bitmap. For the world's even and odd columns, that takes 0.7 s.
 - Each resize can add a level to the formula. To zoom again and again, resize the original view each time.
 
 ## What's proved
@@ -207,6 +243,8 @@ from your project, run `stet prove deps`.
 - That `each_run` lists no cell twice, how long its runs are, and the one line that hands each to `visit`.
 - How much `copy_within` keeps aside. test/memory.sh measures the peak for scrolls, flips, a half turn,
   a square's transpose, scaling and untiling, and a generated test counts the parts for scrolls that wrap.
+- That a copy between mosaics keeps to the memory above, and to five times as long as reading first.
+  test/mosaics.sh measures the table's copies and 50 drawn ones, and checks every cell.
 - That a program can import the package and be released. slow/importer.sh does that with the example
   above, and with `F32` cells. The gate doesn't run it, so run it after changing a proof.
 - The compiled threads and vector code. test/optimized.sh runs 800 generated copies with cells of 1 to 4
@@ -215,6 +253,6 @@ from your project, run `stet prove deps`.
 - That a keyline's time doesn't go by the map's area. test/optimized.sh times the world's against a fill.
 - That a printed formula is true. A test reads those of random views back, and works out every cell.
 - Which tiled rasters are accepted, how far formulas are simplified, and that composing a huge view is
-  cheap, as is judging a scaled one.
+  cheap, as is judging a scaled one or a mosaic of strided rasters.
 - That nothing panics or loops forever. Every index and sum that the compiler can't prove safe is
   checked at run time.
