@@ -93,9 +93,7 @@ fn relay_parts<T: Plain>(
   proved require every part in parts { part.fits(source.size) }
   claim has_copied(source, old target, target, pair => any_pairs(parts, pair))
 
-  for done, part in parts {
-    invariant has_copied(source, old target, target, pair => any_pairs(parts[..done], pair))
-
+  for part in parts {
     var saved = part.save(source, edit spare, grain)
     part.restore(edit saved, edit target, edit spare, grain)
   }

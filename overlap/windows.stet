@@ -17,6 +17,7 @@ fn compare_windows(pieces: [Piece]) -> Places {
 
   var areas = List<Area>()
   for done, piece in pieces {
+    // Each cell so far is in one of the areas, so two of them meet if two pieces have it.
     invariant every earlier in pieces[..done] { hold_piece(areas, earlier, pitch) }
     invariant are_apart(pieces[..done]) or have_meeting(areas)
 
