@@ -67,6 +67,11 @@ demo/main.stet prints several maps beside their formulas: `stet build demo/main.
 A call that's refused fails with a `Problem`, such as `:shared_cell`, `:outside_view` or
 `:buffer_too_small(needed)`, and writes nothing. Sizes and addresses go up to 2^56.
 
+A crop that reaches outside its view is refused and never clipped, and a ragged mosaic is refused and never
+padded. A mosaic has one buffer, so to combine separate buffers, copy each into a crop of the target. A buffer
+only has to reach the highest address that its view shows, so it may lack the last tile's padding. A run may
+end at a seam, where a view wraps around or a mosaic's parts meet, even if the cells carry on.
+
 Scaling picks cells and never blends them, and two resizes round twice. Enlarging makes cells shared, so
 the view can't be written to unless a crop or thinning ends that. Thinning by 0 fails with `:zero_step`,
 and resizing an empty view to one that has cells fails with `:outside_view`.

@@ -5,7 +5,7 @@ fn problem_of(call: fn() fails Problem) -> Problem? {
   none
 }
 
-// The order in NOTES.md. The source needs `from` cells and the target `to`, if they're short.
+// The order in README.md. The source needs `from` cells and the target `to`, if they're short.
 table first_problem(sizes_differ: Bool, from: Int?, to: Int?, is_shared: Bool) -> Problem? {
   true | _            | _            | _     => :mismatched_sizes
   _    | some(needed) | _            | _     => :buffer_too_small(needed)
