@@ -47,6 +47,11 @@ test "repeats and mosaics may be empty" {
   expect grid_of(View.stacked([])) == grid_of(View.plain(0, 0))
 }
 
+test "a mosaic's empty parts still have a size" {
+  expect "{View.stacked([View.plain(0, 2), View.plain(0, 3)])}" == "0 by 5: no cells"
+  expect View.side_by_side([View.plain(0, 2), View.plain(3, 3)]) fails :mismatched_sizes
+}
+
 test "a ragged or oversized mosaic is refused" {
   view = View.plain(3, 2)
   widest = View.plain(1 << 56, 1)

@@ -81,6 +81,10 @@ test "a cell can be any plain value" {
   expect View.plain(2, 1).flip_x().read(pixels) == [[4, 5, 6], [1, 2, 3]]
 }
 
+test "a cell can be a Bool" {
+  expect View.plain(2, 2).transpose().read([true, true, false, false]) == [true, false, true, false]
+}
+
 test "a short buffer or a different size is refused before anything is written" {
   (small, late) = (View.plain(2, 2), View.plain(2, 2, start: 1))
   var cells = [9, 9, 9, 9]
@@ -108,4 +112,16 @@ test "an empty view reads and writes nothing" {
   view = View.plain(0, 7, start: 3)
   view.fill(edit cells, 1)
   expect view.read(cells).is_empty()
+}
+
+test "an empty copy needs no buffers, but its sizes still have to match" {
+  source = List<Int>()
+  var target = List<Int>()
+  expect copy_between(source, View.plain(0, 2), edit target, View.plain(0, 2)) succeeds
+  expect copy_between(
+    source,
+    View.plain(0, 2),
+    edit target,
+    View.plain(0, 3),
+  ) fails :mismatched_sizes
 }

@@ -51,3 +51,35 @@ test "every other column can be moved up by a cell" {
   copy_within(edit cells, columns, raster.crop(0, 0, 4, 2))
   expect cells == [0, 5, 2, 7, 4, 9, 6, 11, 8, 9, 10, 11]
 }
+
+data Sounding { depth: i16, is_checked: Bool }
+
+test "cells that are records can be flipped in place" {
+  var cells: List<Sounding> = [
+    Sounding { depth: 5, is_checked: true },
+    Sounding { depth: -3, is_checked: false },
+    Sounding { depth: 0, is_checked: true },
+  ]
+
+  copy_within(edit cells, View.plain(3, 1).flip_x(), View.plain(3, 1))
+  expect cells.map(cell => (Int(cell.depth), cell.is_checked))
+    == [(0, true), (-3, false), (5, true)]
+}
+
+fn reversed_columns(raster: View) -> View {
+  View.side_by_side(List.filled_by(6, x => raster.crop(5 - x, 0, 1, 6)))
+}
+
+fn reversed_rows(raster: View) -> View {
+  View.stacked(List.filled_by(6, y => raster.crop(0, 5 - y, 6, 1)))
+}
+
+test "columns are copied to rows between two halves of a buffer, in either direction" {
+  (first, second) = (View.plain(6, 6), View.plain(6, 6, start: 36))
+  (lower, upper) = (numbered(36), List.filled_by(36, at => 36 + at))
+  var forward = numbered(72), backward = numbered(72)
+  copy_within(edit forward, reversed_columns(first), reversed_rows(second))
+  copy_within(edit backward, reversed_columns(second), reversed_rows(first))
+  expect forward == lower + lower.reversed()
+  expect backward == upper.reversed() + upper
+}

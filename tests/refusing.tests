@@ -42,3 +42,17 @@ test "filling reports a short buffer before a shared cell" {
 test "listing runs reports a difference in size before a shared cell" {
   expect each_run(View.plain(2, 3), ending_at(4, 2, true), _ => {}) fails :mismatched_sizes
 }
+
+fn words_for(problem: Problem) -> Text { "{problem}" }
+
+test words_for {
+  :negative_size        => "a size or a count is negative"
+  :empty_tile           => "a tile needs a width and a height of at least 1"
+  :too_large            => "a size, a stride or an address is beyond 2^56, the most that a buffer holds"
+  :negative_address     => "the raster reaches before the start of its buffer"
+  :outside_view         => "what was asked for reaches outside the view"
+  :mismatched_sizes     => "the views' sizes don't match"
+  :buffer_too_small(13) => "the view needs a buffer of at least 13 cells"
+  :shared_cell          => "the view can't be written to, because two of its coordinates share a cell"
+  :zero_step            => "thinning needs steps of at least 1"
+}

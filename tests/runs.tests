@@ -42,6 +42,18 @@ test "a half turn is one run, backward through the source" {
     == [Run { from: 19, to: 0, length: 20, from_step: -1, to_step: 1 }]
 }
 
+test "a run has longer steps where the source or the target has gaps" {
+  rows = View.plain(3, 2)
+  expect runs(rows.transpose(), View.plain(2, 3)).sorted_by(run => run.to) == [
+    Run { from: 0, to: 0, length: 2, from_step: 3, to_step: 1 },
+    Run { from: 1, to: 2, length: 2, from_step: 3, to_step: 1 },
+    Run { from: 2, to: 4, length: 2, from_step: 3, to_step: 1 },
+  ]
+
+  expect runs(rows, View.strided(3, 2, 3, 9, start: 1))
+    == [Run { from: 0, to: 1, length: 6, from_step: 1, to_step: 3 }]
+}
+
 test "a crop has a run for each row, unless it takes whole rows" {
   view = View.plain(10, 10)
   expect lengths(view.crop(2, 2, 6, 3), View.plain(6, 3)) == [6, 6, 6]
@@ -109,4 +121,24 @@ data Stop {}
 test "a failure stops the runs" {
   expect each_run(View.plain(2, 3), View.plain(2, 3), _ => fail Stop {}) fails Stop {}
   expect runs(View.plain(2, 3), View.plain(3, 2)) fails :mismatched_sizes
+}
+
+data FailedCall { number: Int }
+
+test "a failure partway is passed on, and no later run is visited" {
+  (from, to) = (View.plain(10, 10).crop(2, 2, 6, 3), View.plain(6, 3))
+  expect runs(from, to).size == 3
+
+  var calls = 0
+  expect each_run(from, to, _ => {
+    calls += 1
+    if calls == 2 { fail FailedCall { number: calls } }
+  }) fails FailedCall { number: 2 }
+
+  expect calls == 2
+}
+
+test "an empty copy has no runs, but its sizes still have to match" {
+  expect runs(View.plain(0, 2), View.plain(0, 2)).is_empty()
+  expect runs(View.plain(0, 2), View.plain(0, 3)) fails :mismatched_sizes
 }
