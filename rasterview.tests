@@ -1,10 +1,10 @@
 // These tests need a view's pieces, so that small copies can be divided up as huge ones are. The
-// tests in tests/ use only what callers can.
+// tests in test/calls/ use only what callers can.
 
 import random
 import ./copying/grain { Grain }
 import ./formula/axis { Axis }
-import ./tests/samples {
+import ./test/calls/samples {
   Sample, any_channels, any_map, any_pair, any_part, any_raster, any_scaled_map, any_small_raster,
   any_step, any_strips, numbered, plain,
 }

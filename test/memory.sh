@@ -1,6 +1,6 @@
 #!/bin/sh
 # The program is started from this small shell, so that it doesn't inherit a large peak of memory.
 set -e
-stet build bench/memory.stet -o tmp/memory
+stet build test/memory/main.stet -o tmp/memory
 STET_CORES=4 tmp/memory
 echo passed

@@ -1,7 +1,7 @@
 #!/bin/sh
 # Measures the memory and time of copies between mosaics of thin parts, each in its own process.
 set -e
-stet build bench/mosaics/main.stet -o tmp/mosaics
+stet build test/mosaics/main.stet -o tmp/mosaics
 export STET_CORES=4
 
 tmp/mosaics judging

@@ -3,7 +3,7 @@
 // memory.
 
 import rasterview { View, copy_within }
-import ./peak { peak_bytes }
+import ../helpers/peak { peak_bytes }
 
 // The raster takes 64 MB, and a part takes at most one. The rest of the limit is for the threads.
 const side = 8000

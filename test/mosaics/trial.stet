@@ -1,7 +1,7 @@
 // Checks one copy of bytes: its cells, its extra memory, and its time beside reading first.
 
 import rasterview { View, copy_between, copy_within }
-import ../peak { peak_bytes }
+import ../helpers/peak { peak_bytes }
 
 pub data Trial {
   from: View,

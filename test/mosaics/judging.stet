@@ -1,7 +1,7 @@
 // Measures how much it takes to ask whether some huge views are writable.
 
 import rasterview { View }
-import ../peak { peak_bytes }
+import ../helpers/peak { peak_bytes }
 import ./trial { Fault }
 
 pub fn judge_huge_views() {
