@@ -6,6 +6,8 @@
 
 import random { Rng }
 import rasterview { View, copy_between, copy_within }
+import ../test/helpers/cells { noise, three_bytes }
+import ../test/helpers/timing { time_of }
 
 const width = 21_600
 const height = 10_800
@@ -13,12 +15,9 @@ const height = 10_800
 type Desk { rng: Rng, checks_every_cell: Bool, reuses_pages: Bool, checksum: u64 = 0 }
 
 fn timed<E>(name: Str, work: fn() fails E) fails E {
-  start = Clock.monotonic()
-  work()
-  Log.line("{(Clock.monotonic() - start).ms()} ms: {name}")
+  time = time_of(work)
+  Log.line("{time.ms()} ms: {name}")
 }
-
-fn noise(at: Int) -> u32 { u32((u64(at) *% 0x9e37_79b9_7f4a_7c15) >> 32) }
 
 fn Desk.inspect<T: Plain>(edit self, cells: [T], number: fn(T) -> u32) {
   step = if @checks_every_cell { 1 } else { cells.size / 3 + 1 }
@@ -150,7 +149,7 @@ fn main() {
   desk.round("2 bytes", n => u16.wrap(n), cell => u32(cell))
   desk.round(
     "3 bytes",
-    n => [u8.wrap(n), u8.wrap(n >> 8), u8.wrap(n >> 16)],
+    three_bytes,
     cell => u32(cell[0]) | (u32(cell[1]) << 8) | (u32(cell[2]) << 16),
   )
   desk.round("4 bytes", n => n, cell => cell)

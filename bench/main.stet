@@ -2,6 +2,11 @@
 
 import random
 import rasterview { View, copy_between, copy_within }
+import ../test/helpers/cells { noise }
+import ../test/helpers/shuffling { shuffled }
+import ../test/helpers/timing { best_time }
+
+const tries = 3
 
 data Case { name: Text, from: View, to: View }
 
@@ -60,27 +65,6 @@ fn cases_in_place(side: Int) -> List<Case> {
   ]
 }
 
-// Cuts a square view into `count` by `count` parts, and reflects their places in the diagonal.
-fn shuffled(view: View, count: Int) -> View {
-  part = view.width / count
-  View.stacked(List.filled_by(count, row => {
-    View.side_by_side(
-      List.filled_by(count, column => view.crop(row * part, column * part, part, part))
-    )
-  }))
-}
-
-fn best_time<E>(work: fn() fails E) -> Duration fails E {
-  var best = 1h
-  for _ in 0..3 {
-    start = Clock.monotonic()
-    work()
-    best = min(best, Clock.monotonic() - start)
-  }
-
-  best
-}
-
 fn report(name: Str, time: Duration, baseline: Duration) {
   ratio = (time.float_seconds() / baseline.float_seconds()).to_fixed(2)
   Console.print("  {name.pad_end(26)}{"{time.ms()}".pad_start(5)} ms{ratio.pad_start(8)}x")
@@ -96,14 +80,14 @@ fn spot_check<T: Plain + Equal>(source: [T], target: [T], case: Case) {
   }
 }
 
-fn measure<T: Plain + Equal>(title: Str, side: Int, cell: fn(u64) -> T) {
+fn measure<T: Plain + Equal>(title: Str, side: Int, cell: fn(u32) -> T) {
   Console.print("{side} by {side} cells of {title}")
-  source = List.filled_by(side * side, at => cell((u64(at) *% 0x9e37_79b9_7f4a_7c15) >> 32))
+  source = List.filled_by(side * side, at => cell(noise(at)))
   var target = copy source
-  baseline = best_time(() => target.copy_from(source))
+  baseline = best_time(tries, () => target.copy_from(source))
   report("memory copy", baseline, baseline)
   for case in cases(side) {
-    time = best_time(() => copy_between(source, case.from, edit target, case.to))
+    time = best_time(tries, () => copy_between(source, case.from, edit target, case.to))
     spot_check(source, target, case)
     report(case.name, time, baseline)
   }
@@ -112,11 +96,15 @@ fn measure<T: Plain + Equal>(title: Str, side: Int, cell: fn(u64) -> T) {
     target.copy_from(source)
     copy_within(edit target, case.from, case.to)
     spot_check(source, target, case)
-    report(case.name, best_time(() => copy_within(edit target, case.from, case.to)), baseline)
+    report(
+      case.name,
+      best_time(tries, () => copy_within(edit target, case.from, case.to)),
+      baseline,
+    )
   }
 }
 
 fn main() {
-  measure("1 byte", 32_768, noise => u8.wrap(noise))
-  measure("4 bytes", 16_384, noise => u32.wrap(noise))
+  measure("1 byte", 32_768, n => u8.wrap(n))
+  measure("4 bytes", 16_384, n => n)
 }

@@ -2,17 +2,11 @@
 // loop over tables of column and row offsets. Each time is the best of several.
 
 import rasterview { View, copy_between }
+import ../test/helpers/timing { best_time }
 
-fn best_ms<E>(work: fn() fails E) -> Text fails E {
-  var best = Int.max_value()
-  for _ in 0..15 {
-    start = Clock.monotonic()
-    work()
-    best = min(best, (Clock.monotonic() - start).micros())
-  }
+const tries = 15
 
-  "{(F64(best) / 1000).to_fixed(1)} ms"
-}
+fn in_ms(time: Duration) -> Text { "{(time.float_seconds() * 1000).to_fixed(1)} ms" }
 
 fn address(map: View, x: Int, y: Int) -> Size { map.address(x, y) else panic("the map has a hole") }
 
@@ -40,8 +34,8 @@ fn main() {
   for (name, map) in maps {
     rows = View.plain(map.width, map.height)
     var page = List.filled(rows.buffer_size(), u32(0)), expected = copy page
-    ours = best_ms(() => copy_between(cells, map, edit page, rows))
-    by_hand = best_ms(() => copy_by_hand(cells, map, edit expected))
+    ours = in_ms(best_time(tries, () => copy_between(cells, map, edit page, rows)))
+    by_hand = in_ms(best_time(tries, () => copy_by_hand(cells, map, edit expected)))
     if page != expected { panic("a cell is wrong") }
     Console.print("{ours}, and {by_hand} by hand: {name} to {map.width} by {map.height}")
   }

@@ -5,7 +5,9 @@
 // least one view of each pair is resized or thinned.
 
 import random { Rng }
-import rasterview { View, copy_between, copy_within }
+import rasterview { View }
+import ./helpers/cells { three_bytes }
+import ./helpers/comparing { wrong_call }
 
 // These lie around the sizes at which a copy changes its kernel or its plan.
 const tile_sides = [1, 2, 3, 7, 15, 16, 17, 32, 33, 64, 100, 128, 256]
@@ -105,34 +107,6 @@ fn any_scaled_pair(edit rng: Rng) -> (View, View) {
   }
 }
 
-// `address` is proved, and shares no code with the copies' plans or kernels.
-fn addresses_of(view: View) -> List<Int> {
-  List.filled_by(view.width * view.height, at => {
-    view.address(at % view.width, at / view.width) else panic("the view has a hole")
-  })
-}
-
-fn noise(at: Int) -> u32 { u32((u64(at) *% 0x9e37_79b9_7f4a_7c15) >> 32) }
-
-// Names a call that gave a wrong cell, if any did.
-fn wrong_call<T: Plain + Equal>(from: View, to: View, cell: fn(u32) -> T) -> Text? {
-  source = List.filled_by(max(from.buffer_size(), to.buffer_size()), at => cell(noise(at)))
-  pixels = addresses_of(from).map(address => source[address])
-  if from.read(source) != pixels { return "read" }
-
-  targets = addresses_of(to)
-  var expected = copy source, between = copy source, within = copy source
-  for index, address in targets { expected[address] = pixels[index] }
-  copy_between(source, from, edit between, to)
-  if between != expected { return "copy_between" }
-  copy_within(edit within, from, to)
-  if within != expected { return "copy_within" }
-
-  for address in targets { expected[address] = cell(7) }
-  to.fill(edit between, cell(7))
-  if between != expected { "fill" } else { none }
-}
-
 fn main() -> u8 {
   numbers = Env.args().filter_map(arg => arg.to_int())
   (first, count) = (numbers.get(0) else 0, numbers.get(1) else 100)
@@ -143,7 +117,7 @@ fn main() -> u8 {
     wrong = match seed % 4 {
       0 => wrong_call(from, to, n => u8.wrap(n))
       1 => wrong_call(from, to, n => u16.wrap(n))
-      2 => wrong_call(from, to, n => [u8.wrap(n), u8.wrap(n >> 8), u8.wrap(n >> 16)])
+      2 => wrong_call(from, to, three_bytes)
       else => wrong_call(from, to, n => n)
     }
 

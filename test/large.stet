@@ -2,6 +2,10 @@
 // several sizes, and checks every cell. It also draws a keyline round the world.
 
 import rasterview { View, copy_between, copy_within }
+import ./helpers/cells { three_bytes }
+import ./helpers/comparing { wrong_call }
+import ./helpers/shuffling { shuffled }
+import ./helpers/timing { best_time }
 
 const side = 8192
 
@@ -42,12 +46,7 @@ fn check_layouts(plain: View) {
 
 fn check_mosaic(plain: View) {
   part = 32
-  mosaic = View.stacked(List.filled_by(side / part, row => {
-    View.side_by_side(
-      List.filled_by(side / part, column => plain.crop(row * part, column * part, part, part))
-    )
-  }))
-
+  mosaic = shuffled(plain, side / part)
   var cells = mosaic.read(numbered())
   expect_rows(
     "reading a mosaic",
@@ -59,26 +58,14 @@ fn check_mosaic(plain: View) {
   expect_rows("writing it back", cells, number)
 }
 
-fn noise(at: Int) -> u8 { u8((u64(at) *% 0x9e37_79b9_7f4a_7c15) >> 56) }
-
-// Compares a copy between buffers, and one in place, with a copy that goes a cell at a time.
-fn check_copy<T: Plain + Equal>(from: View, to: View, cell: fn(Int) -> T) {
-  source = List.filled_by(max(from.buffer_size(), to.buffer_size()), cell)
-  var expected = copy source, between = copy source, within = copy source
-  for y in 0..to.height {
-    for x in 0..to.width {
-      here = from.address(x, y) else panic("the source has a hole")
-      there = to.address(x, y) else panic("the target has a hole")
-      expected[there] = source[here]
-    }
+fn check_copy<T: Plain + Equal>(from: View, to: View, cell: fn(u32) -> T) {
+  if wrong_call(from, to, cell) is some(call) {
+    Console.print("{call} is wrong.\nFrom {from}\nTo {to}")
+    panic("a cell is wrong")
   }
-
-  copy_between(source, from, edit between, to)
-  copy_within(edit within, from, to)
-  if between != expected or within != expected { panic("a cell is wrong") }
 }
 
-fn check_world<T: Plain + Equal>(title: Str, cell: fn(Int) -> T) {
+fn check_world<T: Plain + Equal>(title: Str, cell: fn(u32) -> T) {
   (width, height) = (2100, 1030)
   world = View.tiled(width, height, 256, 256)
   check_copy(world, View.plain(width, height), cell)
@@ -97,17 +84,6 @@ fn check_world<T: Plain + Equal>(title: Str, cell: fn(Int) -> T) {
   Console.print("{title}: passed")
 }
 
-fn best_micros<E>(work: fn() fails E) -> Int fails E {
-  var best = Int.max_value()
-  for _ in 0..30 {
-    start = Clock.monotonic()
-    work()
-    best = min(best, (Clock.monotonic() - start).micros())
-  }
-
-  best
-}
-
 fn check_keyline() {
   world = View.tiled(21_600, 10_800, 256, 256)
   var cells = List.filled(world.buffer_size(), u8(0))
@@ -117,9 +93,9 @@ fn check_keyline() {
   if cells[771] != 0 or cells[239_479_900] != 0 { panic("the line is too thick") }
 
   // It's about 30 times as fast, which leaves room for a busy machine.
-  line = best_micros(() => world.draw_keyline(edit cells, 3, 9))
-  area = best_micros(() => world.fill(edit cells, 9))
-  if 2 * line > area { panic("a keyline's time goes by the map's area") }
+  line = best_time(30, () => world.draw_keyline(edit cells, 3, 9))
+  area = best_time(30, () => world.fill(edit cells, 9))
+  if line * 2 > area { panic("a keyline's time goes by the map's area") }
   Console.print("a keyline round the world: passed")
 }
 
@@ -127,8 +103,8 @@ fn main() {
   plain = View.plain(side, side)
   check_layouts(plain)
   check_mosaic(plain)
-  check_world("cells of 1 byte", noise)
-  check_world("cells of 2 bytes", at => u16(noise(at)) * 255 + noise(at + 1))
-  check_world("cells of 3 bytes", at => [noise(3 * at), noise(3 * at + 1), noise(3 * at + 2)])
+  check_world("cells of 1 byte", n => u8.wrap(n))
+  check_world("cells of 2 bytes", n => u16.wrap(n))
+  check_world("cells of 3 bytes", three_bytes)
   check_keyline()
 }

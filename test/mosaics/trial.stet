@@ -1,7 +1,9 @@
 // Checks one copy of bytes: its cells, its extra memory, and its time beside reading first.
 
 import rasterview { View, copy_between, copy_within }
+import ../helpers/cells { noise }
 import ../helpers/peak { peak_bytes }
+import ../helpers/timing { time_of }
 
 pub data Trial {
   from: View,
@@ -19,12 +21,10 @@ pub type Fault = wrong_cells | too_much_memory | too_slow
 // times are compared.
 const patience = 20s
 
-fn noise(at: Int) -> u8 { u8((u64(at) *% 0x9e37_79b9_7f4a_7c15) >> 56) }
-
 // A process only has one peak of memory, so it can only run one trial.
 pub fn Trial.run(self, place: Place) {
   at_start = peak_bytes()
-  source = List.filled_by(max(@from.buffer_size(), @to.buffer_size()), noise)
+  source = List.filled_by(max(@from.buffer_size(), @to.buffer_size()), at => u8(noise(at) >> 24))
   var cells = copy source
   before = peak_bytes()
   if before - at_start < cells.size { panic("the peak memory doesn't show the rasters") }
@@ -53,17 +53,14 @@ fn Trial.is_slow(self, copying: Duration, reading_first: Duration) -> Bool {
 }
 
 fn Trial.time_copy(self, source: [u8], edit cells: [u8], place: Place) -> Duration {
-  start = Clock.monotonic()
   match place {
-    :within => copy_within(edit cells, @from, @to)
-    :between => copy_between(source, @from, edit cells, @to)
+    :within => time_of(() => copy_within(edit cells, @from, @to))
+    :between => time_of(() => copy_between(source, @from, edit cells, @to))
   }
-
-  Clock.monotonic() - start
 }
 
 fn Trial.time_reading_first(self, source: [u8], edit cells: [u8]) -> Duration {
-  start = Clock.monotonic()
-  copy_between(@from.read(source), View.plain(@to.width, @to.height), edit cells, @to)
-  Clock.monotonic() - start
+  time_of(
+    () => copy_between(@from.read(source), View.plain(@to.width, @to.height), edit cells, @to)
+  )
 }
