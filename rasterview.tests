@@ -31,7 +31,7 @@ fn any_fine_grain(edit rng: random.Rng) -> Grain {
   }
 }
 
-fn expect_exact_copy(from: Sample, to: Sample, grain: Grain) {
+fn expect_exact_directly_and_aside(from: Sample, to: Sample, grain: Grain) {
   source = numbered(from.grid.buffer_size())
   var target = List.filled(to.grid.buffer_size(), -1)
   expected = to.grid.written(target, from.grid.read(source))
@@ -47,23 +47,29 @@ test "a copy that's cut into zones and batches puts each cell in its place" (see
   var rng = random.new(seed)
   for _ in 0..20 {
     (from, to) = any_pair(edit rng)
-    if not to.grid.has_shared_cell() { expect_exact_copy(from, to, any_fine_grain(edit rng)) }
+    if not to.grid.has_shared_cell() {
+      expect_exact_directly_and_aside(from, to, any_fine_grain(edit rng))
+    }
   }
 }
 
-test "so does one between larger maps" (seed: u64) {
+test "a copy between larger maps is exact when it's cut into zones and batches" (seed: u64) {
   var rng = random.new(seed)
   (width, height) = (1 + rng.below(70), 1 + rng.below(70))
   grain = Grain { ..any_fine_grain(edit rng), zone: 1 + rng.below(2000) }
-  expect_exact_copy(any_map(edit rng, width, height), any_map(edit rng, width, height), grain)
+  expect_exact_directly_and_aside(
+    any_map(edit rng, width, height),
+    any_map(edit rng, width, height),
+    grain,
+  )
 }
 
-test "so does one that splits or merges channels" (seed: u64) {
+test "splitting or merging channels is exact when it's finely divided" (seed: u64) {
   var rng = random.new(seed)
   for _ in 0..10 {
     (channels, planes) = any_channels(edit rng)
-    expect_exact_copy(channels, planes, any_fine_grain(edit rng))
-    expect_exact_copy(planes, channels, any_fine_grain(edit rng))
+    expect_exact_directly_and_aside(channels, planes, any_fine_grain(edit rng))
+    expect_exact_directly_and_aside(planes, channels, any_fine_grain(edit rng))
   }
 }
 
@@ -76,7 +82,7 @@ test "a finely divided copy acts as if the source had been read first" (seed: u6
   }
 }
 
-test "so does one between turned crops that mostly overlap" (seed: u64) {
+test "a copy between turned crops that mostly overlap reads its source first" (seed: u64) {
   var rng = random.new(seed)
   raster = any_raster(edit rng, 9, 9)
   turns = [raster, raster.flip_x(), raster.flip_y(), raster.transpose(), raster.repeat(2, 2)]
@@ -88,7 +94,7 @@ test "so does one between turned crops that mostly overlap" (seed: u64) {
   }
 }
 
-test "so does one between larger maps that lie over each other" (seed: u64) {
+test "a copy between larger maps that lie over each other reads its source first" (seed: u64) {
   var rng = random.new(seed)
   (width, height) = (1 + rng.below(70), 1 + rng.below(70))
   grain = Grain { ..any_fine_grain(edit rng), part: 30 + rng.below(600) }
@@ -107,7 +113,7 @@ test "a scaled map is copied exactly, to or from another, and in place" (seed: u
     (any_scaled_map(edit rng, width, height, 30), any_map(edit rng, width, height))
   shrunk = any_scaled_map(edit rng, width, height, 100)
   for (from, to) in [(scaled, unscaled), (unscaled, shrunk), (scaled, shrunk)] {
-    expect_exact_copy(from, to, grain)
+    expect_exact_directly_and_aside(from, to, grain)
     expect_source_read_first(from, to, grain)
   }
 }
@@ -129,7 +135,7 @@ test "strips, wallpaper and scaled maps are copied exactly to other strips" (see
   to = any_strips(edit rng, raster)
   for from in [strips, wallpaper, scaled] {
     grain = if rng.below(2) == 0 { Grain {} } else { Grain { part: 30 + rng.below(200), piece: 0 } }
-    expect_exact_copy(from, to, grain)
+    expect_exact_directly_and_aside(from, to, grain)
     expect_source_read_first(from, to, grain)
   }
 }

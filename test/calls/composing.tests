@@ -81,7 +81,7 @@ test "a view that's hundreds of repeats deep is still exact" {
   expect sample.view.is_writable()
 }
 
-test "so is one that's resized hundreds of times" {
+test "a view that's resized hundreds of times is still exact" {
   var sample = plain(400, 1)
   for step in 0..300 { sample = sample.resize(401 + step, 1).flip_x() }
   expect sample.view.read(numbered(400)) == sample.grid.addresses

@@ -18,13 +18,13 @@ test "a copy puts each cell in its place, and changes no other" (seed: u64) {
   }
 }
 
-test "so does a copy between larger maps" (seed: u64) {
+test "a copy between larger maps is exact" (seed: u64) {
   var rng = random.new(seed)
   (width, height) = (1 + rng.below(80), 1 + rng.below(80))
   expect_exact_copy(any_map(edit rng, width, height), any_map(edit rng, width, height))
 }
 
-test "so does a copy between mosaics of thin strips" (seed: u64) {
+test "a copy between mosaics of thin strips is exact" (seed: u64) {
   var rng = random.new(seed)
   (width, height) = (1 + rng.below(30), 1 + rng.below(30))
   (from, to) = (any_map(edit rng, width, height), any_map(edit rng, width, height))

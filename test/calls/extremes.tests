@@ -89,7 +89,7 @@ fn extreme_scaling(edit rng: Rng, view: View) -> View {
   scaled
 }
 
-test "so does scaling by any numbers" (seed: u64) {
+test "scaling by any numbers gives a refusal or a working view" (seed: u64) {
   var rng = random.new(seed)
   for _ in 0..40 {
     var view = extreme_raster(edit rng) catch _ { continue }

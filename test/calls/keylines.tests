@@ -64,13 +64,13 @@ test "a keyline reports a negative thickness, then a short buffer, then a shared
   expect cells == numbered(15)
 }
 
-fn row(addresses: [Int]) -> View {
+fn cells_at(addresses: [Int]) -> View {
   View.side_by_side(addresses.map(address => View.plain(1, 1, address)))
 }
 
 // A plain 4 by 3, except for the two cells in its middle.
 fn ring_around(one: Int, other: Int) -> View {
-  View.stacked([row([0, 1, 2, 3]), row([4, one, other, 7]), row([8, 9, 10, 11])])
+  View.stacked([cells_at([0, 1, 2, 3]), cells_at([4, one, other, 7]), cells_at([8, 9, 10, 11])])
 }
 
 test "a keyline is refused for a problem that none of its sides has alone" {
@@ -102,7 +102,7 @@ test "a keyline sets just its own cells, unless the view shares one" (seed: u64)
   }
 }
 
-test "so does a keyline round a larger map" (seed: u64) {
+test "a keyline round a larger map sets just its own cells" (seed: u64) {
   var rng = random.new(seed)
   (width, height, thickness) = (1 + rng.below(60), 1 + rng.below(60), 1 + rng.below(20))
   expect_exact_keyline(any_map(edit rng, width, height), thickness)

@@ -4,7 +4,7 @@ import rasterview { Problem, View, copy_between, copy_within }
 import ./model { grid_of }
 import ./samples { numbered }
 
-fn row(size: Int, start: Int = 0) -> View { View.plain(size, 1, start) }
+fn plain_row(size: Int, start: Int = 0) -> View { View.plain(size, 1, start) }
 fn shown(view: View) -> List<Int> { grid_of(view).addresses }
 
 test "thinning keeps every so many columns and rows, across tiles" {
@@ -24,26 +24,26 @@ test "filling one channel of tiled pixels leaves the others" {
 }
 
 test "resizing picks the cell under each center, and rounds each time" {
-  expect shown(row(5).resize(3, 1)) == [0, 2, 4]
-  expect shown(row(5).resize(7, 1)) == [0, 1, 1, 2, 3, 3, 4]
-  expect shown(row(5).resize(2, 1).resize(5, 1)) == [1, 1, 3, 3, 3]
-  expect shown(row(4).resize(2, 1).flip_x()) == [3, 1]
-  expect shown(row(4).flip_x().resize(2, 1)) == [2, 0]
+  expect shown(plain_row(5).resize(3, 1)) == [0, 2, 4]
+  expect shown(plain_row(5).resize(7, 1)) == [0, 1, 1, 2, 3, 3, 4]
+  expect shown(plain_row(5).resize(2, 1).resize(5, 1)) == [1, 1, 3, 3, 3]
+  expect shown(plain_row(4).resize(2, 1).flip_x()) == [3, 1]
+  expect shown(plain_row(4).flip_x().resize(2, 1)) == [2, 0]
 }
 
 test "enlarging makes cells shared, and cropping or thinning may end that" {
-  enlarged = row(5).resize(7, 1)
+  enlarged = plain_row(5).resize(7, 1)
   var cells = numbered(5)
-  expect copy_between(numbered(7), row(7), edit cells, enlarged) fails :shared_cell
+  expect copy_between(numbered(7), plain_row(7), edit cells, enlarged) fails :shared_cell
 
   middle = enlarged.crop(2, 0, 3, 1)
   expect shown(middle) == [1, 2, 3] and middle.is_writable()
-  restored = row(3).resize(6, 1).thin(2, 1)
+  restored = plain_row(3).resize(6, 1).thin(2, 1)
   expect shown(restored) == [0, 1, 2] and restored.is_writable()
 }
 
 test "a thinned repeat is writable if its copies miss each other" {
-  (odd, even) = (row(5).repeat(2, 1).thin(2, 1), row(4).repeat(2, 1).thin(2, 1))
+  (odd, even) = (plain_row(5).repeat(2, 1).thin(2, 1), plain_row(4).repeat(2, 1).thin(2, 1))
   expect shown(odd) == [0, 2, 4, 1, 3] and odd.is_writable()
   expect shown(even) == [0, 2, 0, 2] and not even.is_writable()
 }
@@ -52,19 +52,19 @@ fn out_and_back(view: View) -> View {
   View.side_by_side([view.thin(2, 1), view.flip_x().thin(2, 1)])
 }
 
-test "so is a mosaic of thinned parts" {
-  (even, odd) = (out_and_back(row(6)), out_and_back(row(5)))
+test "a mosaic of thinned parts is writable if they miss each other" {
+  (even, odd) = (out_and_back(plain_row(6)), out_and_back(plain_row(5)))
   expect shown(even) == [0, 2, 4, 5, 3, 1] and even.is_writable()
   expect shown(odd) == [0, 2, 4, 4, 2, 0] and not odd.is_writable()
 }
 
 test "a part that's skipped needs no buffer" {
-  mosaic = View.side_by_side([row(3), row(1, start: 100), row(2, start: 3)])
+  mosaic = View.side_by_side([plain_row(3), plain_row(1, start: 100), plain_row(2, start: 3)])
   expect mosaic.thin(2, 1).read(numbered(4)) == [0, 2, 3]
   expect mosaic.repeat(3, 1).thin(2, 1).read(numbered(4)) == [0, 2, 3, 0, 2, 3, 0, 2, 3]
 }
 
-test "nor do its shared cells count" {
+test "the shared cells of a part that's skipped don't stop a write" {
   rule = View.strided(1, 2, 0, 0, start: each(0, 100))
   view = View.side_by_side([View.plain(9, 2), rule]).repeat(4, 1).thin(11, 1)
   var cells = numbered(13)
@@ -74,8 +74,8 @@ test "nor do its shared cells count" {
 
 test "scaling in place reads the source first" {
   var zoomed = copy "abcdefgh".bytes, spread = copy "abcdefgh".bytes
-  copy_within(edit zoomed, row(8).crop(2, 0, 4, 1).resize(8, 1), row(8))
-  copy_within(edit spread, row(8).crop(0, 0, 4, 1), row(8).thin(2, 1))
+  copy_within(edit zoomed, plain_row(8).crop(2, 0, 4, 1).resize(8, 1), plain_row(8))
+  copy_within(edit spread, plain_row(8).crop(0, 0, 4, 1), plain_row(8).thin(2, 1))
   expect zoomed.utf8_lossy() == "ccddeeff"
   expect spread.utf8_lossy() == "abbdcfdh"
 }
@@ -100,7 +100,7 @@ test "an empty view can be scaled, but has no cells to give" {
 
 test "the widest row is resized exactly" {
   (half, size) = (1 << 55, 1 << 56)
-  view = row(size).resize(size - 1, 1)
+  view = plain_row(size).resize(size - 1, 1)
   expect view.address(half - 2, 0) == half - 2
   expect view.address(half - 1, 0) == half
   expect view.address(size - 2, 0) == size - 1

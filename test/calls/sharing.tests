@@ -76,7 +76,7 @@ fn own_columns(count: Int) -> View {
   }))
 }
 
-test "so are the world's columns, as rasters of their own" {
+test "the world's columns, as rasters of their own, are judged without visiting their cells" {
   expect own_columns(21_600).is_writable()
   expect not own_columns(21_601).is_writable()
 }
@@ -108,7 +108,9 @@ fn any_windows(take rng: random.Rng, zoom: Int) -> View {
   }))
 }
 
-test "any such mosaic is judged exactly, even at a million times the size" (seed: u64) {
+test "strided parts of one raster are judged exactly, even at a million times the size" (
+  seed: u64,
+) {
   for round in 0..20 {
     rng = random.new(seed +% u64(round))
     small = any_windows(rng, 1)

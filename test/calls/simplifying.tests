@@ -52,7 +52,7 @@ test "panning around the world doesn't make the formula grow" {
   expect "{view}" == "{world}"
 }
 
-test "nor does panning a repeated mosaic" {
+test "panning a repeated mosaic doesn't make the formula grow" {
   motif = View.plain(5, 4)
   frieze = View.side_by_side([motif, motif.flip_x()]).repeat(8, 1)
   var view = frieze
