@@ -20,13 +20,13 @@ fn any_fine_grain(edit rng: random.Rng) -> Grain {
   Grain {
     one_core: rng.below(4),
     zone: 1 + rng.below(40),
-    tile_side: 1 + rng.below(20),
+    large_tile_side: 1 + rng.below(20),
     pixels: 1 + rng.below(20),
     batch: 1 + rng.below(12),
     panel_side: 1 + rng.below(30),
     table_reach: 1 + rng.below(30),
-    part: 1 + rng.below(24),
-    piece: [0, 0, 0, 1, 8][rng.below(5)],
+    part_cells: 1 + rng.below(24),
+    crop_cost: [0, 0, 0, 1, 8][rng.below(5)],
     overlaps: if rng.below(8) == 0 { 1 } else { 1 << 20 },
   }
 }
@@ -90,14 +90,17 @@ test "a copy between turned crops that mostly overlap reads its source first" (s
   if to.grid.has_shared_cell() { return }
 
   for turned in turns {
-    expect_source_read_first(any_part(edit rng, turned, 7, 8), to, Grain { part: 1, piece: 0 })
+    expect_source_read_first(any_part(edit rng, turned, 7, 8), to, Grain {
+      part_cells: 1,
+      crop_cost: 0,
+    })
   }
 }
 
 test "a copy between larger maps that lie over each other reads its source first" (seed: u64) {
   var rng = random.new(seed)
   (width, height) = (1 + rng.below(70), 1 + rng.below(70))
-  grain = Grain { ..any_fine_grain(edit rng), part: 30 + rng.below(600) }
+  grain = Grain { ..any_fine_grain(edit rng), part_cells: 30 + rng.below(600) }
   expect_source_read_first(
     any_map(edit rng, width, height),
     any_map(edit rng, width, height),
@@ -108,7 +111,7 @@ test "a copy between larger maps that lie over each other reads its source first
 test "a scaled map is copied exactly, to or from another, and in place" (seed: u64) {
   var rng = random.new(seed)
   (width, height) = (1 + rng.below(40), 1 + rng.below(40))
-  grain = Grain { ..any_fine_grain(edit rng), part: 30 + rng.below(600) }
+  grain = Grain { ..any_fine_grain(edit rng), part_cells: 30 + rng.below(600) }
   (scaled, unscaled) =
     (any_scaled_map(edit rng, width, height, 30), any_map(edit rng, width, height))
   shrunk = any_scaled_map(edit rng, width, height, 100)
@@ -134,7 +137,12 @@ test "strips, wallpaper and scaled maps are copied exactly to other strips" (see
 
   to = any_strips(edit rng, raster)
   for from in [strips, wallpaper, scaled] {
-    grain = if rng.below(2) == 0 { Grain {} } else { Grain { part: 30 + rng.below(200), piece: 0 } }
+    grain = if rng.below(2) == 0 {
+      Grain {}
+    } else {
+      Grain { part_cells: 30 + rng.below(200), crop_cost: 0 }
+    }
+
     expect_exact_directly_and_aside(from, to, grain)
     expect_source_read_first(from, to, grain)
   }
@@ -142,8 +150,8 @@ test "strips, wallpaper and scaled maps are copied exactly to other strips" (see
 
 // The most cells that a copy in place has aside at once, if its parts have 64 cells.
 fn most_cells_aside(from: View, to: View) -> Int {
-  division =
-    move_between(from, to).divided(Grain { part: 64, piece: 0 }) else return to.width * to.height
+  division = move_between(from, to).divided(Grain { part_cells: 64, crop_cost: 0 })
+    else return to.width * to.height
   parts = division.parts
   var aside = 0, most = 0
   for step in division.steps {

@@ -55,7 +55,7 @@ fn copy_by_nests<T: Plain>(
 ) {
   claim has_copied(source, old target, target, pair => are_paired(from, to, starts.added_to(pair)))
 
-  var plan = Plan(from, to, grain.tile_side)
+  var plan = Plan(from, to, grain.large_tile_side)
   if size <= grain.one_core {
     copy_in_turn(source, edit target, edit plan, starts)
   } else {

@@ -17,13 +17,13 @@ pub data Shape { width: Size, height: Size }
 // The shape that should take the least memory, or none if that's to keep the whole view aside.
 pub fn shape_of_parts(move: Move, grain: Grain) -> Shape? {
   // Each row of parts looks at all of the pieces, which takes an eighth as long as cropping them.
-  looking = (move.from.size + move.to.size) * grain.piece / 8
-  smallest = max(max(grain.part, move.size() / most_parts), looking)
+  looking = (move.from.size + move.to.size) * grain.crop_cost / 8
+  smallest = max(max(grain.part_cells, move.size() / most_parts), looking)
 
   var best: Shape? = none, least = Int(move.size())
   for doublings in reverse 0..u64(move.size() / smallest).bit_width() {
     shape = Shape.within(smallest << doublings, move)
-    crops = (shape.crops_of(move.from) + shape.crops_of(move.to)) * grain.piece
+    crops = (shape.crops_of(move.from) + shape.crops_of(move.to)) * grain.crop_cost
     if crops > least { break }
 
     // A scroll that wraps keeps about the square root of its number of parts aside.
@@ -38,7 +38,7 @@ pub fn shape_of_parts(move: Move, grain: Grain) -> Shape? {
 // parts into as many as four.
 pub fn shape_between_buffers(move: Move, grain: Grain) -> Shape {
   shape = shape_of_parts(move, grain) else Shape { width: move.width, height: move.height }
-  count = min((shape.width * shape.height).ceil_div(8 * grain.part), 4)
+  count = min((shape.width * shape.height).ceil_div(8 * grain.part_cells), 4)
   Shape { ..shape, width: shape.width.ceil_div(count) }
 }
 

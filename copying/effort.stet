@@ -65,22 +65,22 @@ fn effort_of(from: [Piece], to: [Piece], grain: Grain) -> Int {
 }
 
 // The effort of a direct copy, as far as it's been counted.
-type Tally { from: [Piece], to: [Piece], large: Int, matches: Matches, effort: Int = 0 }
+type Tally { from: [Piece], to: [Piece], large_tile_side: Int, matches: Matches, effort: Int = 0 }
 
 fn Tally.new(from: [Piece], to: [Piece], grain: Grain) -> Tally {
-  Tally { from, to, large: grain.tile_side, matches: Matches(from, to) }
+  Tally { from, to, large_tile_side: grain.large_tile_side, matches: Matches(from, to) }
 }
 
 // Counts on until it has passed the limit or has finished, and returns the count.
 fn Tally.count_past(edit self, limit: Int) -> Int {
   while @effort <= limit and @matches.next() is some((source, target)) {
-    @effort += effort_between(@from[source], @to[target], @large)
+    @effort += effort_between(@from[source], @to[target], @large_tile_side)
   }
 
   @effort
 }
 
-fn effort_between(from: Piece, to: Piece, large: Int) -> Int {
+fn effort_between(from: Piece, to: Piece, large_tile_side: Int) -> Int {
   if is_even(from) and is_even(to) { return 1 }
 
   (x, y) = (Axes { from: from.x, to: to.x }, Axes { from: from.y, to: to.y })
@@ -89,12 +89,12 @@ fn effort_between(from: Piece, to: Piece, large: Int) -> Int {
   }
 
   // A plan looks for the runs across once for each run down, even if there are none.
-  down = count_runs(y, large)
-  if down == 0 { uneven } else { uneven * (1 + down * max(count_runs(x, large), 1)) }
+  down = count_runs(y, large_tile_side)
+  if down == 0 { uneven } else { uneven * (1 + down * max(count_runs(x, large_tile_side), 1)) }
 }
 
-fn count_runs(take axes: Axes, large: Int) -> Int {
-  var count = 0, walk = Walk(axes, large)
+fn count_runs(take axes: Axes, large_tile_side: Int) -> Int {
+  var count = 0, walk = Walk(axes, large_tile_side)
   while walk.next() is not none { count += 1 }
   count
 }

@@ -7,7 +7,7 @@ pub data Grain {
   // How many pixels a core splits into planes at a time.
   pixels: Count = 1 << 12,
   // A tile with sides this long is worth planning by itself.
-  tile_side: Count = 128,
+  large_tile_side: Count = 128,
   // The most nests that are planned before they're run.
   batch: Count = 1 << 13,
   // The most columns or rows of a scaled copy that are listed before they're copied.
@@ -15,10 +15,10 @@ pub data Grain {
   // How far the targets in one table of those columns may be from its first.
   table_reach: Count = 1 << 12,
   // The most cells in a part of a copy within a buffer. They should fit in the cores' caches.
-  part: Count = 1 << 20,
+  part_cells: Count = 1 << 20,
   // A part's crop of one piece costs about as much as keeping this many cells aside.
-  piece: Size = 512,
-  // The most overlaps between parts that are worth listing, for every `part` cells.
+  crop_cost: Size = 512,
+  // The most overlaps between parts that are worth listing, for every `part_cells` cells.
   overlaps: Size = 1 << 12,
 }
 

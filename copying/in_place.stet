@@ -50,7 +50,7 @@ pub fn copy_in_place<T: Plain>(edit cells: [T], move: Move, grain: Grain = Grain
   if move.to.is_empty() or move.run_directly(edit cells, grain) { return }
 
   var spare = List<List<T>>()
-  if move.size() > grain.part and move.divided(grain) is some(division) {
+  if move.size() > grain.part_cells and move.divided(grain) is some(division) {
     copy_parts(edit cells, division, edit spare, grain)
   } else {
     var saved = move.save(cells, edit spare, grain)
@@ -115,7 +115,7 @@ pub fn Move.divided(self, grain: Grain) -> Division? {
 
   parts = try if @to[0].runs_down() { @transposed().parts(grain) } else { @parts(grain) }
   (sources, targets) = (parts.map(part => part.from[..]), parts.map(part => part.to[..]))
-  overwriters = try overwriters_of(sources, targets, @size() / grain.part * grain.overlaps)
+  overwriters = try overwriters_of(sources, targets, @size() / grain.part_cells * grain.overlaps)
   division = Division { parts, steps: safe_order(overwriters), overwriters }
   if division.memory(grain) <= @size() { division } else { none }
 }
@@ -131,7 +131,7 @@ fn Division.memory(self, grain: Grain) -> Int {
     }
   }
 
-  most + @parts.sum(part => part.from.size + part.to.size) * grain.piece
+  most + @parts.sum(part => part.from.size + part.to.size) * grain.crop_cost
 }
 
 fn copy_parts<T: Plain>(
@@ -242,7 +242,7 @@ fn Move.restore<T: Plain>(
 fn Move.slots(self, grain: Grain) -> Piece {
   claim is_unshared([result]) and @has_slots([result], result.layout.end)
 
-  layout = Layout.tiled(@width, @height, @panel_width(grain), @height, 0) catch _ {
+  layout = Layout.tiled(@width, @height, @slot_tile_width(grain), @height, 0) catch _ {
     panic("a writable view has more cells than its buffer")
   }
 
@@ -259,12 +259,12 @@ fn Move.slots(self, grain: Grain) -> Piece {
 }
 
 // Cells are saved in about the target's order, so that each core restores those that it saved.
-fn Move.panel_width(self, grain: Grain) -> Int {
+fn Move.slot_tile_width(self, grain: Grain) -> Int {
   period = @to[0].x.period()
-  if not (grain.tile_side <= period <= @width / 4) { return @width }
+  if not (grain.large_tile_side <= period <= @width / 4) { return @width }
   if @from.size == 1 and @to.size == 1 { return period }
 
-  // All of a mosaic may be aside at once, so its last panel mustn't add much padding. And each
+  // All of a mosaic may be aside at once, so its last tile mustn't add much padding. And each
   // piece with tiles or repeats of another size would be cut into many runs.
   is_padded = @width.round_up(period) - @width > @width / 16
   if is_padded or not are_in_step(@from, period) or not are_in_step(@to, period) { return @width }

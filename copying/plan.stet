@@ -17,20 +17,26 @@ pub spec fn are_paired(from: [Piece], to: [Piece], pair: Pair) -> Bool {
 }
 
 // Gives ordered nests, which between them pair up the two views' cells once each. A tile or repeat
-// whose side is at least `large` gets nests of its own if smaller ones divide it.
-pub type Plan { from: [Piece], to: [Piece], large: Int, matches: Matches, current: Patch? = none }
+// whose side is at least `large_tile_side` gets nests of its own if smaller ones divide it.
+pub type Plan {
+  from: [Piece],
+  to: [Piece],
+  large_tile_side: Int,
+  matches: Matches,
+  current: CrossingPlan? = none,
+}
 
 // Whether the pair is in the nests that are still to come.
 pub spec fn Plan.owes(self, pair: Pair) -> Bool {
   opaque
-  (@current is some(patch) and patch.owes(pair)) or @matches.owe(@from, @to, pair)
+  (@current is some(crossing) and crossing.owes(pair)) or @matches.owe(@from, @to, pair)
 }
 
-pub inline fn Plan.new(from: [Piece], to: [Piece], large: Int) -> Plan {
+pub inline fn Plan.new(from: [Piece], to: [Piece], large_tile_side: Int) -> Plan {
   claim every pair: Pair { result.owes(pair) == are_paired(from, to, pair) }
 
   proof paired_by_pieces(from, to)
-  Plan { from, to, large, matches: Matches(from, to) }
+  Plan { from, to, large_tile_side, matches: Matches(from, to) }
 }
 
 pub fn Plan.next(edit self) -> Nest? {
@@ -42,15 +48,15 @@ pub fn Plan.next(edit self) -> Nest? {
   loop {
     invariant every pair: Pair { @owes(pair) == (old self).owes(pair) }
 
-    if edit @current is some(patch) and patch.next() is some(nest) { return nest }
+    if edit @current is some(crossing) and crossing.next() is some(nest) { return nest }
 
     (source, target) = try @matches.next()
     if only_nest(@from[source], @to[target]) is some(nest) { return nest }
-    @current = Patch(@from[source], @to[target], @large)
+    @current = CrossingPlan(@from[source], @to[target], @large_tile_side)
   }
 }
 
-// Most small copies have no blocks, and are planned sooner without a Patch.
+// Most small copies have no blocks, and are planned sooner without a CrossingPlan.
 inline fn only_nest(from: Piece, to: Piece) -> Nest? {
   claim if result is some(nest) {
     nest.goes_forward() and every pair: Pair { nest.moves(pair) == pieces_pair(from, to, pair) }
@@ -140,33 +146,46 @@ fn area_of(piece: Piece) -> Area {
   }
 }
 
-// The coordinates that two pieces both cover. It has a nest for each of its runs down with each of
-// its runs across.
-type Patch { from: Int, to: Int, x: Axes, large: Int, rows: Walk, band: Band? = none }
+// The plan for one crossing, which is the coordinates that two pieces both cover. It gives a nest
+// for each of the runs down with each of the runs across.
+type CrossingPlan {
+  from: Int,
+  to: Int,
+  x: Axes,
+  large_tile_side: Int,
+  rows: Walk,
+  band: Band? = none,
+}
 
 // Some runs down, and the runs across that they have yet to be joined with.
 type Band { down: Runs, columns: Walk }
 
-spec fn Patch.owes(self, pair: Pair) -> Bool {
+spec fn CrossingPlan.owes(self, pair: Pair) -> Bool {
   opaque
   any across: Pair, down: Pair {
     is_sum(pair, @from, @to, across, down) and @owes_both(across, down)
   }
 }
 
-spec fn Patch.owes_both(self, across: Pair, down: Pair) -> Bool {
+spec fn CrossingPlan.owes_both(self, across: Pair, down: Pair) -> Bool {
   (@rows.owes(down) and @x.pairs(across))
     or (@band is some(band) and band.down.moves(down) and band.columns.owes(across))
 }
 
-inline fn Patch.new(from: Piece, to: Piece, large: Int) -> Patch {
+inline fn CrossingPlan.new(from: Piece, to: Piece, large_tile_side: Int) -> CrossingPlan {
   claim every pair: Pair { result.owes(pair) == pieces_pair(from, to, pair) }
 
   (x, y) = (Axes { from: from.x, to: to.x }, Axes { from: from.y, to: to.y })
-  Patch { from: from.layout.start, to: to.layout.start, x, large, rows: Walk(y, large) }
+  CrossingPlan {
+    from: from.layout.start,
+    to: to.layout.start,
+    x,
+    large_tile_side,
+    rows: Walk(y, large_tile_side),
+  }
 }
 
-fn Patch.next(edit self) -> Nest? {
+fn CrossingPlan.next(edit self) -> Nest? {
   claim if result is some(nest) { nest.goes_forward() }
   claim every pair: Pair {
     (old self).owes(pair) == (result is some(nest) and (nest.moves(pair) or @owes(pair)))
@@ -176,7 +195,7 @@ fn Patch.next(edit self) -> Nest? {
   nest_of(@from, @to, across, down)
 }
 
-inline fn Patch.next_runs(edit self) -> (Runs, Runs)? {
+inline fn CrossingPlan.next_runs(edit self) -> (Runs, Runs)? {
   claim @from == old @from and @to == old @to
   claim every across: Pair, down: Pair {
     (old self).owes_both(across, down)
@@ -194,6 +213,6 @@ inline fn Patch.next_runs(edit self) -> (Runs, Runs)? {
     }
 
     down = try @rows.next()
-    @band = Band { down, columns: Walk(@x, @large) }
+    @band = Band { down, columns: Walk(@x, @large_tile_side) }
   }
 }

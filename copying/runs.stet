@@ -62,9 +62,9 @@ pub inline fn only_run(from: Axis, to: Axis) -> Runs? {
   run
 }
 
-// Gives the runs of two axes. A tile or repeat whose side is at least `large` gets runs of its own
-// if smaller ones divide it.
-pub type Walk { large: Int, stretch: Stretch, rests: List<Rest> }
+// Gives the runs of two axes. A tile or repeat whose side is at least `large_tile_side` gets runs
+// of its own if smaller ones divide it.
+pub type Walk { large_tile_side: Int, stretch: Stretch, rests: List<Rest> }
 
 // The blocks of the coarser axis that are left, from the coordinate `at` on.
 type Rest { axes: Axes, at: Int }
@@ -79,12 +79,12 @@ pub spec fn Walk.owes(self, offsets: Pair) -> Bool {
   @stretch.owes(offsets) or any rest in @rests { rest.owes(offsets) }
 }
 
-pub inline fn Walk.new(take axes: Axes, large: Int) -> Walk {
+pub inline fn Walk.new(take axes: Axes, large_tile_side: Int) -> Walk {
   claim every offsets: Pair { result.owes(offsets) == axes.pairs(offsets) }
 
   var rests = List<Rest>()
-  stretch = begin(axes, large, edit rests)
-  Walk { large, stretch, rests }
+  stretch = begin(axes, large_tile_side, edit rests)
+  Walk { large_tile_side, stretch, rests }
 }
 
 pub fn Walk.next(edit self) -> Runs? {
@@ -102,18 +102,20 @@ pub fn Walk.next(edit self) -> Runs? {
     if @stretch.next() is some(runs) { return runs }
 
     rest = try @rests.pop()
-    if next_block(rest, edit @rests) is some(block) { @stretch = begin(block, @large, edit @rests) }
+    if next_block(rest, edit @rests) is some(block) {
+      @stretch = begin(block, @large_tile_side, edit @rests)
+    }
   }
 }
 
 // Returns a stretch of all that the axes pair up, or else an empty one, and leaves them in `rests`.
-inline fn begin(take axes: Axes, large: Int, edit rests: List<Rest>) -> Stretch {
+inline fn begin(take axes: Axes, large_tile_side: Int, edit rests: List<Rest>) -> Stretch {
   claim every offsets: Pair {
     (result.owes(offsets) or any rest in rests { rest.owes(offsets) })
       == (axes.pairs(offsets) or any rest in old rests { rest.owes(offsets) })
   }
 
-  if not axes.wraps_tiles() and not axes.is_subdivided(large) { return Stretch(axes) }
+  if not axes.wraps_tiles() and not axes.is_subdivided(large_tile_side) { return Stretch(axes) }
 
   rests.push(Rest { axes, at: axes.first() })
   Stretch { axes }
@@ -155,12 +157,12 @@ fn Axes.wraps_tiles(self) -> Bool {
 
 // Whether the coarser axis has large blocks, which each hold cycles of smaller ones. Those may be
 // the other axis's. They may also be its own, as when wallpaper wraps around.
-fn Axes.is_subdivided(self, large: Int) -> Bool {
+fn Axes.is_subdivided(self, large_tile_side: Int) -> Bool {
   :blocks(blocks) = @coarse().form else return false
   size = @end() - @first()
   own_period = if size < 2 * blocks.period { blocks.inner.period() } else { 1 }
   fine_period = max(min(@from.period(), @to.period()), own_period)
-  blocks.period >= large and 1 < fine_period <= min(size, blocks.period) / 4
+  blocks.period >= large_tile_side and 1 < fine_period <= min(size, blocks.period) / 4
 }
 
 // The pattern of runs comes round again after a common multiple of the two periods, so only the

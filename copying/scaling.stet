@@ -60,7 +60,7 @@ pub fn copy_scaled<T: Plain>(
 }
 
 // The coordinates that two pieces both cover. `from` and `to` are the indexes of their rasters'
-// starts.
+// starts. If neither piece has a scale, plan.stet's CrossingPlan deals with them instead.
 type Crossing { from: Int, to: Int, columns: Axes, rows: Axes }
 
 // Its rows go along the target's shorter stride.
@@ -136,12 +136,19 @@ fn copy_panel<T: Plain>(source: [T], edit target: [T], panel: Panel, grain: Grai
   across = panel.across()
   size = panel.columns.sum(each => each.targets.size) * panel.rows.size
   if size <= grain.one_core {
-    copy_zone(source, edit target, 0, panel, across)
+    copy_panel_in_zone(source, edit target, 0, panel, across)
     proof settled_is_copied(panel, 0, target.size, source, old target, target)
   } else {
     span = panel.targets(across)
     zone_size = span.size().ceil_div(grain.zone_count(size))
-    copy_by_zones(source, edit target[span.low..=span.high], span.low, panel, across, zone_size)
+    copy_panel_by_zones(
+      source,
+      edit target[span.low..=span.high],
+      span.low,
+      panel,
+      across,
+      zone_size,
+    )
 
     // The panel moves nothing to the cells outside its span.
     proof settled_is_copied(panel, span.low, span.high + 1, source, old target, target)
@@ -149,7 +156,7 @@ fn copy_panel<T: Plain>(source: [T], edit target: [T], panel: Panel, grain: Grai
 }
 
 // `start` is the index of the target's first cell, and each zone has `size` cells.
-fn copy_by_zones<T: Plain>(
+fn copy_panel_by_zones<T: Plain>(
   source: [T],
   edit target: [T],
   start: Int,
@@ -161,7 +168,7 @@ fn copy_by_zones<T: Plain>(
   claim every at, cell in target { panel.settles(cell, (old target)[at], start + at, source) }
 
   target.parallel_chunks(size, (offset, edit zone) => {
-    copy_zone(source, edit zone, start + offset, panel, across)
+    copy_panel_in_zone(source, edit zone, start + offset, panel, across)
   })
 }
 
@@ -183,7 +190,13 @@ fn Panel.targets(self, across: Span) -> Span {
 }
 
 // Copies just the cells whose targets are inside the zone, which begins at the index `start`.
-fn copy_zone<T: Plain>(source: [T], edit zone: [T], start: Int, panel: Panel, across: Span) {
+fn copy_panel_in_zone<T: Plain>(
+  source: [T],
+  edit zone: [T],
+  start: Int,
+  panel: Panel,
+  across: Span,
+) {
   proved require panel.lies_across(across)
   claim every at, cell in zone { panel.settles(cell, (old zone)[at], start + at, source) }
 
@@ -216,20 +229,26 @@ inline fn copy_table<T: Plain>(
 
   (low, high) = (to + columns.span.low, to + columns.span.high)
   if columns.is_contiguous and low >= 0 and high < zone.size {
-    gather(source, from, columns.sources, edit zone[low..][..columns.sources.size])
+    gather_listed(source, from, columns.sources, edit zone[low..][..columns.sources.size])
   } else if high >= 0 and low < zone.size {
-    scatter(source, from, edit zone, to, columns)
+    scatter_listed(source, from, edit zone, to, columns)
   }
 }
 
-inline fn gather<T: Plain>(source: [T], from: Stride, offsets: [Stride], edit line: [T]) {
+inline fn gather_listed<T: Plain>(source: [T], from: Stride, offsets: [Stride], edit line: [T]) {
   require line.size == offsets.size
   claim every at, cell in line { is_at(cell, source, from + offsets[at]) }
 
   for at, offset in offsets { line[at] = source[from + offset] }
 }
 
-inline fn scatter<T: Plain>(source: [T], from: Stride, edit zone: [T], to: Stride, columns: Table) {
+inline fn scatter_listed<T: Plain>(
+  source: [T],
+  from: Stride,
+  edit zone: [T],
+  to: Stride,
+  columns: Table,
+) {
   claim has_copied(source, old zone, zone, pair => columns.lists(pair.less(from, to)))
 
   for at, offset in columns.targets {

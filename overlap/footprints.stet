@@ -32,7 +32,7 @@ pub fn overwriters_of(sources: [[Piece]], targets: [[Piece]], limit: Int) -> Lis
 
   (these, those) = (footprints_of(sources), footprints_of(targets))
   var overwriters = List.filled(sources.size, List<Int>()), entries = 0
-  var sweep = Sweep(these.map(extent_of), those.map(extent_of))
+  var sweep = Sweep(these.map(addresses_as_area), those.map(addresses_as_area))
   while sweep.next() is some((this, that)) {
     invariant every one, source in these {
       every other, target in those {
@@ -44,7 +44,7 @@ pub fn overwriters_of(sources: [[Piece]], targets: [[Piece]], limit: Int) -> Lis
     }
 
     (reader, writer) = (these[this].owner, those[that].owner)
-    if reader != writer and not are_apart(these[this].place, those[that].place) {
+    if reader != writer and not are_separate(these[this].place, those[that].place) {
       if entries >= limit { return none }
       overwriters[reader].push(writer)
       entries += 1
@@ -105,8 +105,8 @@ fn Footprint.absorb(edit self, other: Footprint) {
   @place = place_around(@place, other.place)
 }
 
-// Its addresses, as an area that's one cell high.
-fn extent_of(footprint: Footprint) -> Area {
+// The area is one cell high.
+fn addresses_as_area(footprint: Footprint) -> Area {
   Area { x: footprint.addresses, y: Span.between(0, 0) }
 }
 
@@ -137,7 +137,7 @@ fn place_around(one: Place?, other: Place?) -> Place? {
   Place { ..this, area: Area { x, y } }
 }
 
-fn are_apart(one: Place?, other: Place?) -> Bool {
+fn are_separate(one: Place?, other: Place?) -> Bool {
   claim every cell: Int {
     if may_hold(one, cell) and may_hold(other, cell) { not result }
   }
