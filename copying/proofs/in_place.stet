@@ -2,58 +2,6 @@
 
 part of in_place
 
-spec fn any_pairs(parts: [Move], pair: Pair) -> Bool {
-  any part in parts { part.pairs(pair) }
-}
-
-spec fn Move.pairs_at(self, x: Int, y: Int, pair: Pair) -> Bool {
-  any_shows(@from, x, y, pair.from) and any_shows(@to, x, y, pair.to)
-}
-
-spec fn Move.pairs_in(self, left: Int, top: Int, width: Int, height: Int, pair: Pair) -> Bool {
-  any x: Int, y: Int {
-    left <= x < left + width and top <= y < top + height and @pairs_at(x, y, pair)
-  }
-}
-
-spec fn Move.is_bounded(self) -> Bool {
-  opaque
-  every pair: Pair { @pairs(pair) == @pairs_in(0, 0, @width, @height, pair) }
-}
-
-// Whether it fits every buffer that the whole move does.
-spec fn Move.fits_like(self, whole: Move) -> Bool {
-  every size: Size {
-    if whole.fits(size) { @fits(size) }
-  }
-}
-
-spec fn Move.is_made_of(self, parts: [Move]) -> Bool {
-  (every part in parts { part.fits_like(self) })
-    and every pair: Pair { any_pairs(parts, pair) == @pairs(pair) }
-}
-
-proof fn part_is_cropped(whole: Move, part: Move, left: Size, top: Size) {
-  require left + part.width <= whole.width, top + part.height <= whole.height
-  require every x: Int, y: Int, cell: Int {
-    any_shows(part.from, x, y, cell)
-        == (part.has(x, y) and any_shows(whole.from, left + x, top + y, cell))
-      and any_shows(part.to, x, y, cell)
-        == (part.has(x, y) and any_shows(whole.to, left + x, top + y, cell))
-  }
-
-  claim part.fits_like(whole)
-  claim every pair: Pair {
-    part.pairs(pair) == whole.pairs_in(left, top, part.width, part.height, pair)
-  }
-
-  prove every x: Int, y: Int, pair: Pair {
-    if whole.pairs_at(x, y, pair) and part.has(x - left, y - top) {
-      part.pairs_at(x - left, y - top, pair)
-    }
-  }
-}
-
 // A copy from one slice of the buffer to another is a copy within the whole.
 proof fn copied_across<T: Exact>(
   move: Move,
@@ -90,14 +38,14 @@ proof fn copied_across<T: Exact>(
 }
 
 // Whether each coordinate has a place among `size` cells.
-spec fn Move.has_slots(self, slots: [Piece], size: Int) -> Bool {
+spec fn has_slots(move: Move, slots: [Piece], size: Int) -> Bool {
   (every x: Int, y: Int {
-    if @has(x, y) {
+    if move.has(x, y) {
       any slot: Int { any_shows(slots, x, y, slot) }
     }
   })
     and every x: Int, y: Int, slot: Int {
-      if any_shows(slots, x, y, slot) { @has(x, y) and slot < size }
+      if any_shows(slots, x, y, slot) { move.has(x, y) and slot < size }
     }
 }
 
@@ -105,9 +53,9 @@ spec fn Move.has_slots(self, slots: [Piece], size: Int) -> Bool {
 spec fn Saved.holds(self, move: Move, source: [T]) -> Bool {
   opaque
 
-  claim if result { move.has_slots(@pieces, @cells.size) }
+  claim if result { has_slots(move, @pieces, @cells.size) }
 
-  move.has_slots(@pieces, @cells.size) and every x: Int, y: Int, slot: Size {
+  has_slots(move, @pieces, @cells.size) and every x: Int, y: Int, slot: Size {
     if slot < @cells.size and any_shows(@pieces, x, y, slot) {
       any cell in 0..source.size {
         any_shows(move.from, x, y, cell) and identical(@cells[slot], source[cell])
@@ -119,7 +67,7 @@ spec fn Saved.holds(self, move: Move, source: [T]) -> Bool {
 proof fn copied_aside<T: Plain>(move: Move, source: [T], before: [T], saved: Saved<T>) {
   require move.fits(source.size),
     is_unshared(saved.pieces),
-    move.has_slots(saved.pieces, before.size)
+    has_slots(move, saved.pieces, before.size)
   require has_copied(source, before, saved.cells, pair => are_paired(move.from, saved.pieces, pair))
   claim saved.holds(move, source)
 
@@ -153,7 +101,7 @@ proof fn copied_back<T: Plain>(move: Move, source: [T], saved: Saved<T>, before:
 }
 
 proof fn target_has_a_slot(move: Move, size: Int, slots: [Piece], count: Int, pair: Pair) {
-  require move.fits(size), move.has_slots(slots, count), move.pairs(pair)
+  require move.fits(size), has_slots(move, slots, count), move.pairs(pair)
   claim any slot in 0..count { are_paired(slots, move.to, Pair { from: slot, to: pair.to }) }
 
   prove every x: Int, y: Int, slot: Int {
@@ -172,9 +120,9 @@ spec fn lists_overlaps(overwriters: [List<Int>], parts: [Move]) -> Bool {
 }
 
 // Whether the move's source cells are still as they were at first.
-spec fn Move.is_intact<T: Exact>(self, first: [T], cells: [T]) -> Bool {
+spec fn is_intact<T: Exact>(move: Move, first: [T], cells: [T]) -> Bool {
   cells.size == first.size and every at, cell in cells {
-    if has_cell(@from, at) { identical(cell, first[at]) }
+    if has_cell(move.from, at) { identical(cell, first[at]) }
   }
 }
 
@@ -189,22 +137,23 @@ spec fn has_taken<T: Exact>(steps: [Step], parts: [Move], first: [T], cells: [T]
 
   claim if steps.is_empty() and identical(cells, first) { result }
   claim every index, part in parts {
-    if result and stage_of(index, steps) is :unread { part.is_intact(first, cells) }
+    if result and stage_of(index, steps) is :unread { is_intact(part, first, cells) }
   }
 
   has_copied(first, first, cells, pair => is_written(pair, steps, parts))
     and every index, part in parts {
-      if stage_of(index, steps) is :unread { part.is_intact(first, cells) }
+      if stage_of(index, steps) is :unread { is_intact(part, first, cells) }
     }
 }
 
 proof fn saved_while_intact<T: Plain>(saved: Saved<T>, part: Move, first: [T], cells: [T]) {
-  require saved.holds(part, cells), part.is_intact(first, cells)
+  require saved.holds(part, cells), is_intact(part, first, cells)
   claim saved.holds(part, first)
 }
 
 proof fn run_while_intact<T: Exact>(part: Move, first: [T], before: [T], after: [T]) {
-  require part.is_intact(first, before), has_copied(before, before, after, pair => part.pairs(pair))
+  require is_intact(part, first, before),
+    has_copied(before, before, after, pair => part.pairs(pair))
   claim has_copied(first, before, after, pair => part.pairs(pair))
 }
 
@@ -243,7 +192,7 @@ proof fn one_more_is_taken<T: Exact>(
   if step is not :save(_) {
     // A write leaves every unread part's source alone.
     prove every index, part in parts {
-      if stage_of(index, steps) is :unread { part.is_intact(first, after) }
+      if stage_of(index, steps) is :unread { is_intact(part, first, after) }
     }
   }
 }

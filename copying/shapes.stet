@@ -7,12 +7,10 @@
 import ../formula/axis { Axis }
 import ../formula/piece { Piece, any_has_scale }
 import ./grain { Grain }
-import ./in_place { Move }
+import ./move { Move, Shape }
 
 // Every part might overlap every other, so a huge copy gets larger parts and not more of them.
 const most_parts = 4096
-
-pub data Shape { width: Size, height: Size }
 
 // The shape that should take the least memory, or none if that's to keep the whole view aside.
 pub fn shape_of_parts(move: Move, grain: Grain) -> Shape? {
@@ -22,8 +20,8 @@ pub fn shape_of_parts(move: Move, grain: Grain) -> Shape? {
 
   var best: Shape? = none, least = Int(move.size())
   for doublings in reverse 0..u64(move.size() / smallest).bit_width() {
-    shape = Shape.within(smallest << doublings, move)
-    crops = (shape.crops_of(move.from) + shape.crops_of(move.to)) * grain.crop_cost
+    shape = shape_within(smallest << doublings, move)
+    crops = (count_crops(move.from, shape) + count_crops(move.to, shape)) * grain.crop_cost
     if crops > least { break }
 
     // A scroll that wraps keeps about the square root of its number of parts aside.
@@ -44,7 +42,7 @@ pub fn shape_between_buffers(move: Move, grain: Grain) -> Shape {
 
 // Strips of whole rows, or squares if the source runs the other way. A scaled copy gets squares
 // too, since each part has to list its columns and rows.
-fn Shape.within(size: Size, move: Move) -> Shape {
+fn shape_within(size: Size, move: Move) -> Shape {
   side = max(power_of_two_within(size.isqrt()), size / move.height)
   is_square = move.from[0].runs_down() or any_has_scale(move.from) or any_has_scale(move.to)
   width = min(move.width, if is_square { side } else { size })
@@ -58,8 +56,8 @@ fn power_of_two_within(limit: Size) -> Int {
   1 << (u64(limit).bit_width() - 1)
 }
 
-fn Shape.crops_of(self, pieces: [Piece]) -> Int {
-  pieces.sum(piece => bands_crossed(piece.x, @width) * bands_crossed(piece.y, @height))
+fn count_crops(pieces: [Piece], shape: Shape) -> Int {
+  pieces.sum(piece => bands_crossed(piece.x, shape.width) * bands_crossed(piece.y, shape.height))
 }
 
 // How many bands of `size` coordinates the axis has some of.
