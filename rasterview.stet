@@ -7,10 +7,11 @@ pub module
 
 part meanings, proofs/rasterview
 
-import ./copying/in_place { copy_in_place, copy_indirectly }
 import ./copying/between { copy_pieces }
 import ./copying/effect { has_copied, is_at }
 import ./copying/effort { is_quicker_aside }
+import ./copying/in_place { copy_in_place }
+import ./copying/indirect { copy_indirectly }
 import ./copying/move { Move }
 import ./copying/nest { Nest, Pair }
 import ./copying/plan { Plan, are_paired }
