@@ -2,8 +2,8 @@
 // tests in test/calls/ use only what callers can.
 
 import random
+import ./copying/division { Division }
 import ./copying/grain { Grain }
-import ./copying/in_place { division_of }
 import ./formula/axis { Axis }
 import ./test/calls/samples {
   Sample, any_channels, any_map, any_pair, any_part, any_raster, any_scaled_map, any_small_raster,
@@ -151,7 +151,7 @@ test "strips, wallpaper and scaled maps are copied exactly to other strips" (see
 
 // The most cells that a copy in place has aside at once, if its parts have 64 cells.
 fn most_cells_aside(from: View, to: View) -> Int {
-  division = division_of(move_between(from, to), Grain { part_cells: 64, crop_cost: 0 })
+  division = Division.of(move_between(from, to), Grain { part_cells: 64, crop_cost: 0 })
     else return to.width * to.height
   parts = division.parts
   var aside = 0, most = 0

@@ -7,17 +7,16 @@
 part proofs/in_place
 
 import ../formula/piece { addresses_of, has_cell }
-import ../overlap/footprints { overlap, overwriters_of }
 import ./aside { Saved, relay, restore, save }
 import ./between { Starts, copy_pieces }
+import ./division { Division, lists_overlaps }
 import ./effect { has_copied, is_same_outside }
 import ./effort { is_quicker_aside }
 import ./grain { Grain }
-import ./move { Bands, Move, any_pairs }
+import ./move { Move, any_pairs }
 import ./nest { Pair }
 import ./plan { are_paired }
-import ./schedule { Step, is_safe, may_follow, safe_order, stage_of }
-import ./shapes { shape_of_parts }
+import ./schedule { Step, may_follow, stage_of }
 
 pub fn copy_in_place<T: Plain>(edit cells: [T], move: Move, grain: Grain = Grain {}) {
   proved require move.fits(cells.size)
@@ -26,52 +25,11 @@ pub fn copy_in_place<T: Plain>(edit cells: [T], move: Move, grain: Grain = Grain
   if move.to.is_empty() or copy_directly(move, edit cells, grain) { return }
 
   var spare = List<List<T>>()
-  if move.size() > grain.part_cells and division_of(move, grain) is some(division) {
+  if move.size() > grain.part_cells and Division.of(move, grain) is some(division) {
     copy_parts(edit cells, division, edit spare, grain)
   } else {
     relay(move, none, edit cells, edit spare, grain)
   }
-}
-
-// A move's parts, the others that may overwrite each one's source, and an order that's safe.
-pub type Division {
-  pub readonly parts: List<Move>,
-  overwriters: List<List<Int>>,
-  pub readonly steps: List<Step>,
-}
-  claim lists_overlaps(@overwriters, @parts) and is_safe(@steps, @overwriters)
-  claim every part in 0..@parts.size { stage_of(part, @steps) is :written }
-
-// Returns none if keeping track of the parts would cost more than it saved.
-pub fn division_of(move: Move, grain: Grain) -> Division? {
-  proved require move.is_bounded()
-  claim if result is some(division) { move.is_made_of(division.parts) }
-
-  parts = try if move.to[0].runs_down() {
-    parts_of(move.transposed(), grain)
-  } else {
-    parts_of(move, grain)
-  }
-
-  (sources, targets) = (parts.map(part => part.from[..]), parts.map(part => part.to[..]))
-  overwriters =
-    try overwriters_of(sources, targets, move.size() / grain.part_cells * grain.overlaps)
-  division = Division { parts, steps: safe_order(overwriters), overwriters }
-  if division.memory(grain) <= move.size() { division } else { none }
-}
-
-// The most that it needs at once, in cells.
-fn Division.memory(self, grain: Grain) -> Int {
-  var aside = 0, most = 0
-  for step in @steps {
-    match step {
-      :direct(index) => most = max(most, aside + @parts[index].size())
-      :save(index) => aside += @parts[index].size()
-      :restore(index) => (most, aside) = (max(most, aside), aside - @parts[index].size())
-    }
-  }
-
-  most + @parts.sum(part => part.from.size + part.to.size) * grain.crop_cost
 }
 
 fn copy_parts<T: Plain>(
@@ -139,20 +97,4 @@ fn copy_directly<T: Plain>(move: Move, edit cells: [T], grain: Grain) -> Bool {
   }
 
   true
-}
-
-// Returns none if its pieces are too thin to be worth cutting.
-fn parts_of(move: Move, grain: Grain) -> List<Move>? {
-  proved require move.is_bounded()
-  claim if result is some(parts) { move.is_made_of(parts) }
-
-  var bands = Bands(move, try shape_of_parts(move, grain)), parts = List<Move>()
-  while bands.next() is some(band) {
-    invariant bands.is_of(move)
-    invariant every pair: Pair { any_pairs(parts, pair) == bands.has_given(pair) }
-
-    parts.append(band)
-  }
-
-  parts
 }

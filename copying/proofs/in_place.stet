@@ -37,14 +37,6 @@ proof fn copied_across<T: Exact>(
   }
 }
 
-spec fn lists_overlaps(overwriters: [List<Int>], parts: [Move]) -> Bool {
-  overwriters.size == parts.size and every reader, source in parts {
-    every writer, target in parts {
-      if reader != writer and overlap(source.from, target.to) { overwriters[reader].has(writer) }
-    }
-  }
-}
-
 // Whether the move's source cells are still as they were at first.
 spec fn is_intact<T: Exact>(move: Move, first: [T], cells: [T]) -> Bool {
   cells.size == first.size and every at, cell in cells {
