@@ -9,12 +9,12 @@ part meanings, proofs/rasterview
 
 import ./copying/between { copy_pieces }
 import ./copying/effect { has_copied, is_at }
-import ./copying/effort { is_quicker_aside }
 import ./copying/in_place { copy_in_place }
 import ./copying/indirect { copy_indirectly }
 import ./copying/move { Move }
 import ./copying/nest { Nest, Pair }
 import ./copying/plan { Plan, are_paired }
+import ./copying/route { goes_aside }
 import ./copying/sheet { Sheet }
 import ./formula/layout { Layout, is_small }
 import ./formula/piece {
@@ -468,7 +468,7 @@ pub fn copy_between<T: Plain>(source: [T], from: View, edit target: [T], to: Vie
   claim if succeeds { is_copied(source, from, old target, target, to) }
 
   check_copy(source.size, from, target.size, to)
-  if is_quicker_aside(from.pieces, to.pieces, to.width, to.height) {
+  if goes_aside(from.pieces, to.pieces, to.width, to.height, :two) {
     copy_indirectly(source, edit target, move_between(from, to))
   } else {
     copy_pieces(source, from.pieces, edit target, to.pieces, to.width * to.height)

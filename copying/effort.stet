@@ -29,7 +29,7 @@ pub fn is_quicker_aside(
   to: [Piece],
   width: Size,
   height: Size,
-  grain: Grain = Grain {},
+  grain: Grain,
 ) -> Bool {
   if i128(from.size) * to.size <= few_pairs { return false }
   if is_one_even_piece(from) or is_one_even_piece(to) { return false }

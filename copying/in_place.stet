@@ -11,11 +11,11 @@ import ./aside { Saved, relay, restore, save }
 import ./between { Starts, copy_pieces }
 import ./division { Division, lists_overlaps }
 import ./effect { has_copied, is_same_outside }
-import ./effort { is_quicker_aside }
 import ./grain { Grain }
 import ./move { Move, any_pairs }
 import ./nest { Pair }
 import ./plan { are_paired }
+import ./route { goes_aside }
 import ./schedule { Step, may_follow, stage_of }
 
 pub fn copy_in_place<T: Plain>(edit cells: [T], move: Move, grain: Grain = Grain {}) {
@@ -72,7 +72,8 @@ fn copy_part<T: Plain>(move: Move, edit cells: [T], edit spare: List<List<T>>, g
   if not copy_directly(move, edit cells, grain) { relay(move, none, edit cells, edit spare, grain) }
 }
 
-// Does a move with no cells aside. If that's unsafe or slow, it does nothing and returns false.
+// Copies from one end of the buffer to the other. If the move's cells have to go aside instead, it
+// does nothing and returns false.
 fn copy_directly<T: Plain>(move: Move, edit cells: [T], grain: Grain) -> Bool {
   claim if result {
     has_copied(old cells, old cells, cells, pair => move.pairs(pair))
@@ -81,7 +82,7 @@ fn copy_directly<T: Plain>(move: Move, edit cells: [T], grain: Grain) -> Bool {
   }
 
   (source, target) = (addresses_of(move.from), addresses_of(move.to))
-  if source.meets(target) or is_quicker_aside(move.from, move.to, move.width, move.height, grain) {
+  if goes_aside(move.from, move.to, move.width, move.height, :one(source, target), grain) {
     return false
   }
 
