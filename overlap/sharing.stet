@@ -1,6 +1,10 @@
 // Decides whether coordinates share cells.
+//
+// The formulas usually settle that, whatever the view's size. The cells are only visited if its
+// rasters are interleaved other than as channels or as parts of a plain raster, one of them
+// overlaps itself, or a scaled part of one lies over another part.
 
-part windows, proofs/sharing, proofs/windows
+part places, extents, windows, proofs/sharing, proofs/windows
 
 import ../formula/axis { Axis, offsets_go_one_way }
 import ../formula/layout { Layout, is_small }
@@ -11,45 +15,23 @@ import ../formula/steps { divides, divides_in_turn }
 import ./areas { Area, any_meeting }
 import ./visiting { visits_an_address_twice }
 
-// Whether two coordinates of a view share a cell. The answer comes from the formulas alone, unless
-// the view's rasters are interleaved other than as channels or as parts of a plain raster, one of
-// them overlaps itself, or a scaled part of one lies over another part. It's exact, though only a
-// false one is proved to be.
+type Verdict = distinct | shared | unclear
+
+// A layout, and the pieces that show parts of it.
+type Raster = MapEntry<Layout, List<Piece>>
+
+// Whether two coordinates of a view share a cell. The answer is exact, though only a false one is
+// proved to be.
 pub fn has_shared_cell(pieces: [Piece]) -> Bool {
   claim result or is_unshared(pieces)
 
   if pieces is [only] and is_plainly_unshared(only) { return false }
 
-  // Rasters can't meet if their addresses leave different remainders, as a pixel's channels do.
-  spacing = common_spacing(pieces)
-  rasters = pieces.group_by(piece => piece.layout).entry_list()
-  var extents = List<Area>(), is_tangled = false
-  for done, raster in rasters {
-    invariant extents.size == done
-    invariant every at in 0..done { is_extent_of(extents[at], rasters[at].value, spacing) }
-    invariant is_tangled or every at in 0..done { is_unshared(rasters[at].value) }
-
-    (layout, parts) = (raster.key, raster.value)
-    places = compare_places(parts)
-    if places is :shared { return true }
-    if places is :unclear or not layout.has_independent_axes() { is_tangled = true }
-    proof if not is_tangled { places_decide_sharing(parts, layout) }
-    extents.push(extent_of(parts, layout, spacing))
+  match compare_formulas(pieces) {
+    :distinct => false
+    :shared => true
+    :unclear => visits_an_address_twice(pieces)
   }
-
-  if is_tangled { return visits_an_address_twice(pieces) }
-
-  spec groups = rasters.map(raster => raster.value)
-
-  if any_meeting(extents) {
-    windows = compare_windows(pieces)
-    if windows is :unclear { return visits_an_address_twice(pieces) }
-    proof if windows is :distinct { pieces_are_apart(pieces, groups) }
-    return windows is :shared
-  }
-
-  proof rasters_are_apart(pieces, groups, extents, spacing)
-  false
 }
 
 // The usual target: a part of a raster, with no repeats.
@@ -60,111 +42,35 @@ fn is_plainly_unshared(piece: Piece) -> Bool {
   piece.x.stride != 0 and piece.y.stride != 0 and piece.layout.has_independent_axes()
 }
 
-fn common_spacing(pieces: [Piece]) -> Size {
-  claim result >= 1 and every piece in pieces { piece.layout.is_spaced_by(result) }
+// Looks within each raster first. Then it looks between them, roughly and then more closely.
+fn compare_formulas(pieces: [Piece]) -> Verdict {
+  claim if result is :distinct { is_unshared(pieces) }
 
-  var spacing: Size = 0
-  for done, piece in pieces {
-    invariant every earlier in pieces[..done] { earlier.layout.is_spaced_by(spacing) }
+  rasters = pieces.group_by(piece => piece.layout).entry_list()
+  spec groups = rasters.map(raster => raster.value)
 
-    own = piece.layout.spacing()
-    common = spacing.gcd(own)
-    proof divides_in_turn(common, spacing)
-    proof divides_in_turn(common, own)
-    spacing = common
+  within = compare_within(rasters)
+  if within is not :distinct { return within }
+
+  spacing = common_spacing(pieces)
+  extents = extents_of(rasters, spacing)
+  if not any_meeting(extents) {
+    proof rasters_are_apart(pieces, groups, extents, spacing)
+    return :distinct
   }
 
-  max(spacing, 1)
+  between = compare_windows(pieces)
+  proof if between is :distinct { pieces_are_apart(pieces, groups) }
+  between
 }
 
-// The addresses of some parts of a raster, by the remainder that they all leave.
-fn extent_of(parts: [Piece], layout: Layout, spacing: Size) -> Area {
-  proved require spacing >= 1,
-    every part in parts { part.layout == layout and layout.is_spaced_by(spacing) }
-  claim is_extent_of(result, parts, spacing)
+// Between them, the areas cover all of the pieces' cells, and perhaps some that scaling skips.
+fn compare_areas(areas: [Area], pieces: [Piece]) -> Verdict {
+  claim if result is :distinct { none_meet(areas) }
 
-  remainder = layout.start % spacing
-  prove every part in parts { leaves_remainder(part, spacing, remainder) } by {
-    cells_leave_one_remainder(part, spacing)
-  }
+  if not any_meeting(areas) { return :distinct }
 
-  Area { x: addresses_of(parts), y: Span.between(remainder, remainder) }
-}
-
-type Places = distinct | shared | unclear
-
-// Whether pieces of one raster use the same column and row of it twice.
-fn compare_places(pieces: [Piece]) -> Places {
-  claim if result is :distinct {
-    every column: Int, row: Int { not picks_twice(pieces, column, row) }
-  }
-
-  var areas = List<Area>()
-  for done, piece in pieces {
-    invariant lists_places(areas, pieces[..done])
-
-    spec before = areas
-    if not add_places(edit areas, piece) { return :shared }
-    proof places_add_up(before, areas, pieces, done)
-  }
-
-  if any_meeting(areas) {
-    // One piece may have just the cells that another skips.
-    return if pieces.size > 1 and pieces.any(piece => piece.may_skip()) {
-      :unclear
-    } else {
-      :shared
-    }
-  }
-
-  prove every column: Int, row: Int { times_covered(areas, column, row) <= 1 } by {
-    covered_at_most_once(areas, column, row)
-  }
-
-  :distinct
-}
-
-// Returns false instead if the piece repeats a column or a row.
-fn add_places(edit areas: List<Area>, piece: Piece) -> Bool {
-  claim every column: Int, row: Int {
-    if result {
-      times_covered(areas, column, row)
-        >= times_covered(old areas, column, row) + times_picked([piece], column, row)
-    }
-  }
-
-  if piece.is_empty() { return true }
-
-  (columns, rows) = piece.columns_and_rows()
-  if columns.repeats or rows.repeats { return false }
-  prove every column: Int, row: Int {
-    times_in(columns.spans, column) * times_in(rows.spans, row)
-      >= times_picked([piece], column, row)
-  } by {
-    (across, down) = (times_in(columns.spans, column), times_in(rows.spans, row))
-    prove if times_picked([piece], column, row) >= 1 { across >= 1 and down >= 1 }
-    prove if picks_twice([piece], column, row) { across >= 2 or down >= 2 }
-  }
-
-  add_areas(edit areas, columns.spans, rows.spans)
-  true
-}
-
-fn add_areas(edit areas: List<Area>, columns: [Span], rows: [Span]) {
-  claim every x: Int, y: Int {
-    times_covered(areas, x, y)
-      == times_covered(old areas, x, y) + times_in(columns, x) * times_in(rows, y)
-  }
-
-  for column in columns {
-    spec before = areas
-    for down, row in rows {
-      invariant every x: Int, y: Int {
-        times_covered(areas, x, y)
-          == times_covered(before, x, y) + if column.has(x) { times_in(rows[..down], y) } else { 0 }
-      }
-
-      areas.push(Area { x: column, y: row })
-    }
-  }
+  // One piece may have just the cells that another skips. But the areas of a single piece all skip
+  // the same columns and rows, so they can't meet without sharing a cell.
+  if pieces.size > 1 and pieces.any(piece => piece.may_skip()) { :unclear } else { :shared }
 }

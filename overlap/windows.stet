@@ -7,7 +7,7 @@
 part of sharing
 
 // Whether two of the pieces have a cell in common.
-fn compare_windows(pieces: [Piece]) -> Places {
+fn compare_windows(pieces: [Piece]) -> Verdict {
   require not pieces.is_empty()
   claim if result is :distinct { are_apart(pieces) }
 
@@ -26,8 +26,7 @@ fn compare_windows(pieces: [Piece]) -> Places {
     areas.extend(windows)
   }
 
-  if not any_meeting(areas) { return :distinct }
-  if pieces.any(piece => piece.may_skip()) { :unclear } else { :shared }
+  compare_areas(areas, pieces)
 }
 
 // The piece's rectangles, or none if its raster isn't part of a plain one with this pitch.

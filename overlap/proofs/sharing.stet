@@ -2,6 +2,18 @@
 
 part of sharing
 
+spec fn are_grouped(rasters: [Raster]) -> Bool {
+  every raster in rasters {
+    every part in raster.value { part.layout == raster.key }
+  }
+}
+
+spec fn none_meet(areas: [Area]) -> Bool {
+  every one in 0..areas.size {
+    every other in 0..areas.size { one == other or not areas[one].meets(areas[other]) }
+  }
+}
+
 spec fn any_picks(pieces: [Piece], x: Int, y: Int, column: Int, row: Int) -> Bool {
   any piece in pieces { piece.picks(x, y, column, row) }
 }
@@ -132,10 +144,7 @@ proof fn rasters_are_apart(pieces: [Piece], groups: [List<Piece>], extents: [Are
     is_unshared(group) and is_extent_of(extents[at], group, spacing)
   }
 
-  require every one in 0..extents.size {
-    every other in 0..extents.size { one == other or not extents[one].meets(extents[other]) }
-  }
-
+  require none_meet(extents)
   claim is_unshared(pieces)
 
   prove every x: Int, y: Int, cell: Int {
