@@ -1,8 +1,8 @@
 #!/bin/sh
 # Adds the package to a new project as README.md says, and releases programs from there.
 #
-# An importer's release proves the claims about cells again for its own cell type, along with the
-# claims that those rest on. A proof that only just passes here can fail there.
+# An importer's release doesn't prove the package's rules again, but it does prove some inner steps
+# of the copying code. A proof that only just passes here can fail there.
 set -e
 package=$PWD
 project=$(mktemp -d)
