@@ -532,6 +532,9 @@ pub fn each_run<E>(from: View, to: View, visit: fn(Run) fails E) fails Problem |
 
   check_same_size(from, to)
   to.check_writable()
+
+  // No tile counts as large here. Planning one by itself helps the cache in a copy in memory, but
+  // it can cut a run at the tile's edge, and each run may be a read and a write of a file.
   var plan = Plan(from.pieces, to.pieces, Int.max_value())
   while plan.next() is some(nest) {
     invariant every pair: Pair {

@@ -92,11 +92,15 @@ fn slots_for(move: Move, grain: Grain) -> Piece {
 // Cells are saved in about the target's order, so that each core restores those that it saved.
 fn slot_tile_width(move: Move, grain: Grain) -> Int {
   period = move.to[0].x.period()
+
+  // Small tiles would make short runs. With under four across, there's little order to gain, and
+  // the last one's padding could add more than a quarter to the cells that are aside.
   if not (grain.large_tile_side <= period <= move.width / 4) { return move.width }
   if move.from.size == 1 and move.to.size == 1 { return period }
 
-  // All of a mosaic may be aside at once, so its last tile mustn't add much padding. And each
-  // piece with tiles or repeats of another size would be cut into many runs.
+  // All of a mosaic may be aside at once. A sixteenth more is the most padding that's accepted for
+  // the sake of speed, so that its memory stays at about the view's size. And each piece with tiles
+  // or repeats of another size would be cut into many runs.
   is_padded = move.width.round_up(period) - move.width > move.width / 16
   if is_padded or not are_in_step(move.from, period) or not are_in_step(move.to, period) {
     return move.width

@@ -23,6 +23,10 @@ const uneven = 3
 // With no more pairs of pieces than this, there's too little to gain to be worth counting.
 const few_pairs = 16
 
+// A direct copy needs no memory, and these estimates are rough. So it may take this many times as
+// much planning as going aside would. A higher margin trades time for memory.
+const margin = 2
+
 // Both views have this width and height, and `to` has no shared cell.
 pub fn is_quicker_aside(
   from: [Piece],
@@ -44,7 +48,7 @@ pub fn is_quicker_aside(
     panic("a writable view has more cells than its buffer")
   })
 
-  limit = copying + 2 * (effort_of(from, [rows], grain) + effort_of([rows], to, grain))
+  limit = copying + margin * (effort_of(from, [rows], grain) + effort_of([rows], to, grain))
   direct.count_past(limit) > limit
 }
 
@@ -53,7 +57,8 @@ fn is_even(piece: Piece) -> Bool { piece.x.form is :even and piece.y.form is :ev
 // Such a view is already as simple as cells that are set aside.
 fn is_one_even_piece(pieces: [Piece]) -> Bool { pieces is [only] and is_even(only) }
 
-// Pieces that are roughly square, and have no gaps, can't cross many others.
+// Pieces that are roughly square, and have no gaps, can't cross many others. Counting a pair of
+// mosaics takes time too, so it's skipped for sides of up to 4 to 1, where it would seldom pay.
 fn is_compact(piece: Piece) -> Bool {
   (width, height) = (piece.x.end - piece.x.first, piece.y.end - piece.y.first)
   piece.x.stride != 0 and piece.y.stride != 0 and max(width, height) <= 4 * min(width, height)

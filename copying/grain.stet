@@ -24,6 +24,10 @@ pub data Grain {
 
 pub type Count = Size where it >= 1
 
+// Small zones share the work evenly, but each zone looks at every nest and cuts those that cross
+// its ends. So once there are 32, which is enough to keep the cores busy, they grow in place of
+// multiplying, until they're 8 times as large. These sizes were timed with bench/desk.stet.
+//
 // A package can't ask how many cores there are, and a multiple of four suits most machines.
 pub fn Grain.zone_count(self, cells: Size) -> Int {
   count = cells.ceil_div(@zone)

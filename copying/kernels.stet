@@ -105,7 +105,8 @@ inline fn copy_in_groups<T: Plain>(source: [T], edit target: [T], nest: Nest) {
 // How a run that's contiguous in both buffers is copied.
 type Way = by_ends | forward | backward
 
-// Chooses how to copy a run just once for the whole group.
+// Chooses how to copy a run just once for the whole group. Two moves of 16 cells cover any run of
+// 16 to 32, for which a call would take longer than the copy.
 simd fn copy_group<T: Plain>(source: [T], edit target: [T], group: Sheet) {
   claim group.is_copied(source, old target, target)
 

@@ -156,7 +156,8 @@ fn Axes.wraps_tiles(self) -> Bool {
 }
 
 // Whether the coarser axis has large blocks, which each hold cycles of smaller ones. Those may be
-// the other axis's. They may also be its own, as when wallpaper wraps around.
+// the other axis's. They may also be its own, as when wallpaper wraps around. A block that's
+// planned by itself has ragged ends of its own, which only pays if it holds four cycles or more.
 fn Axes.is_subdivided(self, large_tile_side: Int) -> Bool {
   :blocks(blocks) = @coarse().form else return false
   size = @end() - @first()

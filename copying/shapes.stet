@@ -12,6 +12,13 @@ import ./move { Move, Shape }
 // Every part might overlap every other, so a huge copy gets larger parts and not more of them.
 const most_parts = 4096
 
+// Between buffers, a part is only cut again if it has more than this many times `part_cells` cells.
+// Cutting a smaller one would save too little memory to pay for cropping its pieces again.
+const large_part = 8
+
+// And it's cut into at most this many, since each of them crops all the pieces that run across it.
+const most_slices = 4
+
 // The shape that should take the least memory, or none if that's to keep the whole view aside.
 pub fn shape_of_parts(move: Move, grain: Grain) -> Shape? {
   // Each row of parts looks at all of the pieces, which takes an eighth as long as cropping them.
@@ -33,10 +40,10 @@ pub fn shape_of_parts(move: Move, grain: Grain) -> Shape? {
 }
 
 // Between two buffers, only one row of parts has its crops at a time. That leaves room to cut large
-// parts into as many as four.
+// parts again, which keeps fewer cells aside.
 pub fn shape_between_buffers(move: Move, grain: Grain) -> Shape {
   shape = shape_of_parts(move, grain) else Shape { width: move.width, height: move.height }
-  count = min((shape.width * shape.height).ceil_div(8 * grain.part_cells), 4)
+  count = min((shape.width * shape.height).ceil_div(large_part * grain.part_cells), most_slices)
   Shape { ..shape, width: shape.width.ceil_div(count) }
 }
 

@@ -15,7 +15,8 @@ pub fn zone_size(span: Span, nests: [Nest], count: Int) -> Int {
   var share = span.size().ceil_div(count)
 
   // A transposition reads one cell of each source line for each row that it writes, so a zone with
-  // few rows would waste most of what it fetched.
+  // few rows would waste most of what it fetched. It needs a square's rows, and gets up to two
+  // bands of them if that still leaves a zone for each of four cores.
   for nest in nests {
     if not picks_a_channel(nest) and nest.as_transposition() is some(crossed) {
       rows = crossed.loops[1]
