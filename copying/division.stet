@@ -49,7 +49,6 @@ fn parts_of(move: Move, grain: Grain) -> List<Move>? {
 
   var bands = Bands(move, try shape_of_parts(move, grain)), parts = List<Move>()
   while bands.next() is some(band) {
-    invariant bands.is_of(move)
     invariant every pair: Pair { any_pairs(parts, pair) == bands.has_given(pair) }
 
     parts.append(band)

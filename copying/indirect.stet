@@ -18,7 +18,6 @@ pub fn copy_indirectly<T: Plain>(
 
   var bands = Bands(move, shape_between_buffers(move, grain)), spare = List<List<T>>()
   while bands.next() is some(parts) {
-    invariant bands.is_of(move)
     invariant has_copied(source, old target, target, pair => bands.has_given(pair))
 
     relay_parts(source, edit target, parts, edit spare, grain)

@@ -252,8 +252,6 @@ inline fn Leg.next(edit self, axes: Axes) -> Runs? {
   claim if result is none { @at >= @end }
 
   while @at < @end {
-    invariant every offsets: Pair { @owes(axes, offsets) == (old self).owes(axes, offsets) }
-
     if axes.from.offset(@at) is some(from) and axes.to.offset(@at) is some(to) {
       return @take_runs(axes, from, to)
     }

@@ -137,7 +137,6 @@ fn copy_panel<T: Plain>(source: [T], edit target: [T], panel: Panel, grain: Grai
   size = panel.columns.sum(each => each.targets.size) * panel.rows.size
   if size <= grain.one_core {
     copy_panel_in_zone(source, edit target, 0, panel, across)
-    proof settled_is_copied(panel, 0, target.size, source, old target, target)
   } else {
     span = panel.targets(across)
     zone_size = span.size().ceil_div(grain.zone_count(size))

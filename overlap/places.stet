@@ -10,9 +10,7 @@ fn compare_within(rasters: [Raster]) -> Verdict {
   }
 
   var is_tangled = false
-  for done, raster in rasters {
-    invariant is_tangled or every at in 0..done { is_unshared(rasters[at].value) }
-
+  for raster in rasters {
     (layout, parts) = (raster.key, raster.value)
     places = compare_places(parts)
     if places is :shared { return :shared }
@@ -33,6 +31,7 @@ fn compare_places(pieces: [Piece]) -> Verdict {
 
   var areas = List<Area>()
   for done, piece in pieces {
+    // A place is in at least as many areas as there are coordinates that have it, up to two.
     invariant lists_places(areas, pieces[..done])
 
     spec before = areas

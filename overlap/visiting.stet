@@ -100,10 +100,5 @@ fn visit_run(start: Int, first: Int, end: Int, step: Int, edit visited: AddressS
   spacing = step.abs()
   if spacing == 0 { return false }
 
-  prove every at in first..end {
-    run.has(run_address(start, first, at, step))
-      and is_on_step(run_address(start, first, at, step), run.low, spacing)
-  }
-
   visited.add_new(run.low, run.high, spacing)
 }

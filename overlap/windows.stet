@@ -17,8 +17,10 @@ fn compare_windows(pieces: [Piece]) -> Verdict {
 
   var areas = List<Area>()
   for done, piece in pieces {
-    // Each cell so far is in one of the areas, so two of them meet if two pieces have it.
+    // Each cell so far is in one of the areas.
     invariant every earlier in pieces[..done] { hold_piece(areas, earlier, pitch) }
+
+    // So two of them meet if two pieces have the same cell.
     invariant are_apart(pieces[..done]) or have_meeting(areas)
 
     windows = windows_of(piece, pitch) else return :unclear

@@ -31,7 +31,6 @@ proof fn paired_by_axes(from: Piece, to: Piece) {
     down = Pair { from: from.y.meaning(y) else 0, to: to.y.meaning(y) else 0 }
     prove Axes { from: from.x, to: to.x }.pairs(across)
       and Axes { from: from.y, to: to.y }.pairs(down)
-    prove is_sum(pair, from.layout.start, to.layout.start, across, down)
   }
 
   claim every pair: Pair {

@@ -154,8 +154,10 @@ pub proof fn scaled_or_not(
       == (are_paired_by_scale(from, to, pair) or are_paired(unscaled_from, unscaled_to, pair))
   }
 
-  // Each side pairs cells just where two of its pieces do.
+  // The whole views pair cells just where two of their pieces do.
   paired_by_pieces(from, to)
+
+  // So do their unscaled pieces, which are the rest of the right side.
   paired_by_pieces(unscaled_from, unscaled_to)
 }
 

@@ -11,6 +11,8 @@ proof fn ends_are_extreme(axis: Axis) {
       and min(first, last) <= offset <= max(first, last)
   } by {
     if axis.stride != 0 and at > axis.first { offsets_go_one_way(axis, axis.first, at) }
+
+    // The prover can find this half by itself, but the argument needs both ends.
     if axis.stride != 0 and at < axis.end - 1 { offsets_go_one_way(axis, at, axis.end - 1) }
   }
 
