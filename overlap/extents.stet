@@ -20,19 +20,6 @@ fn common_spacing(pieces: [Piece]) -> Size {
   max(spacing, 1)
 }
 
-fn extents_of(rasters: [Raster], spacing: Size) -> List<Area> {
-  proved require spacing >= 1,
-    are_grouped(rasters),
-    every raster in rasters {
-      every part in raster.value { part.layout.is_spaced_by(spacing) }
-    }
-
-  claim result.size == rasters.size
-  claim every at, raster in rasters { is_extent_of(result[at], raster.value, spacing) }
-
-  rasters.map(raster => extent_of(raster.value, raster.key, spacing))
-}
-
 // The addresses of some parts of a raster, by the remainder that they all leave.
 fn extent_of(parts: [Piece], layout: Layout, spacing: Size) -> Area {
   proved require spacing >= 1,

@@ -4,8 +4,8 @@ part of sharing
 
 // Whether any of the rasters has a cell that its own pieces show twice.
 fn compare_within(rasters: [Raster]) -> Verdict {
-  proved require are_grouped(rasters)
-  claim if result is :distinct {
+  // As a `proved require`, the first condition would add to what an importer's release must prove.
+  claim if are_grouped(rasters) and result is :distinct {
     every raster in rasters { is_unshared(raster.value) }
   }
 
@@ -17,7 +17,7 @@ fn compare_within(rasters: [Raster]) -> Verdict {
 
     // It carries on past an unclear one, since a later one may still settle the answer.
     if places is :unclear or not layout.has_independent_axes() { is_tangled = true }
-    proof if not is_tangled { places_decide_sharing(parts, layout) }
+    proof if are_grouped(rasters) and not is_tangled { places_decide_sharing(parts, layout) }
   }
 
   if is_tangled { :unclear } else { :distinct }

@@ -53,7 +53,7 @@ fn compare_formulas(pieces: [Piece]) -> Verdict {
   if within is not :distinct { return within }
 
   spacing = common_spacing(pieces)
-  extents = extents_of(rasters, spacing)
+  extents = rasters.map(raster => extent_of(raster.value, raster.key, spacing))
   if not any_meeting(extents) {
     proof rasters_are_apart(pieces, groups, extents, spacing)
     return :distinct
