@@ -8,7 +8,7 @@ A copy of more than 32,768 cells uses the cores that are idle, and its result do
 many there are. Set `STET_CORES=1` to keep a program on one.
 
 bench/desk.stet times a graphics desk's work with the world in tiles of 256 by 256. It takes about 14 s, or
-about twice that on one core: `stet build bench/desk.stet -o tmp/desk && tmp/desk`. These are the medians
+18 s on one core: `stet build bench/desk.stet -o tmp/desk && tmp/desk`. These are the medians
 of five runs on 2027-01-08, and the reused page is from `tmp/desk --reuse`.
 
 | Job | 1-byte cells | 3-byte cells | 4-byte cells |

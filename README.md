@@ -1,15 +1,22 @@
 # rasterview
-A Stet package for cutting maps from rasters that are too large to keep copying. A view is a formula
-of nested sizes and strides, which takes (x, y) to an index in a buffer that you keep. Crops, flips,
-transposes, repeats, scaling and mosaics only rewrite that formula. When you need the pixels, one copy
-moves them, with its loops ordered and merged into long runs.
+rasterview is a Stet package for cutting maps from rasters that are too large to keep copying. You keep the
+cells in a buffer of your own, and a view is a formula that says where each (x, y) is in that buffer.
+Cropping, flipping, transposing, repeating, scaling and joining views only rewrites the formula. When you
+need the pixels, one copy moves them, in runs that are as long as it can find.
 
-Add it with `stet add PATH desk/rasterview`, where PATH is this folder.
+## Cutting a map
+First describe how your raster is stored, with `View.plain`, `View.strided` or `View.tiled`. Then compose the
+map that you want from that view. Last, `read` it into a new list, or copy it to a view of your page.
+
+To try this example, run `stet new maps tool empty`. In the new folder, run `stet add PATH desk/rasterview`,
+where PATH is this package's folder. Put the example in src/main.stet, and run `stet run src/main.stet`. The
+comment after each `Console.print` shows what it prints.
 
 ```stet
 import desk/rasterview { View, copy_between, copy_within }
 
 fn main() {
+  // The world is stored in tiles of 256 by 256, and has one white rectangle.
   world = View.tiled(4096, 2048, 256, 256)
   var cells = List.filled(world.buffer_size(), u8(0))
   world.crop(1000, 500, 40, 30).fill(edit cells, 255)
@@ -18,6 +25,7 @@ fn main() {
   inset = world.crop(1000, 500, 300, 200).transpose().flip_x()
   figure = View.side_by_side([world.crop(0, 0, 600, 300), inset])
 
+  // This is the one copy, from the world's buffer to the page's.
   var page = List.filled(800 * 300, u8(0))
   copy_between(cells, figure, edit page, View.plain(800, 300))
   Console.print("{page[799]}")  // 255
@@ -25,6 +33,7 @@ fn main() {
   // Move the map's center 1,024 cells east, wrapping around, in place.
   copy_within(edit cells, world.repeat(2, 1).crop(1024, 0, 4096, 2048), world)
 
+  // A view prints as its size and its formula.
   Console.print("{world.crop(300, 0, 8, 4).flip_x()}")  // 8 by 4: 65587 - x + y*256
 
   // Fit the whole world into a corner of the page, as a locator map with a keyline round it.
@@ -39,7 +48,7 @@ fn main() {
 ```
 
 In a formula, `*`, `/` and `%` go from left to right, and `/` rounds down.
-demo/main.stet prints several maps beside their formulas: `stet build demo/main.stet -o tmp/demo && tmp/demo`.
+To see several maps beside their formulas, run `stet build demo/main.stet -o tmp/demo && tmp/demo` here.
 
 ## Calls
 (0, 0) is the top left. Addresses and strides count cells, and a cell is any plain value, such as a
@@ -69,8 +78,10 @@ A call that's refused fails with a `Problem`, such as `:shared_cell`, `:outside_
 
 A crop that reaches outside its view is refused and never clipped, and a ragged mosaic is refused and never
 padded. A mosaic has one buffer, so to combine separate buffers, copy each into a crop of the target. A buffer
-only has to reach the highest address that its view shows, so it may lack the last tile's padding. A run may
-end at a seam, where a view wraps around or a mosaic's parts meet, even if the cells carry on.
+only has to reach the highest address that its view shows, so it may lack the last tile's padding.
+
+A run is some cells that are evenly spaced in both buffers, so that a copy can move them together. It may end
+at a seam, where a view wraps around or a mosaic's parts meet, even if the cells carry on.
 
 Scaling picks cells and never blends them, and two resizes round twice. Enlarging makes cells shared, so
 the view can't be written to unless a crop or thinning ends that. Thinning by 0 fails with `:zero_step`,
@@ -83,8 +94,8 @@ that's too short for the whole view, and then for a shared cell anywhere in it. 
 repeated map, copy it to the page and draw the line there.
 
 ## What's proved
-These hold for every call that returns or is refused. The claims are in rasterview.stet, their terms in
-meanings.stet, and the lemmas in the folders named proofs/.
+Stet's prover has checked these rules for every call that returns or is refused. The claims are in
+rasterview.stet, their terms are in meanings.stet, and the lemmas are in the folders named proofs/.
 - A plain, strided or tiled raster shows the cell that its layout gives at each coordinate. A plain or
   strided one is refused only for a negative size or address, or for a number beyond 2^56.
 - A crop, flip, transpose, repeat or mosaic has the right size, and shows exactly the cells that it
@@ -120,30 +131,31 @@ proves some inner steps of the copying code, which can take two minutes. To chec
 from your project, run `stet prove deps`.
 
 ## What's only tested
-- **That a view with no shared cell is writable.** The proofs would still pass if `is_writable` rejected
-  too much, and so refused a good fill, keyline or copy. It's compared with a plain table of addresses, on
-  random chains of steps and on every small choice of strides.
-- That `each_run` lists no cell twice, how long its runs are, and the one line that hands each to `visit`.
-- How much `copy_within` keeps aside. test/memory.sh measures the peak for scrolls, flips, a half turn,
-  a square's transpose, scaling and untiling, and a generated test counts the parts for scrolls that wrap.
-- That a copy between mosaics keeps to the memory above, and to five times as long as reading first.
-  test/mosaics.sh measures the table's copies and 50 drawn ones, and checks every cell.
-- That a program can import the package and be released. slow/importer.sh does that with the example
-  above, and with `F32` cells. The gate doesn't run it, so run it after changing a proof.
-- The compiled threads and vector code. test/optimized.sh runs 800 generated copies with cells of 1 to 4
-  bytes, 200 of them scaled, a raster of 64 million cells and a mosaic of 65,536 parts, and checks every
-  cell.
-- That a keyline's time doesn't go by the map's area. test/optimized.sh times the world's against a fill.
-- That a printed formula is true. A test reads those of random views back, and works out every cell.
-- Which tiled rasters are accepted, how far formulas are simplified, and that composing a huge view is
-  cheap, as is judging a scaled one or a mosaic of strided rasters.
-- That nothing panics or loops forever. Every index and sum that the compiler can't prove safe is
-  checked at run time.
+- **A view with no shared cell is writable.** The proofs would still pass if `is_writable` rejected too much,
+  and so refused a good fill, keyline or copy. Tests compare it with a plain table of addresses, on random
+  chains of steps and on every small choice of strides.
+- `each_run` lists no cell twice, makes its runs long, hands each one to `visit`, and stops if that fails.
+- `copy_within` keeps little aside. test/memory.sh measures the peak for scrolls, flips, a half turn, a
+  square's transpose, scaling and untiling, and a generated test counts the parts for scrolls that wrap.
+- A copy between mosaics takes at most about its view's cells and a little for each part, and at most five
+  times as long as reading first. test/mosaics.sh measures the copies in PERFORMANCE.md's table of mosaics
+  and 50 drawn ones, and checks every cell.
+- A program can import the package and be released. slow/importer.sh does that with the example above, and
+  with `F32` cells.
+- The compiled threads and vector code give the right cells. test/optimized.sh runs 800 generated copies with
+  cells of 1 to 4 bytes, 200 of them scaled, a raster of 64 million cells and a mosaic of 65,536 parts, and
+  checks every cell.
+- A keyline's time doesn't go by the map's area. test/optimized.sh times a huge map's against a fill.
+- A printed formula is true. A test reads those of random views back, and works out every cell.
+- The right tiled rasters are accepted, formulas are simplified, and each problem prints the right words.
+- Composing a huge view is cheap, and so is judging a scaled one or a mosaic of strided rasters.
+- Nothing panics or loops forever. Every index and sum that the compiler can't prove safe is checked at run
+  time.
 
 ## What's quick, and what can be costly
 Composing a view costs no more for a huge raster than for a small one. A large copy uses the idle cores. On
 one core, a crop, a flip or a change to or from large tiles takes about as long as a plain memory copy, and
-small tiles or a transpose take up to about six times as long. `copy_within` keeps only a few million cells
+small tiles or a transpose take up to about seven times as long. `copy_within` keeps only a few million cells
 aside for a plain scroll, a flip or a half turn. On a crop of a plain or tiled raster, a keyline's time goes
 by its own cells, and not by the map's area.
 
@@ -163,3 +175,19 @@ These can be costly:
   many calls of `address`.
 
 [PERFORMANCE.md](PERFORMANCE.md) has the measurements, and says more about each of these.
+
+## Working on the package
+A change has to pass `stet prove --thorough`, and then `stet test --thorough --scripts`. Those don't run
+slow/importer.sh, so run it yourself after changing a proof. NOTES.md lists the rules that must always hold.
+
+| Where | What's there |
+|-|-|
+| rasterview.stet | The calls and their claims |
+| formula/ | A view's pieces, and how each step rewrites them |
+| overlap/ | Which cells are shared. Begin at sharing.stet |
+| copying/ | The copies. route.stet says when cells go aside, and between.stet, indirect.stet and in_place.stet do the copying |
+| test/calls/ | Tests of the public calls, and the slow model that they're compared with |
+| rasterview.tests | Tests that divide small copies as finely as huge ones. A few modules have tests of their own too |
+| test/ | Scripts that check built programs. They share test/helpers/ |
+| test/memory/, test/mosaics/ | Programs that test/memory.sh and test/mosaics.sh run. `stet test` lists them as not tested, since they aren't scripts themselves |
+| bench/ | The benchmarks behind PERFORMANCE.md |
